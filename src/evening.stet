@@ -1,0 +1,92 @@
+// An evening as the director entered it. A *board* is one deal, and has an entry for each table
+// that was to play it.
+
+// The most that a deal can score, for thirteen down, redoubled and vulnerable.
+pub const max_score = 7600
+
+// A table's score for North-South, which is negative if East-West scored.
+pub type Score = Int where -max_score <= it <= max_score and it % 10 == 0
+
+pub type Hundredths = Decimal(2)
+pub type Percent = Hundredths where 0 <= it <= 100
+pub type BoardNumber = Int where it >= 1
+
+// A position in the evening's list of pairs.
+pub type PairIndex = Size
+
+pub table Side | title: Str    | initials: Str {
+  north_south  | "North-South" | "N-S"
+  east_west    | "East-West"   | "E-W"
+}
+
+pub table Side.other(self) -> Side {
+  :north_south => :east_west
+  :east_west   => :north_south
+}
+
+// Returns a table's score as this side sees it, so that more is better.
+pub fn Side.view_of(self, score: Score) -> Score {
+  match self {
+    :north_south => score
+    :east_west => -score
+  }
+}
+
+pub type Outcome = played(Score) | awarded(north_south: Percent, east_west: Percent)
+
+pub data Entry { line: Size, north_south: PairIndex, east_west: PairIndex, outcome: Outcome }
+
+pub fn Entry.pair(self, side: Side) -> PairIndex {
+  match side {
+    :north_south => @north_south
+    :east_west => @east_west
+  }
+}
+
+pub fn Entry.seats(self, pair: PairIndex) -> Bool { @north_south == pair or @east_west == pair }
+
+pub fn Entry.score(self) -> Score? {
+  if @outcome is :played(score) { score } else { none }
+}
+
+pub type Board { pub readonly number: BoardNumber, pub readonly entries: List<Entry> }
+  // No pair plays against itself, or has two entries on one board.
+  claim every entry in @entries { entry.north_south != entry.east_west }
+  claim every later in 0..@entries.size {
+    every earlier in 0..later {
+      not @entries[earlier].seats(@entries[later].north_south)
+        and not @entries[earlier].seats(@entries[later].east_west)
+    }
+  }
+
+pub type PairingError = against_itself(PairIndex) | already_played(pair: PairIndex, line: Size)
+
+pub fn Board.new(number: BoardNumber) -> Board { Board { number, entries: [] } }
+
+pub fn Board.add(edit self, entry: Entry) {
+  // An entry is refused only for a wrong pairing, and is otherwise kept as it was given.
+  claim fails
+    == (entry.north_south == entry.east_west or any other in old @entries {
+      other.seats(entry.north_south) or other.seats(entry.east_west)
+    })
+
+  claim @entries == if succeeds { old @entries + [entry] } else { old @entries }
+
+  if entry.north_south == entry.east_west { fail PairingError.against_itself(entry.north_south) }
+  @check_is_new(entry.north_south)
+  @check_is_new(entry.east_west)
+  @entries.push(entry)
+}
+
+fn Board.check_is_new(self, pair: PairIndex) {
+  if @entries.first_where(entry => entry.seats(pair)) is some(earlier) {
+    fail PairingError.already_played(pair, earlier.line)
+  }
+}
+
+// Returns the scores that are compared with each other, which leaves out the awards.
+pub fn Board.scores(self) -> List<Score> { @entries.filter_map(entry => entry.score()) }
+
+pub data Pair { label: Text, names: Text }
+
+pub data Evening { title: Text? = none, pairs: List<Pair> = [], boards: List<Board> = [] }
