@@ -1,0 +1,53 @@
+// An exact number. Python does the sums, and this module compares and prints them.
+import big { Integer }
+
+// The parts are big because a total's denominator can be the common multiple of every board's.
+pub data Fraction { numerator: Integer, denominator: Integer }
+  where denominator.compare(Integer.from_int(0)) > 0
+
+pub fn Fraction.new(numerator: Int, denominator: Int = 1) -> Fraction {
+  require denominator > 0
+  claim result.numerator.value() == numerator and result.denominator.value() == denominator
+
+  Fraction { numerator: Integer.from_int(numerator), denominator: Integer.from_int(denominator) }
+}
+
+pub spec fn is_less(a: Fraction, b: Fraction) -> Bool {
+  a.numerator.value() * b.denominator.value() < b.numerator.value() * a.denominator.value()
+}
+
+pub spec fn sum_is(a: Fraction, b: Fraction, total: Int) -> Bool {
+  a.numerator.value() * b.denominator.value() + b.numerator.value() * a.denominator.value()
+    == a.denominator.value() * b.denominator.value() * total
+}
+
+pub fn Fraction.is_below(self, other: Fraction) -> Bool {
+  claim result == is_less(self, other)
+
+  @numerator.mul(other.denominator).compare(other.numerator.mul(@denominator)) < 0
+}
+
+pub fn add_up_to(a: Fraction, b: Fraction, total: Int) -> Bool {
+  claim result == sum_is(a, b, total)
+
+  numerator = a.numerator.mul(b.denominator).add(b.numerator.mul(a.denominator))
+  numerator.compare(a.denominator.mul(b.denominator).mul_int(total)) == 0
+}
+
+// Returns the number to two places. Halves round to even, so that two sides' printed points still
+// add up to the top.
+pub fn Fraction.rounded(self) -> Text {
+  hundredths = @numerator.mul_int(100).div_rounded(@denominator, :half_even)
+    else panic("a denominator isn't 0")
+  digits = hundredths.abs().decimal().pad_start(3, '0')
+  sign = if hundredths.negative { "-" } else { "" }
+  "{sign}{digits[..digits.size - 2]}.{digits.last_bytes(2)}"
+}
+
+// Returns the number in full, as in "12 2/3".
+pub fn Fraction.exact(self) -> Text {
+  parts = @numerator.div_rem_truncated(@denominator) else panic("a denominator isn't 0")
+  if parts.remainder.is_zero() { return "{parts.quotient}" }
+  if parts.quotient.is_zero() { return "{parts.remainder}/{@denominator}" }
+  "{parts.quotient} {parts.remainder.abs()}/{@denominator}"
+}

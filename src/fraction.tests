@@ -1,0 +1,13 @@
+expect Fraction(38, 3).rounded() == "12.67" and Fraction(38, 3).exact() == "12 2/3"
+expect Fraction(0).rounded() == "0.00" and Fraction(0).exact() == "0"
+expect Fraction(-1, 4).rounded() == "-0.25" and Fraction(-1, 4).exact() == "-1/4"
+expect Fraction(1, 8).rounded() == "0.12" and Fraction(127, 8).rounded() == "15.88"
+expect add_up_to(Fraction(1, 3), Fraction(17, 3), 6)
+expect not add_up_to(Fraction(33, 100), Fraction(17, 3), 6)
+
+test "numbers that are too close for a float are told apart" {
+  n = Int.max_value()
+  expect Fraction(n - 2, n - 1).is_below(Fraction(n - 1, n))
+  expect not Fraction(n - 1, n).is_below(Fraction(n - 2, n - 1))
+  expect not Fraction(1, 2).is_below(Fraction(2, 4))
+}
