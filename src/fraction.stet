@@ -13,10 +13,12 @@ pub fn Fraction.new(numerator: Int, denominator: Int = 1) -> Fraction {
 }
 
 pub spec fn is_less(a: Fraction, b: Fraction) -> Bool {
+  opaque
   a.numerator.value() * b.denominator.value() < b.numerator.value() * a.denominator.value()
 }
 
 pub spec fn sum_is(a: Fraction, b: Fraction, total: Int) -> Bool {
+  opaque
   a.numerator.value() * b.denominator.value() + b.numerator.value() * a.denominator.value()
     == a.denominator.value() * b.denominator.value() * total
 }

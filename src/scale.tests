@@ -1,0 +1,38 @@
+fn values(formula: Text?, played: Size, expected: Size) -> Text {
+  Scale(formula, played, expected).worth.map(value => value.exact()).join(", ")
+}
+
+test "the usual formulas" {
+  expect values(neuberg, 3, 4) == "1/3, 1 2/3, 3, 4 1/3, 5 2/3"
+  expect values(proportional, 3, 4) == "0, 1 1/2, 3, 4 1/2, 6"
+  expect values("points + expected - played", 3, 4) == "1, 2, 3, 4, 5"
+}
+
+test "the named formulas are fair at every size of club" {
+  for expected in 1..=25 {
+    for played in 1..=expected {
+      expect Scale(neuberg, played, expected).top == Scale(proportional, played, expected).top
+    }
+  }
+}
+
+test "a full board and a lone score need no formula, and other boards do" {
+  expect values(none, 3, 3) == "0, 1, 2, 3, 4"
+  expect values(none, 1, 4) == "3"
+  expect Scale(none, 3, 4) fails NoFormula { played: 3, expected: 4 }
+}
+
+test "an unfair formula is refused" {
+  expect Scale("points * expected / played", 3, 4) fails UnfairFormula {
+    points: 0,
+    flaw: :misses_top(_, 6),
+    ..,
+  }
+
+  expect Scale("2 * points - 1", 3, 4) fails UnfairFormula { points: 0, flaw: :negative, .. }
+  expect Scale("5 - points", 3, 4) fails UnfairFormula {
+    points: 1,
+    flaw: :rewards_a_worse_score,
+    ..,
+  }
+}
