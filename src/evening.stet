@@ -89,4 +89,13 @@ pub fn Board.scores(self) -> List<Score> { @entries.filter_map(entry => entry.sc
 
 pub data Pair { label: Text, names: Text }
 
-pub data Evening { title: Text? = none, pairs: List<Pair> = [], boards: List<Board> = [] }
+pub data Evening {
+  title: Text? = none,
+  formula: Text? = none,
+  pairs: List<Pair> = [],
+  boards: List<Board> = [],
+}
+
+pub fn Evening.find_pair(self, label: Str) -> PairIndex? {
+  @pairs.find_where(pair => pair.label.equals_no_case_ascii(label))
+}

@@ -1,0 +1,132 @@
+// Reads the director's file, whose format is in README.md.
+import ./evening {
+  Board, BoardNumber, Entry, Evening, Hundredths, Outcome, Pair, PairIndex, Percent, Score,
+}
+import ./scale
+
+pub data Mistake { line: Size, message: Text }
+
+type Reader { so_far: Evening = Evening {}, line: Size = 0 }
+
+pub fn read_evening(text: Str) -> Evening {
+  var reader = Reader {}
+  for index, line in text.trim_prefix("\u{feff}").lines() {
+    reader.line = index + 1
+    reader.read_line(line)
+  }
+
+  reader.so_far
+}
+
+fn Reader.mistake(self, take message: Text) -> Mistake { Mistake { line: @line, message } }
+
+fn Reader.read_line(edit self, line: Str) {
+  // A title or a name may have a # in it.
+  is_free_text = line.words().first() is some("title" | "pair")
+  content = if is_free_text { line } else { line.cut('#').0 }
+  words = content.words().list()
+  match words {
+    [] => {}
+    ["title", ..] => @read_title(words[1..])
+    ["scale", ..] => @read_scale(words[1..])
+    ["pair", ..] => @read_pair(words[1..])
+    ["board", ..] => @read_board(words[1..])
+    [_, _, _, ..] => @read_entry(words)
+    else => fail @mistake("expected title, scale, pair, board, or a result such as: 1 2 420")
+  }
+}
+
+fn Reader.read_title(edit self, words: [Str]) {
+  if @so_far.title is not none { fail @mistake("there's already a title") }
+  if words.is_empty() {
+    fail @mistake("expected a title, as in: title Tuesday Pairs")
+  }
+
+  @so_far.title = words.join(" ")
+}
+
+fn Reader.read_scale(edit self, words: [Str]) {
+  if @so_far.formula is not none { fail @mistake("there's already a scale") }
+  formula: Text = match words {
+    [] => fail @mistake("expected neuberg, proportional or a formula")
+    [name] if name.equals_no_case_ascii("neuberg") => scale.neuberg
+    [name] if name.equals_no_case_ascii("proportional") => scale.proportional
+    else => words.join(" ")
+  }
+
+  @so_far.formula = formula
+}
+
+fn Reader.read_pair(edit self, words: [Str]) {
+  // The digit keeps a label from being a keyword, or a player's name after a forgotten number.
+  if words.size < 2 or not words[0].bytes.any(byte => byte.is_digit()) or words[0].has('#') {
+    fail @mistake("expected a pair's number and names, as in: pair 1 Ann & Bob")
+  }
+
+  label = words[0]
+  if @so_far.find_pair(label) is not none { fail @mistake("there's already a pair {label}") }
+  @so_far.pairs.push(Pair { label, names: words[1..].join(" ") })
+}
+
+fn Reader.read_board(edit self, words: [Str]) {
+  number = parse_board_number(words) else fail @mistake("expected a board's number, as in: board 1")
+  if @so_far.boards.any(board => board.number == number) {
+    fail @mistake("there's already a board {number}")
+  }
+
+  @so_far.boards.push(Board(number))
+}
+
+fn Reader.read_entry(edit self, words: [Str]) {
+  if @so_far.boards.is_empty() { fail @mistake("expected title, scale, pair or board") }
+  entry = Entry {
+    line: @line,
+    north_south: @known_pair(words[0]),
+    east_west: @known_pair(words[1]),
+    outcome: @outcome(words[2..]),
+  }
+
+  @so_far.boards[@so_far.boards.size - 1].add(entry) catch e {
+    fail @mistake(match e {
+      :against_itself(pair) => "pair {@so_far.pairs[pair].label} can't play against itself"
+      :already_played(pair, line) =>
+        "pair {@so_far.pairs[pair].label} already has a result on this board, at line {line}"
+    })
+  }
+}
+
+fn Reader.known_pair(self, label: Str) -> PairIndex {
+  @so_far.find_pair(label) else fail @mistake("no pair {label} is listed above")
+}
+
+fn Reader.outcome(self, words: [Str]) -> Outcome {
+  match words {
+    [first, second] if first.ends_with("%") => :awarded(@percent(first), @percent(second))
+    [score] if not score.ends_with("%") => :played(@score(score))
+    else => fail @mistake("expected one score such as -110, or two awards such as 60% 40%")
+  }
+}
+
+fn Reader.score(self, word: Str) -> Score {
+  parse_score(word) else fail @mistake(
+    "{word} isn't a score: expected pass, or a multiple of 10 from -{evening.max_score} to {evening.max_score}"
+  )
+}
+
+fn Reader.percent(self, word: Str) -> Percent {
+  parse_percent(word)
+    else fail @mistake("{word} isn't an award: expected 0% to 100%, to at most two places")
+}
+
+fn parse_board_number(words: [Str]) -> BoardNumber? {
+  [word] = words else return none
+  BoardNumber.of(try word.to_int())
+}
+
+fn parse_score(word: Str) -> Score? {
+  if word == "pass" { 0 } else { Score.of(try word.to_int()) }
+}
+
+fn parse_percent(word: Str) -> Percent? {
+  Percent.of(try Hundredths.read(try word.strip_suffix("%")))
+}

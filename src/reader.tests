@@ -1,0 +1,61 @@
+const start = "pair 1 Ann\npair 2 Bob\npair 3 Cat\npair E4 Dan\nboard 1\n1 2 420\n"
+
+test "every kind of line" {
+  found = read_evening(
+    "\u{feff}title Pairs #3\r\nscale Neuberg # as ever\n\n{start}3\te4 62.5% 40%\n# late\nboard 7\n2 1 pass\n3 E4 +50"
+  )
+  expect found.title == "Pairs #3" and found.formula == scale.neuberg
+  expect found.pairs[3] == Pair { label: "E4", names: "Dan" }
+  expect found.boards.map(board => board.number) == [1, 7]
+  expect found.boards[0].entries == [
+    Entry { line: 9, north_south: 0, east_west: 1, outcome: :played(420) },
+    Entry { line: 10, north_south: 2, east_west: 3, outcome: :awarded(62.5, 40) },
+  ]
+  expect found.boards[1].scores() == [0, 50]
+}
+
+// Returns what's said about a line that follows `start`.
+fn complaint(line: Str) -> Text {
+  _ = read_evening(start + line) catch e { return "{e.line}: {e.message}" }
+  "accepted"
+}
+
+test "wrong pairings" {
+  expect complaint("3 3 50") == "7: pair 3 can't play against itself"
+  expect complaint("3 1 50") == "7: pair 1 already has a result on this board, at line 6"
+  expect complaint("2 3 50% 50%") == "7: pair 2 already has a result on this board, at line 6"
+  expect complaint("3 9 50") == "7: no pair 9 is listed above"
+}
+
+test "nothing is given twice" {
+  expect complaint("board 01") == "7: there's already a board 1"
+  expect complaint("pair e4 Eve") == "7: there's already a pair e4"
+  expect complaint("title A\ntitle B") == "8: there's already a title"
+  expect complaint("scale neuberg\nscale points") == "8: there's already a scale"
+}
+
+test "numbers are checked as they come in" {
+  expect complaint("3 E4 {each("7600", "-7600", "0% 100%")}") == "accepted"
+  score = each("425", "7610", "-7610", "4S", "99999999999999999990")
+  expect complaint("3 E4 {score}").starts_with("7: {score} isn't a score")
+  award = each("101%", "-1%", "40", "33.333%", "%")
+  expect complaint("3 E4 60% {award}").starts_with("7: {award} isn't an award")
+}
+
+test "a line that's incomplete or has too much" {
+  line = each(
+    "board",
+    "board 0",
+    "board 2 3",
+    "pair 5",
+    "pair Eve & Fay",
+    "title",
+    "scale",
+    "3 E4",
+    "3 E4 60%",
+    "3 E4 420 50",
+  )
+  expect complaint(line).starts_with("7: expected")
+}
+
+expect read_evening("pair 1 Ann\npair 2 Bob\n1 2 420") fails Mistake { line: 3, .. }
