@@ -43,3 +43,8 @@ def apply_formula(formula, points, played, expected):
         raise FormulaError.malformed() from None
     except ZeroDivisionError:
         raise FormulaError.divides_by_zero() from None
+
+
+def total(points, available):
+    earned = sum((Fraction(each.numerator, each.denominator) for each in points), Fraction(0))
+    return stet.Total(to_stet(earned), to_stet(100 * earned / available))

@@ -45,6 +45,12 @@ pub fn Entry.pair(self, side: Side) -> PairIndex {
 
 pub fn Entry.seats(self, pair: PairIndex) -> Bool { @north_south == pair or @east_west == pair }
 
+pub fn Entry.side_of(self, pair: PairIndex) -> Side {
+  require @seats(pair)
+
+  if @north_south == pair { :north_south } else { :east_west }
+}
+
 pub fn Entry.score(self) -> Score? {
   if @outcome is :played(score) { score } else { none }
 }

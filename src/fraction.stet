@@ -17,6 +17,10 @@ pub spec fn is_less(a: Fraction, b: Fraction) -> Bool {
   a.numerator.value() * b.denominator.value() < b.numerator.value() * a.denominator.value()
 }
 
+pub proof fn order_is_transitive(a: Fraction, b: Fraction, c: Fraction) {
+  claim if not is_less(b, a) and is_less(b, c) { is_less(a, c) }
+}
+
 pub spec fn sum_is(a: Fraction, b: Fraction, total: Int) -> Bool {
   opaque
   a.numerator.value() * b.denominator.value() + b.numerator.value() * a.denominator.value()

@@ -1,6 +1,6 @@
 // Gives each side of each table its points.
 import ./arithmetic { Arithmetic }
-import ./evening { Board, BoardNumber, Entry, Evening, Percent, Score, Side }
+import ./evening { Board, BoardNumber, Entry, Evening, PairIndex, Percent, Score }
 import ./fraction { Fraction, sum_is }
 import ./scale { Scale }
 
@@ -36,8 +36,8 @@ pub data ScoredEntry {
   east_west: Fraction,
 }
 
-pub fn ScoredEntry.points(self, side: Side) -> Fraction {
-  match side {
+pub fn ScoredEntry.points_of(self, pair: PairIndex) -> Fraction {
+  match @entry.side_of(pair) {
     :north_south => @north_south
     :east_west => @east_west
   }

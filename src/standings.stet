@@ -1,0 +1,74 @@
+// Each pair's scorecard, and its place.
+import ./arithmetic { Arithmetic, Total }
+import ./evening { Evening, PairIndex }
+import ./fraction { Fraction, is_less }
+import ./scoring { ScoredEntry, Scoring }
+
+pub data Card { pair: PairIndex, boards: List<ScoredEntry>, available: Int, total: Total }
+
+fn card_of(pair: PairIndex, entries: [ScoredEntry], top: Int) -> Card? {
+  // Sitting out isn't a zero. A pair is measured on its own boards alone, and has no percentage at
+  // all if it has none.
+  claim (result is none) == not entries.any(scored => scored.entry.seats(pair))
+  claim if result is some(card) {
+    card.boards == entries.filter(scored => scored.entry.seats(pair))
+      and card.available == top * card.boards.size
+  }
+
+  boards = entries.filter(scored => scored.entry.seats(pair))
+  if boards.is_empty() { return none }
+
+  available = top * boards.size
+  total = Arithmetic.total(boards.map(scored => scored.points_of(pair)), available)
+  Card { pair, boards, available, total }
+}
+
+fn place_of(percent: Fraction, field: [Fraction]) -> Int {
+  claim result == 1 + field.count(other => is_less(percent, other))
+
+  1 + field.count(other => percent.is_below(other))
+}
+
+// The smallest lead earns a better place, and pairs share a place only if they're exactly level.
+pub proof fn places_follow_percentages(a: Fraction, b: Fraction, field: [Fraction]) {
+  require field.has(a), field.has(b)
+  claim (place_of(a, field) < place_of(b, field)) == is_less(b, a)
+
+  prove every other in field {
+    (if is_less(b, a) and is_less(a, other) { is_less(b, other) })
+      and (if not is_less(b, a) and is_less(b, other) { is_less(a, other) })
+  } by {
+    fraction.order_is_transitive(a, b, other)
+    fraction.order_is_transitive(b, a, other)
+  }
+
+  prove not is_less(a, a)
+}
+
+pub data Standing { place: Int, card: Card }
+
+// Returns the pairs that played, best first.
+pub fn rank(night: Evening, scoring: Scoring) -> List<Standing> {
+  entries = scoring.score(night.boards)
+  var cards = List<Card>()
+  for pair in 0..night.pairs.size {
+    if card_of(pair, entries, scoring.top) is some(card) { cards.push(card) }
+  }
+
+  in_order(cards)
+}
+
+fn in_order(cards: [Card]) -> List<Standing> {
+  claim result.size == cards.size
+  claim every standing in result {
+    cards.has(standing.card)
+      and standing.place
+        == 1 + cards.count(card => is_less(standing.card.total.percent, card.total.percent))
+  }
+
+  percents = cards.map(card => card.total.percent)
+  var standings =
+    cards.map(card => Standing { place: place_of(card.total.percent, percents), card })
+  standings.sort_by(standing => standing.place)
+  standings
+}

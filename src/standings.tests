@@ -1,0 +1,18 @@
+import ./helpers { evening_of }
+
+// Returns each pair's place, number and percentage.
+fn ranking(pair_count: Size, lines: Str) -> List<Text> {
+  night = evening_of(pair_count, lines)
+  rank(night, Scoring(night))
+    .map(each => "{each.place}: {each.card.pair + 1} has {each.card.total.percent.exact()}")
+}
+
+test "a pair that sits out can win on fewer points, and one that never plays has no place" {
+  expect ranking(6, "board 1; 1 2 50; 3 4 0; board 2; 1 3 50; 2 4 0; board 3; 5 1 50; 2 3 0")
+    == ["1: 4 has 100", "1: 5 has 100", "3: 1 has 66 2/3", "4: 3 has 33 1/3", "5: 2 has 0"]
+}
+
+test "percentages that print alike don't tie" {
+  expect ranking(4, "board 1; 1 2 50% 50.01%; 3 4 0; board 2; 1 2 0; 3 4 0; board 3; 1 2 0; 3 4 0")
+    == ["1: 2 has 50 1/300", "2: 1 has 50", "2: 3 has 50", "2: 4 has 50"]
+}
