@@ -1,0 +1,57 @@
+// The pages that the command prints.
+import printf
+import unicode
+import ./evening { Evening }
+import ./standings { Standing }
+
+pub fn standings_page(night: Evening, top: Int, field: [Standing]) -> Text {
+  var paragraphs: List<Text> = [heading(night, top), standings_table(night, field)]
+  for index, pair in night.pairs {
+    if not field.any(standing => standing.card.pair == index) {
+      paragraphs.push(line("Pair {pair.label}, {pair.names}, played no boards and has no place."))
+    }
+  }
+
+  paragraphs.join("\n")
+}
+
+// Names come from a file, so they mustn't be able to control the terminal.
+fn line(text: Str) -> Text { printf.replace_control_chars(text) + "\n" }
+
+fn heading(night: Evening, top: Int) -> Text {
+  boards = night.boards.count(board => not board.entries.is_empty()).with_noun("board", "boards")
+  line(night.title else "Club night") + line("{boards}, with a top of {top}")
+}
+
+fn standings_table(night: Evening, field: [Standing]) -> Text {
+  var rows: List<List<Text>> = [["Place", "Pair", "Names", "Boards", "Points", "Out of", "Percent"]]
+  for standing in field {
+    card = standing.card
+    pair = night.pairs[card.pair]
+    var row: List<Text> = [
+      place_text(standing, field),
+      pair.label,
+      pair.names,
+      "{card.boards.size}",
+      card.total.points.rounded(),
+      "{card.available}",
+      card.total.percent.rounded(),
+    ]
+    if only_looks_tied(standing, field) { row.push("exactly {card.total.percent.exact()}") }
+    rows.push(row)
+  }
+
+  unicode.format_table(rows, [:left, :left, :left, :right, :right, :right, :right])
+}
+
+fn place_text(standing: Standing, field: [Standing]) -> Text {
+  is_shared = field.count(other => other.place == standing.place) > 1
+  if is_shared { "{standing.place}=" } else { "{standing.place}" }
+}
+
+fn only_looks_tied(standing: Standing, field: [Standing]) -> Bool {
+  printed = standing.card.total.percent.rounded()
+  field.any(
+    other => other.place != standing.place and other.card.total.percent.rounded() == printed
+  )
+}
