@@ -95,9 +95,13 @@ pub fn Board.scores(self) -> List<Score> { @entries.filter_map(entry => entry.sc
 
 pub data Pair { label: Text, names: Text }
 
+// With two winners, as in a Mitchell movement, each direction is ranked by itself.
+pub type Winners = one | two
+
 pub data Evening {
   title: Text? = none,
   formula: Text? = none,
+  winners: Winners = :one,
   pairs: List<Pair> = [],
   boards: List<Board> = [],
 }

@@ -46,6 +46,28 @@ test "exact percentages are shown where rounding hides a lead" with scenarios {
   })
 }
 
+test "two winners get a table each" with scenarios {
+  with_evening("winners 2;board 1;1 2 50;3 4 0;5 6 0", () => {
+    expect run_command("standings night").stdout == """
+      Club night
+      1 board, with a top of 4
+
+      North-South
+      Place  Pair  Names  Boards  Points  Out of  Percent
+      1      1     Ann         1    4.00       4   100.00
+      2=     3     Cat         1    1.00       4    25.00
+      2=     5     Eve         1    1.00       4    25.00
+
+      East-West
+      Place  Pair  Names  Boards  Points  Out of  Percent
+      1=     4     Dan         1    3.00       4    75.00
+      1=     6     Fay         1    3.00       4    75.00
+      3      2     Bob         1    0.00       4     0.00
+
+      """
+  })
+}
+
 table Wrong  | lines: Str         | message: Str {
   pairing    | "1 5 90"           | "line 14: pair 1 already has a result on this board, at line 12"
   no_scale   | ""                 | "a board has only 2 of 3 scores, so give the club's formula, as in: scale neuberg"

@@ -1,12 +1,12 @@
 // Reads the director's file, whose format is in README.md.
 import ./evening {
-  Board, BoardNumber, Entry, Evening, Hundredths, Outcome, Pair, PairIndex, Percent, Score,
+  Board, BoardNumber, Entry, Evening, Hundredths, Outcome, Pair, PairIndex, Percent, Score, Side,
 }
 import ./scale
 
 pub data Mistake { line: Size, message: Text }
 
-type Reader { so_far: Evening = Evening {}, line: Size = 0 }
+type Reader { so_far: Evening = Evening {}, line: Size = 0, has_winners: Bool = false }
 
 pub fn read_evening(text: Str) -> Evening {
   var reader = Reader {}
@@ -15,7 +15,25 @@ pub fn read_evening(text: Str) -> Evening {
     reader.read_line(line)
   }
 
+  if reader.so_far.winners is :two { check_directions(reader.so_far) }
   reader.so_far
+}
+
+fn check_directions(night: Evening) {
+  var first_seats = Map<PairIndex, (Side, Size)>()
+  for entry in night.boards.flat_map(board => board.entries) {
+    for side in Side.all {
+      pair = entry.pair(side)
+      (first_side, first_line) = first_seats.get_or_insert(pair, (side, entry.line))
+      if side != first_side {
+        earlier = "pair {night.pairs[pair].label} sat {first_side.title} at line {first_line}"
+        fail Mistake {
+          line: entry.line,
+          message: "{earlier}, and with two winners it can't change",
+        }
+      }
+    }
+  }
 }
 
 fn Reader.mistake(self, take message: Text) -> Mistake { Mistake { line: @line, message } }
@@ -29,10 +47,12 @@ fn Reader.read_line(edit self, line: Str) {
     [] => {}
     ["title", ..] => @read_title(words[1..])
     ["scale", ..] => @read_scale(words[1..])
+    ["winners", ..] => @read_winners(words[1..])
     ["pair", ..] => @read_pair(words[1..])
     ["board", ..] => @read_board(words[1..])
     [_, _, _, ..] => @read_entry(words)
-    else => fail @mistake("expected title, scale, pair, board, or a result such as: 1 2 420")
+    else =>
+      fail @mistake("expected title, scale, winners, pair, board, or a result such as: 1 2 420")
   }
 }
 
@@ -57,6 +77,16 @@ fn Reader.read_scale(edit self, words: [Str]) {
   @so_far.formula = formula
 }
 
+fn Reader.read_winners(edit self, words: [Str]) {
+  if @has_winners { fail @mistake("there's already a number of winners") }
+  @has_winners = true
+  @so_far.winners = match words {
+    ["1"] => :one
+    ["2"] => :two
+    else => fail @mistake("expected winners 1 or winners 2")
+  }
+}
+
 fn Reader.read_pair(edit self, words: [Str]) {
   // The digit keeps a label from being a keyword, or a player's name after a forgotten number.
   if words.size < 2 or not words[0].bytes.any(byte => byte.is_digit()) or words[0].has('#') {
@@ -78,7 +108,10 @@ fn Reader.read_board(edit self, words: [Str]) {
 }
 
 fn Reader.read_entry(edit self, words: [Str]) {
-  if @so_far.boards.is_empty() { fail @mistake("expected title, scale, pair or board") }
+  if @so_far.boards.is_empty() {
+    fail @mistake("expected title, scale, winners, pair or board")
+  }
+
   entry = Entry {
     line: @line,
     north_south: @known_pair(words[0]),

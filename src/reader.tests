@@ -30,6 +30,7 @@ test "wrong pairings" {
 test "nothing is given twice" {
   expect complaint("board 01") == "7: there's already a board 1"
   expect complaint("pair e4 Eve") == "7: there's already a pair e4"
+  expect complaint("winners 1\nwinners 2") == "8: there's already a number of winners"
   expect complaint("title A\ntitle B") == "8: there's already a title"
   expect complaint("scale neuberg\nscale points") == "8: there's already a scale"
 }
@@ -51,6 +52,7 @@ test "a line that's incomplete or has too much" {
     "pair Eve & Fay",
     "title",
     "scale",
+    "winners 3",
     "3 E4",
     "3 E4 60%",
     "3 E4 420 50",
@@ -59,3 +61,9 @@ test "a line that's incomplete or has too much" {
 }
 
 expect read_evening("pair 1 Ann\npair 2 Bob\n1 2 420") fails Mistake { line: 3, .. }
+
+test "a pair may change direction only if there's one winner" {
+  expect complaint("board 2\n3 1 50\nwinners 1") == "accepted"
+  expect complaint("board 2\n3 1 50\nwinners 2")
+    == "8: pair 1 sat North-South at line 6, and with two winners it can't change"
+}

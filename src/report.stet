@@ -2,12 +2,17 @@
 import printf
 import unicode
 import ./evening { Evening }
-import ./standings { Standing }
+import ./standings { Field, Standing }
 
-pub fn standings_page(night: Evening, top: Int, field: [Standing]) -> Text {
-  var paragraphs: List<Text> = [heading(night, top), standings_table(night, field)]
+pub fn standings_page(night: Evening, top: Int, fields: [Field]) -> Text {
+  var paragraphs: List<Text> = [heading(night, top)]
+  for field in fields {
+    title = if field.side is some(side) { line(side.title) } else { "" }
+    paragraphs.push(title + standings_table(night, field.standings))
+  }
+
   for index, pair in night.pairs {
-    if not field.any(standing => standing.card.pair == index) {
+    if fields.all(field => field.find(index) is none) {
       paragraphs.push(line("Pair {pair.label}, {pair.names}, played no boards and has no place."))
     }
   }

@@ -1,10 +1,12 @@
 // Each pair's scorecard, and its place.
 import ./arithmetic { Arithmetic, Total }
-import ./evening { Evening, PairIndex }
+import ./evening { Evening, PairIndex, Side }
 import ./fraction { Fraction, is_less }
 import ./scoring { ScoredEntry, Scoring }
 
 pub data Card { pair: PairIndex, boards: List<ScoredEntry>, available: Int, total: Total }
+
+fn Card.first_side(self) -> Side { @boards[0].entry.side_of(@pair) }
 
 fn card_of(pair: PairIndex, entries: [ScoredEntry], top: Int) -> Card? {
   // Sitting out isn't a zero. A pair is measured on its own boards alone, and has no percentage at
@@ -47,15 +49,28 @@ pub proof fn places_follow_percentages(a: Fraction, b: Fraction, field: [Fractio
 
 pub data Standing { place: Int, card: Card }
 
-// Returns the pairs that played, best first.
-pub fn rank(night: Evening, scoring: Scoring) -> List<Standing> {
+// The pairs that compete for one first place, best first. With two winners, each side has a field.
+pub data Field { side: Side?, standings: List<Standing> }
+
+pub fn Field.find(self, pair: PairIndex) -> read Standing? {
+  @standings.first_where(standing => standing.card.pair == pair)
+}
+
+// A pair that played no boards is in no field.
+pub fn rank(night: Evening, scoring: Scoring) -> List<Field> {
   entries = scoring.score(night.boards)
   var cards = List<Card>()
   for pair in 0..night.pairs.size {
     if card_of(pair, entries, scoring.top) is some(card) { cards.push(card) }
   }
 
-  in_order(cards)
+  match night.winners {
+    :one => [Field { side: none, standings: in_order(cards) }]
+    :two => Side.all.map(side => Field {
+      side,
+      standings: in_order(cards.filter(card => card.first_side() == side)),
+    })
+  }
 }
 
 fn in_order(cards: [Card]) -> List<Standing> {

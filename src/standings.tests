@@ -4,6 +4,7 @@ import ./helpers { evening_of }
 fn ranking(pair_count: Size, lines: Str) -> List<Text> {
   night = evening_of(pair_count, lines)
   rank(night, Scoring(night))
+    .flat_map(field => field.standings)
     .map(each => "{each.place}: {each.card.pair + 1} has {each.card.total.percent.exact()}")
 }
 
@@ -15,4 +16,9 @@ test "a pair that sits out can win on fewer points, and one that never plays has
 test "percentages that print alike don't tie" {
   expect ranking(4, "board 1; 1 2 50% 50.01%; 3 4 0; board 2; 1 2 0; 3 4 0; board 3; 1 2 0; 3 4 0")
     == ["1: 2 has 50 1/300", "2: 1 has 50", "2: 3 has 50", "2: 4 has 50"]
+}
+
+test "with two winners, each direction has its own places" {
+  expect ranking(6, "winners 2; board 1; 1 4 50; 2 5 0; 3 6 0")
+    == ["1: 1 has 100", "2: 2 has 25", "2: 3 has 25", "1: 5 has 75", "1: 6 has 75", "3: 4 has 0"]
 }
