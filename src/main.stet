@@ -3,7 +3,7 @@ import cli
 import io
 import system
 import ./arithmetic { FormulaError }
-import ./evening { Evening }
+import ./evening { Evening, PairIndex }
 import ./reader
 import ./report
 import ./scale { NoFormula, UnfairFormula }
@@ -14,7 +14,8 @@ import ./standings
 data Options { command: Command }
 
 type Command =
-  | standings(file: cli.File)  // rank the pairs
+  | standings(file: cli.File)                 // rank the pairs
+  | cards(file: cli.File, pairs: List<Text>)  // print these pairs' scorecards, or everyone's
 
 Options is cli.Cli { command as "COMMAND" }
 
@@ -56,13 +57,23 @@ fn describe_unfair_formula(unfair: UnfairFormula) -> Text {
   "the scale is unfair: with {inputs} it gives {unfair.worth.exact()}, {flaw}"
 }
 
+fn chosen_pairs(night: Evening, labels: [Text]) -> List<PairIndex> {
+  if labels.is_empty() { return List.filled_by(night.pairs.size, pair => pair) }
+  labels.map(
+    label => night.find_pair(label) else fail Failure.wrong_argument("there's no pair {label}")
+  )
+}
+
 fn page(command: Command) -> Text {
+  night = match command {
+    :standings(file) | :cards(file, _) => load(file)
+  }
+
+  rules = scoring_for(night)
+  fields = standings.rank(night, rules)
   match command {
-    :standings(file) => {
-      night = load(file)
-      rules = scoring_for(night)
-      report.standings_page(night, rules.top, standings.rank(night, rules))
-    }
+    :standings(_) => report.standings_page(night, rules.top, fields)
+    :cards(_, labels) => report.cards_page(night, fields, chosen_pairs(night, labels))
   }
 }
 

@@ -30,7 +30,7 @@ test "standings, with a short board and a pair that didn't come" with scenarios 
       5      4     Dan         2    1.50       8    18.75
       6      1     Ann         2    0.50       8     6.25
 
-      Pair 7, Gil\u{fffd}, played no boards and has no place.
+      No boards played, so no place: Gil\u{fffd} (pair 7)
 
       """
   })
@@ -65,6 +65,28 @@ test "two winners get a table each" with scenarios {
       3      2     Bob         1    0.00       4     0.00
 
       """
+  })
+}
+
+test "scorecards are from the pair's own side" with scenarios {
+  boards = "board 4;4 1 60% 37.5%;{short_board}board 3;2 3 pass;board 5;5 1 -110"
+  with_evening("scale neuberg;pair 7 Gil;{boards}", () => {
+    expect run_command("cards night 1 7").stdout == """
+      Ann (pair 1)
+      Board  Sat  Against       Result  Points
+          1  N-S  Bob (pair 2)    +420    0.00
+          2  N-S  Cat (pair 3)     +50    0.50
+          4  E-W  Dan (pair 4)   37.5%    1.50
+          5  E-W  Eve (pair 5)    +110    2.00
+      Boards sat out, which don't count: 3
+      Total: 4 out of 16, or 25.00%
+      Place: 5= of 6
+
+      No boards played, so no place: Gil (pair 7)
+
+      """
+    expect run_command("cards night").stdout.count("Total: ") == 6
+    expect run_command("cards night 1 8") == refusal(2, "there's no pair 8")
   })
 }
 

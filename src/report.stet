@@ -1,8 +1,10 @@
 // The pages that the command prints.
+part cards_page
+
 import printf
 import unicode
-import ./evening { Evening }
-import ./standings { Field, Standing }
+import ./evening { Evening, Outcome, PairIndex, Score, Side }
+import ./standings { Card, Field, Standing }
 
 pub fn standings_page(night: Evening, top: Int, fields: [Field]) -> Text {
   var paragraphs: List<Text> = [heading(night, top)]
@@ -11,10 +13,8 @@ pub fn standings_page(night: Evening, top: Int, fields: [Field]) -> Text {
     paragraphs.push(title + standings_table(night, field.standings))
   }
 
-  for index, pair in night.pairs {
-    if fields.all(field => field.find(index) is none) {
-      paragraphs.push(line("Pair {pair.label}, {pair.names}, played no boards and has no place."))
-    }
+  for pair in 0..night.pairs.size {
+    if fields.all(field => field.find(pair) is none) { paragraphs.push(absence(night, pair)) }
   }
 
   paragraphs.join("\n")
@@ -22,6 +22,18 @@ pub fn standings_page(night: Evening, top: Int, fields: [Field]) -> Text {
 
 // Names come from a file, so they mustn't be able to control the terminal.
 fn line(text: Str) -> Text { printf.replace_control_chars(text) + "\n" }
+
+fn pair_text(night: Evening, pair: PairIndex) -> Text {
+  "{night.pairs[pair].names} (pair {night.pairs[pair].label})"
+}
+
+fn score_text(score: Score) -> Text {
+  if score == 0 { "pass" } else if score > 0 { "+{score}" } else { "{score}" }
+}
+
+fn absence(night: Evening, pair: PairIndex) -> Text {
+  line("No boards played, so no place: {pair_text(night, pair)}")
+}
 
 fn heading(night: Evening, top: Int) -> Text {
   boards = night.boards.count(board => not board.entries.is_empty()).with_noun("board", "boards")

@@ -1,0 +1,68 @@
+// Personal scorecards.
+part of report
+
+pub fn cards_page(night: Evening, fields: [Field], pairs: [PairIndex]) -> Text {
+  pairs.map(pair => scorecard(night, fields, pair)).join("\n")
+}
+
+fn scorecard(night: Evening, fields: [Field], pair: PairIndex) -> Text {
+  for field in fields {
+    if field.find(pair) is some(standing) {
+      return line(pair_text(night, pair))
+        + boards_table(night, standing.card)
+        + boards_missed(night, pair)
+        + summary(standing, field)
+    }
+  }
+
+  absence(night, pair)
+}
+
+fn boards_table(night: Evening, card: Card) -> Text {
+  var rows: List<List<Text>> = [["Board", "Sat", "Against", "Result", "Points"]]
+  for scored in card.boards.sorted_by(each => each.board) {
+    side = scored.entry.side_of(card.pair)
+    rows.push([
+      "{scored.board}",
+      side.initials,
+      pair_text(night, scored.entry.pair(side.other())),
+      outcome_text(scored.entry.outcome, side),
+      scored.points_of(card.pair).rounded(),
+    ])
+  }
+
+  unicode.format_table(rows, [:right, :left, :left, :right, :right])
+}
+
+fn outcome_text(outcome: Outcome, side: Side) -> Text {
+  match outcome {
+    :played(score) => score_text(side.view_of(score))
+    :awarded(north_south, east_west) => {
+      percent = if side is :north_south { north_south } else { east_west }
+      "{percent.text().without_trailing_zeros()}%"
+    }
+  }
+}
+
+fn boards_missed(night: Evening, pair: PairIndex) -> Text {
+  missed = night.boards
+    .filter(
+      board => not board.entries.is_empty() and not board.entries.any(entry => entry.seats(pair))
+    )
+    .map(board => board.number)
+    .sorted()
+    .map(number => "{number}")
+  if missed.is_empty() {
+    ""
+  } else {
+    line("Boards sat out, which don't count: {missed.join(", ")}")
+  }
+}
+
+fn summary(standing: Standing, field: Field) -> Text {
+  total = standing.card.total
+  among = if field.side is some(side) { " {side.title}" } else { "" }
+  earned = "{total.points.exact()} out of {standing.card.available}"
+  line("Total: {earned}, or {total.percent.rounded()}%")
+    + line("Place: {place_text(standing, field.standings)} of {field.standings.size}{among}")
+}
