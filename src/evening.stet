@@ -34,7 +34,16 @@ pub fn Side.view_of(self, score: Score) -> Score {
 
 pub type Outcome = played(Score) | awarded(north_south: Percent, east_west: Percent)
 
-pub data Entry { line: Size, north_south: PairIndex, east_west: PairIndex, outcome: Outcome }
+// What the director says about a score. It affects the queries, but never the points.
+pub type Mark = unmarked | confirmed | disputed(claimed: Score)
+
+pub data Entry {
+  line: Size,
+  north_south: PairIndex,
+  east_west: PairIndex,
+  outcome: Outcome,
+  mark: Mark = :unmarked,
+}
 
 pub fn Entry.pair(self, side: Side) -> PairIndex {
   match side {

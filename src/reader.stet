@@ -1,6 +1,7 @@
 // Reads the director's file, whose format is in README.md.
 import ./evening {
-  Board, BoardNumber, Entry, Evening, Hundredths, Outcome, Pair, PairIndex, Percent, Score, Side,
+  Board, BoardNumber, Entry, Evening, Hundredths, Mark, Outcome, Pair, PairIndex, Percent, Score,
+  Side,
 }
 import ./scale
 
@@ -112,12 +113,10 @@ fn Reader.read_entry(edit self, words: [Str]) {
     fail @mistake("expected title, scale, winners, pair or board")
   }
 
-  entry = Entry {
-    line: @line,
-    north_south: @known_pair(words[0]),
-    east_west: @known_pair(words[1]),
-    outcome: @outcome(words[2..]),
-  }
+  north_south = @known_pair(words[0])
+  east_west = @known_pair(words[1])
+  (outcome, mark) = @marked_outcome(words[2..])
+  entry = Entry { line: @line, north_south, east_west, outcome, mark }
 
   @so_far.boards[@so_far.boards.size - 1].add(entry) catch e {
     fail @mistake(match e {
@@ -132,11 +131,19 @@ fn Reader.known_pair(self, label: Str) -> PairIndex {
   @so_far.find_pair(label) else fail @mistake("no pair {label} is listed above")
 }
 
-fn Reader.outcome(self, words: [Str]) -> Outcome {
+fn Reader.marked_outcome(self, words: [Str]) -> (Outcome, Mark) {
   match words {
-    [first, second] if first.ends_with("%") => :awarded(@percent(first), @percent(second))
-    [score] if not score.ends_with("%") => :played(@score(score))
-    else => fail @mistake("expected one score such as -110, or two awards such as 60% 40%")
+    [first, second] if first.ends_with("%") =>
+      (:awarded(@percent(first), @percent(second)), :unmarked)
+    [score] if not score.ends_with("%") => (:played(@score(score)), :unmarked)
+    [score, "confirmed"] => (:played(@score(score)), :confirmed)
+    [score, "disputed", claimed] => {
+      if @score(score) == @score(claimed) { fail @mistake("a dispute needs two different scores") }
+      (:played(@score(score)), :disputed(@score(claimed)))
+    }
+    else => fail @mistake(
+      "expected a result like one of these: -110, -110 confirmed, 420 disputed 450, 60% 40%"
+    )
   }
 }
 

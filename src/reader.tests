@@ -67,3 +67,11 @@ test "a pair may change direction only if there's one winner" {
   expect complaint("board 2\n3 1 50\nwinners 2")
     == "8: pair 1 sat North-South at line 6, and with two winners it can't change"
 }
+
+test "a score can be confirmed or disputed, and stays as it was entered" {
+  board = read_evening("{start}board 2\n1 2 -420 confirmed\n3 E4 420 disputed 450").boards[1]
+  expect board.scores() == [-420, 420]
+  expect board.entries.map(entry => entry.mark) == [:confirmed, :disputed(450)]
+  expect complaint("3 E4 420 disputed +420") == "7: a dispute needs two different scores"
+  expect complaint(each("3 E4 420 disputed", "3 E4 60% 40% confirmed")).starts_with("7: expected")
+}

@@ -1,0 +1,43 @@
+import ./helpers { evening_of }
+
+// Returns each queried score with its reason, on a board that has these results.
+fn queried(board: BoardNumber, results: Str) -> List<(Score, Reason)> {
+  var lines = "board {board}"
+  for at, entry in results.split(',').list() { lines.add(";{2 * at + 1} {2 * at + 2} {entry}") }
+  find(evening_of(20, lines)).map(query => (query.entered, query.reason))
+}
+
+test "a score that would fit in on the other side is queried" {
+  expect queried(1, "450, -420, 170") == [(-420, :against_the_room([170, 450]))]
+  expect queried(1, "420, -50, -50, 450, -420").map(each => each.0) == [-420]
+}
+
+test "two such mistakes don't hide each other" {
+  expect queried(1, "420, 420, 450, -420, -450").map(each => each.0) == [-420, -450]
+}
+
+test "an ordinary bad result isn't queried" {
+  results = each(
+    "420, 450, 420, -50",
+    "110, -110, 140, -140",
+    "420, -420",
+    "pass, pass, pass",
+    "420, 420, -800",
+  )
+  expect queried(1, results) == []
+}
+
+test "the vulnerability shows a wrong side with no other table to go by" {
+  expect queried(2, "-620") == [(-620, :wrong_vulnerability)]
+}
+
+test "a room that's wrong doesn't get the right score queried" {
+  expect queried(2, "-620, -620, 620").map(each => each.0) == [-620, -620]
+}
+
+expect queried(1, "420, 620") == [(620, :impossible)]
+
+test "the director has the last word" {
+  expect queried(1, "420, 420, -420 confirmed, 10 confirmed") == []
+  expect queried(1, "420, 420 disputed 450") == [(420, :disputed(450))]
+}
