@@ -1,15 +1,15 @@
 // Personal scorecards.
 part of report
 
-pub fn cards_page(night: Evening, fields: [Field], pairs: [PairIndex]) -> Text {
-  pairs.map(pair => scorecard(night, fields, pair)).join("\n")
+pub fn cards_page(night: Evening, fields: [Field], queried: [Query], pairs: [PairIndex]) -> Text {
+  pairs.map(pair => scorecard(night, fields, queried, pair)).join("\n")
 }
 
-fn scorecard(night: Evening, fields: [Field], pair: PairIndex) -> Text {
+fn scorecard(night: Evening, fields: [Field], queried: [Query], pair: PairIndex) -> Text {
   for field in fields {
     if field.find(pair) is some(standing) {
       return line(pair_text(night, pair))
-        + boards_table(night, standing.card)
+        + boards_table(night, standing.card, queried)
         + boards_missed(night, pair)
         + summary(standing, field)
     }
@@ -18,17 +18,19 @@ fn scorecard(night: Evening, fields: [Field], pair: PairIndex) -> Text {
   absence(night, pair)
 }
 
-fn boards_table(night: Evening, card: Card) -> Text {
+fn boards_table(night: Evening, card: Card, queried: [Query]) -> Text {
   var rows: List<List<Text>> = [["Board", "Sat", "Against", "Result", "Points"]]
   for scored in card.boards.sorted_by(each => each.board) {
     side = scored.entry.side_of(card.pair)
-    rows.push([
+    var row: List<Text> = [
       "{scored.board}",
       side.initials,
       pair_text(night, scored.entry.pair(side.other())),
       outcome_text(scored.entry.outcome, side),
       scored.points_of(card.pair).rounded(),
-    ])
+    ]
+    if queried.any(query => query.entry == scored.entry) { row.push("queried") }
+    rows.push(row)
   }
 
   unicode.format_table(rows, [:right, :left, :left, :right, :right])

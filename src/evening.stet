@@ -99,6 +99,13 @@ fn Board.check_is_new(self, pair: PairIndex) {
   }
 }
 
+// Replaces the score at `line`, if that's on this board. package.stet lets only what_if call this.
+pub fn Board.correct(edit self, line: Size, score: Score) {
+  if @entries.find_where(entry => entry.line == line) is some(at) {
+    @entries[at].outcome = :played(score)
+  }
+}
+
 // Returns the scores that are compared with each other, which leaves out the awards.
 pub fn Board.scores(self) -> List<Score> { @entries.filter_map(entry => entry.score()) }
 

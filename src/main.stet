@@ -4,18 +4,21 @@ import io
 import system
 import ./arithmetic { FormulaError }
 import ./evening { Evening, PairIndex }
+import ./queries
 import ./reader
 import ./report
 import ./scale { NoFormula, UnfairFormula }
 import ./scoring { NothingToCompare, Scoring }
 import ./standings
+import ./what_if
 
 // Scores an evening of duplicate bridge.
 data Options { command: Command }
 
 type Command =
-  | standings(file: cli.File)                 // rank the pairs
+  | standings(file: cli.File)  // rank the pairs
   | cards(file: cli.File, pairs: List<Text>)  // print these pairs' scorecards, or everyone's
+  | queries(file: cli.File)  // list doubtful scores, and what correcting them would change
 
 Options is cli.Cli { command as "COMMAND" }
 
@@ -66,14 +69,17 @@ fn chosen_pairs(night: Evening, labels: [Text]) -> List<PairIndex> {
 
 fn page(command: Command) -> Text {
   night = match command {
-    :standings(file) | :cards(file, _) => load(file)
+    :standings(file) | :cards(file, _) | :queries(file) => load(file)
   }
 
   rules = scoring_for(night)
   fields = standings.rank(night, rules)
+  queried = queries.find(night)
   match command {
-    :standings(_) => report.standings_page(night, rules.top, fields)
-    :cards(_, labels) => report.cards_page(night, fields, chosen_pairs(night, labels))
+    :standings(_) => report.standings_page(night, rules.top, fields, queried)
+    :cards(_, labels) => report.cards_page(night, fields, queried, chosen_pairs(night, labels))
+    :queries(_) =>
+      report.queries_page(night, fields, queried, what_if.effects(night, rules, queried))
   }
 }
 

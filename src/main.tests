@@ -90,6 +90,57 @@ test "scorecards are from the pair's own side" with scenarios {
   })
 }
 
+const doubtful = "board 1;1 2 420;3 4 -450;5 6 420 disputed 430;"
+
+test "each query shows what its correction would change" with scenarios {
+  with_evening(doubtful, () => {
+    expect run_command("queries night").stdout == """
+      Provisional: 2 scores are queried, and counted as entered.
+
+      Line 9, board 1: -450
+      Cat (pair 3) against Dan (pair 4)
+      Wrong side? The other tables have +420 (2 times).
+      If it were +450:
+      Pair  Names  Percent  Would be  Place  Would be
+      4     Dan     100.00      0.00  1      6
+      1     Ann      75.00     25.00  2=     4=
+      5     Eve      75.00     25.00  2=     4=
+      2     Bob      25.00     75.00  4=     2=
+      6     Fay      25.00     75.00  4=     2=
+      3     Cat       0.00    100.00  6      1
+      The winners would change to Cat (pair 3).
+
+      Line 10, board 1: +420
+      Eve (pair 5) against Fay (pair 6)
+      It's marked as disputed.
+      If it were +430:
+      Pair  Names  Percent  Would be  Place  Would be
+      4     Dan     100.00    100.00  1      1=
+      1     Ann      75.00     50.00  2=     3=
+      5     Eve      75.00    100.00  2=     1=
+      2     Bob      25.00     50.00  4=     3=
+      6     Fay      25.00      0.00  4=     5=
+      3     Cat       0.00      0.00  6      5=
+      The winners would change to Dan (pair 4) and Eve (pair 5).
+
+      """
+  })
+}
+
+test "a queried score counts as it was entered" with scenarios {
+  with_evening(doubtful, () => {
+    printed = run_command("standings night").stdout
+    expect printed.contains("\n1      4     Dan ") and printed.contains("Provisional: 2 scores")
+    expect run_command("cards night 3").stdout.contains("-450    0.00  queried\n")
+  })
+}
+
+test "an evening with nothing to query" with scenarios {
+  with_evening("board 1;1 2 420;3 4 450", () => {
+    expect run_command("queries night") == CommandResult { stdout: "No scores are queried.\n" }
+  })
+}
+
 table Wrong  | lines: Str         | message: Str {
   pairing    | "1 5 90"           | "line 14: pair 1 already has a result on this board, at line 12"
   no_scale   | ""                 | "a board has only 2 of 3 scores, so give the club's formula, as in: scale neuberg"

@@ -1,12 +1,14 @@
 // The pages that the command prints.
-part cards_page
+part cards_page, queries_page
 
 import printf
 import unicode
 import ./evening { Evening, Outcome, PairIndex, Score, Side }
+import ./queries { Query }
 import ./standings { Card, Field, Standing }
+import ./what_if { Effect }
 
-pub fn standings_page(night: Evening, top: Int, fields: [Field]) -> Text {
+pub fn standings_page(night: Evening, top: Int, fields: [Field], queried: [Query]) -> Text {
   var paragraphs: List<Text> = [heading(night, top)]
   for field in fields {
     title = if field.side is some(side) { line(side.title) } else { "" }
@@ -17,6 +19,7 @@ pub fn standings_page(night: Evening, top: Int, fields: [Field]) -> Text {
     if fields.all(field => field.find(pair) is none) { paragraphs.push(absence(night, pair)) }
   }
 
+  if not queried.is_empty() { paragraphs.push(provisional(queried)) }
   paragraphs.join("\n")
 }
 
@@ -33,6 +36,12 @@ fn score_text(score: Score) -> Text {
 
 fn absence(night: Evening, pair: PairIndex) -> Text {
   line("No boards played, so no place: {pair_text(night, pair)}")
+}
+
+fn provisional(queried: [Query]) -> Text {
+  line(
+    "Provisional: {queried.size.with_noun("score is", "scores are")} queried, and counted as entered."
+  )
 }
 
 fn heading(night: Evening, top: Int) -> Text {

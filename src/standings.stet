@@ -87,3 +87,10 @@ fn in_order(cards: [Card]) -> List<Standing> {
   standings.sort_by(standing => standing.place)
   standings
 }
+
+// Returns everyone who has or shares a first place. The same pairs always come in the same order.
+pub fn winners(fields: [Field]) -> List<PairIndex> {
+  fields
+    .flat_map(field => field.standings.filter(each => each.place == 1))
+    .map(each => each.card.pair)
+}
