@@ -8,7 +8,7 @@ pub fn queries_page(night: Evening, fields: [Field], queried: [Query], effects: 
   for query in queried {
     var paragraph = query_heading(night, query) + line(reason_text(query))
     if effects.first_where(each => each.correction.line == query.entry.line) is some(effect) {
-      paragraph += changes(night, fields, effect) + verdict(night, fields, effect)
+      paragraph += changes(night, fields, effect) + line(verdict(night, effect.influence))
     }
 
     paragraphs.push(paragraph)
@@ -75,11 +75,17 @@ fn winners_text(night: Evening, winners: [PairIndex]) -> Text {
   winners.map(pair => pair_text(night, pair)).join(" and ")
 }
 
-fn verdict(night: Evening, fields: [Field], effect: Effect) -> Text {
-  winners = standings.winners(effect.fields)
-  if winners == standings.winners(fields) {
-    return line("By itself, it doesn't change the winners.")
+fn verdict(night: Evening, influence: Influence) -> Text {
+  not_alone = "By itself, it doesn't change the winners."
+  match influence {
+    :decides([], winners) => "The winners would change to {winners_text(night, winners)}."
+    :decides(after, winners) => {
+      lines = after.map(correction => "line {correction.line}").join(" and ")
+      "{not_alone} With {lines} corrected first, it changes them to {winners_text(night, winners)}."
+    }
+    :cannot_decide => "It can't change the winners, whichever other corrections here are made."
+    :unknown(0) => "{not_alone} There are too many queries to try them together."
+    :unknown(others) =>
+      "{not_alone} Nor does it with up to {others} of the others. More at once weren't tried."
   }
-
-  line("The winners would change to {winners_text(night, winners)}.")
 }

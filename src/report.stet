@@ -6,7 +6,7 @@ import unicode
 import ./evening { Evening, Outcome, PairIndex, Score, Side }
 import ./queries { Query }
 import ./standings { Card, Field, Standing }
-import ./what_if { Effect }
+import ./what_if { Effect, Influence }
 
 pub fn standings_page(night: Evening, top: Int, fields: [Field], queried: [Query]) -> Text {
   var paragraphs: List<Text> = [heading(night, top)]

@@ -4,17 +4,92 @@ import ./queries { Query }
 import ./scoring { Scoring }
 import ./standings { Field }
 
+// Each correction doubles the number of combinations. This is enough for all those of 10.
+const max_combinations = 1024
+
 pub data Correction { line: Size, score: Score }
 
-// What one correction would do, with every other score left as it was entered.
-pub data Effect { correction: Correction, fields: List<Field> }
+// Whether a correction could change the winners.
+pub type Influence =
+  | decides(after: List<Correction>, winners: List<PairIndex>)  // once these others are made
+  | cannot_decide
+  | unknown(others_tried: Size)  // it doesn't with up to this many others, and more weren't tried
 
-pub fn effects(night: Evening, scoring: Scoring, queried: [Query]) -> List<Effect> {
+// `fields` has the standings with this correction alone.
+pub data Effect { correction: Correction, fields: List<Field>, influence: Influence }
+
+pub fn effects(
+  night: Evening,
+  scoring: Scoring,
+  queried: [Query],
+  limit: Size = max_combinations,
+) -> List<Effect> {
   corrections = queried.filter_map(query => correction_for(query))
-  corrections.map(correction => Effect {
-    correction,
-    fields: rank_with(night, scoring, [correction]),
+  tried = combinations(corrections.size, limit)
+  largest = tried[tried.size - 1].size
+
+  var winners = Map<Combination, List<PairIndex>>()
+  for combination in tried {
+    winners[combination] =
+      standings.winners(rank_with(night, scoring, pick(corrections, combination)))
+  }
+
+  List.filled_by(corrections.size, index => {
+    otherwise: Influence = if largest == corrections.size {
+      :cannot_decide
+    } else {
+      :unknown(largest - 1)
+    }
+
+    Effect {
+      correction: corrections[index],
+      fields: rank_with(night, scoring, [corrections[index]]),
+      influence: first_decided(index, corrections, winners) else otherwise,
+    }
   })
+}
+
+// Positions in the list of corrections, in rising order.
+type Combination = List<Size>
+
+fn pick(corrections: [Correction], combination: [Size]) -> List<Correction> {
+  combination.map(index => corrections[index])
+}
+
+// Returns every combination of 0 or 1 of `count` things, then of 2, and so on until the next size
+// would take their number over `limit`.
+fn combinations(count: Size, limit: Size) -> List<Combination> {
+  var all: List<Combination> = [[]], latest: List<Combination> = [[]]
+  for size in 1..=count {
+    of_this_size = latest.size * (count - size + 1) / size
+    if size > 1 and all.size + of_this_size > limit { break }
+
+    var larger = List<Combination>()
+    for smaller in latest {
+      start = if smaller.last() is some(last) { last + 1 } else { 0 }
+      for next in start..count { larger.push(smaller + [next]) }
+    }
+
+    all.extend(larger)
+    latest = larger
+  }
+
+  all
+}
+
+// Looks for the smallest combination whose winners are different without the correction at `index`.
+fn first_decided(
+  index: Size,
+  corrections: [Correction],
+  winners: Map<Combination, List<PairIndex>>,
+) -> Influence? {
+  for combination, with_it in winners {
+    others = combination.filter(other => other != index)
+    without_it = winners.get(others) else panic("every smaller combination was tried")
+    if with_it != without_it { return :decides(pick(corrections, others), with_it) }
+  }
+
+  none
 }
 
 fn correction_for(query: Query) -> Correction? {

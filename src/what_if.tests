@@ -1,0 +1,38 @@
+import ./helpers { evening_of }
+
+fn influences(lines: Str, limit: Size = max_combinations) -> List<Influence> {
+  night = evening_of(4, lines)
+  effects(night, Scoring(night), queries.find(night), limit).map(effect => effect.influence)
+}
+
+// Pairs 1 and 4 win all three boards. The disputes at lines 7 and 10 would each turn one round.
+const close = "board 1; 1 2 420; 3 4 400 disputed 430;"
+  + "board 8; 1 2 420; 3 4 400 disputed 460;"
+  + "board 11; 1 2 420 disputed 450; 3 4 400"
+
+test "two corrections can change the winners though neither does alone" {
+  expect influences(close) == [
+    :decides([Correction { line: 10, score: 460 }], [1, 2]),
+    :decides([Correction { line: 7, score: 430 }], [1, 2]),
+    :cannot_decide,
+  ]
+}
+
+test "a correction that would undo another's change matters too" {
+  expect influences("board 1; 1 2 420 disputed 450; 3 4 400 disputed 430")
+    == [:decides([Correction { line: 7, score: 430 }], [0, 3]), :decides([], [1, 2])]
+}
+
+test "a search that's cut short never says that a correction can't matter" {
+  expect influences(close, limit: 7)[2] == :unknown(1)
+  expect influences(close, limit: each(0, 6)) == [:unknown(0), :unknown(0), :unknown(0)]
+}
+
+test "a score with no likely correction has no effect to show" {
+  expect influences("board 1; 1 2 420; 3 4 10") == []
+}
+
+test "every combination of 10 is tried" {
+  expect Set.of(combinations(10, max_combinations)).size == 1024
+  expect combinations(20, max_combinations).size == 1 + 20 + 190
+}
