@@ -96,10 +96,11 @@ fn correction_for(query: Query) -> Correction? {
   Correction { line: query.entry.line, score: try query.proposed() }
 }
 
-fn rank_with(take night: Evening, scoring: Scoring, corrections: [Correction]) -> List<Field> {
-  for edit board in night.boards {
+fn rank_with(night: Evening, scoring: Scoring, corrections: [Correction]) -> List<Field> {
+  var corrected = night
+  for edit board in corrected.boards {
     for correction in corrections { board.correct(correction.line, correction.score) }
   }
 
-  standings.rank(night, scoring)
+  standings.rank(corrected, scoring)
 }
