@@ -161,3 +161,19 @@ test "a missing file" with scenarios {
     expect run_command("standings x") == refusal(2, "\"x\": no such file or folder")
   })
 }
+
+test "a damaged file is scored or refused, and never crashes" (position: u16, new_byte: u8?)
+    with scenarios {
+  whole = "{pairs}winners 1;scale (points+1)*expected/played-1;{doubtful}board 2;1 3 60% 40%;2 4 pass;5 6 -620 confirmed"
+  var input = whole.replace(";", "\n").into_bytes()
+  index = Int(position) % input.size
+  if new_byte is some(byte) { input[index] = byte } else { input.truncate(index) }
+  with_evening("", () => {
+    write_file("night", input)
+    for command in ["standings", "cards", "queries"] {
+      outcome = run_command("{command} night")
+      refusal_code = if input.utf8() is none { 2 } else { 1 }
+      expect outcome.exit_code == if outcome.stdout.is_empty() { refusal_code } else { 0 }
+    }
+  })
+}
