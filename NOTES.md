@@ -13,3 +13,17 @@
 5. A suspicious result counts as it was entered until the director changes it.
 6. No pair is scored twice on one board, or against itself.
 7. What a query says a correction would change is what happens when the director makes it.
+
+## Other rules
+- Reading stops at the first mistake, and nothing is scored. A pair has to be listed above its results, and a board can be given only once.
+- A pair's label needs a digit, and its letters' case is ignored. A `#` in a title or a pair's names isn't a comment.
+- A score must be a multiple of 10 from -7600 to 7600. An award is 0% to 100% with at most two decimal places, and a table's two needn't add up to 100%.
+- With two winners, a pair must sit the same way all evening. Pairings aren't otherwise compared with any movement, so a forgotten result looks like a sit-out.
+- At least one board needs entries from two tables. `scale` is needed only if some board has two or more scores but fewer than expected.
+- A board's only score gets half the top for each side, whatever the formula.
+- A formula has to be fair for every number of points that a short board could give, and not only for those that came up.
+- Printed points and percentages round halves to even. Where that hides a lead, the standings give the exact percentages too.
+- Vulnerability follows the standard 16-board cycle.
+- Two scores are alike if they're for the same side and at most 30 apart. A score fits better reversed if there are at least two others, all for the other side, and one is like its reverse. Otherwise those like its reverse must be at least two, a third of the others, and three times as many as are like the score itself.
+- The correction for a wrong side reverses the score, and doesn't swap the pairs. It's never proposed if that score is impossible.
+- A disputed score gets just the director's alternative as its correction. A score that's impossible for both sides gets none.
