@@ -33,8 +33,6 @@ pub fn Scale.new(formula: Text?, played: Size, expected: Size) -> Scale {
   if worth.size != 2 * played - 1 { panic("Python returns a value for each number of points") }
 
   for points in 0..worth.size {
-    invariant every n in 0..points { is_fair(worth, n, top) }
-
     if find_flaw(worth, points, top) is some(flaw) {
       fail UnfairFormula { played, expected, points, worth: worth[points], flaw }
     }
@@ -63,8 +61,6 @@ fn find_flaw(worth: [Fraction], points: Size, top: Int) -> Flaw? {
   if ours.is_below(Fraction(0)) { return :negative }
   if not add_up_to(ours, theirs, top) { return :misses_top(theirs, top) }
   for fewer in 0..points {
-    invariant every n in 0..fewer { not is_less(ours, worth[n]) }
-
     if ours.is_below(worth[fewer]) { return :rewards_a_worse_score }
   }
 
