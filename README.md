@@ -58,6 +58,6 @@ Each query shows the percentages and places that its correction would change, an
 - A scorecard has just the boards where that pair has an entry, and is out of one top for each. So sitting out isn't a zero.
 - Given the percentages, the smallest lead earns a better place, and only an exact tie shares one.
 
-The program can't write any file, and the build lets only the module that tries out corrections change a score, which it does in a copy.
+The program can't write any file, and only the module that tries out corrections, on a copy, may call the function that changes a score.
 
 The rest is only tested: reading the file, Python's sums and percentages, crediting each pair with its own side's points, splitting the pairs for two winners, finding queries, what corrections would change, and printing. Generated evenings are compared with a plain model.

@@ -13,7 +13,8 @@ fn card_of(pair: PairIndex, entries: [ScoredEntry], top: Int) -> Card? {
   // all if it has none.
   claim (result is none) == not entries.any(scored => scored.entry.seats(pair))
   claim if result is some(card) {
-    card.boards == entries.filter(scored => scored.entry.seats(pair))
+    card.pair == pair
+      and card.boards == entries.filter(scored => scored.entry.seats(pair))
       and card.available == top * card.boards.size
   }
 
