@@ -28,15 +28,35 @@ type Deal = List<Table> where it.size <= 4
 type FullerDeal = List<Table> where 2 <= it.size <= 4
 type MoreDeals = List<Deal> where it.size <= 4
 
+table Formula  | text: Str {
+  neuberg      | "neuberg"
+  proportional | "proportional"
+  clubs_own    | "expected - 1 + -0.9 * (played - 1 - points)"
+}
+
+data Club { formula: Formula, has_two_winners: Bool }
 data Row { board: Int, north_south: Int, east_west: Int, happening: Happening }
 
-fn seat(deals: [Deal]) -> List<Row> {
+// With two winners, North-South are the pairs with an even index.
+fn Club.field_of(self, pair: Int) -> Int {
+  if @has_two_winners { pair % 2 } else { 0 }
+}
+
+// Takes the chosen one of the free pairs that may sit in this direction, which is 0 or 1.
+fn take_seat(club: Club, edit free: List<Int>, direction: Int, chosen: Seat) -> Int {
+  allowed = free.filter(pair => club.field_of(pair) == club.field_of(direction))
+  seated = allowed[chosen % allowed.size]
+  free.retain(pair => pair != seated)
+  seated
+}
+
+fn seat(club: Club, deals: [Deal]) -> List<Row> {
   var rows = List<Row>()
   for board, deal in deals {
     var free: List<Int> = List.filled_by(pair_count, pair => pair)
     for chosen in deal {
-      north_south = free.remove(chosen.first % free.size)
-      east_west = free.remove(chosen.second % free.size)
+      north_south = take_seat(club, edit free, 0, chosen.first)
+      east_west = take_seat(club, edit free, 1, chosen.second)
       rows.push(Row { board, north_south, east_west, happening: chosen.happening })
     }
   }
@@ -44,8 +64,11 @@ fn seat(deals: [Deal]) -> List<Row> {
   rows
 }
 
-fn file_lines(rows: [Row]) -> List<Text> {
-  var lines: List<Text> = ["scale neuberg"]
+fn file_lines(club: Club, rows: [Row]) -> List<Text> {
+  var lines: List<Text> = [
+    "scale {club.formula.text}",
+    if club.has_two_winners { "winners 2" } else { "winners 1" },
+  ]
   for at, row in rows {
     if at == 0 or rows[at - 1].board != row.board { lines.push("board {row.board + 1}") }
     lines.push(
@@ -67,8 +90,20 @@ fn score_in(row: Row) -> Int? {
   }
 }
 
+// A score gets half the top, and its `lead`: a point for each score that it beats, less one for
+// each that beats it. A formula only says how much that lead is worth on a short board.
+fn scaled_lead(formula: Formula, lead: Int, scores: Int, tables: Int) -> Int {
+  if scores == tables or scores == 1 { return lead }
+
+  match formula {
+    :neuberg => lead * tables / scores
+    :proportional => lead * (tables - 1) / (scores - 1)
+    :clubs_own => lead * 9 / 10
+  }
+}
+
 // Returns the parts that a pair earned, and those that it could have.
-fn model_total(rows: [Row], pair: Int) -> (Int, Int) {
+fn model_total(club: Club, rows: [Row], pair: Int) -> (Int, Int) {
   tables = rows.map(row => rows.count(other => other.board == row.board)).max()
     else panic("there are rows")
   top = 2 * (tables - 1) * parts
@@ -83,39 +118,42 @@ fn model_total(rows: [Row], pair: Int) -> (Int, Int) {
     ours = score_in(row) else continue
     room = rows.filter(other => other.board == row.board).filter_map(other => score_in(other))
 
-    // Neuberg's idea is to count each score, our own included, as if it came up more often.
-    earned += room.sum(other => 1 + (sign * (ours - other)).sign()) * parts * tables / room.size
-      - parts
+    lead = room.sum(other => (sign * (ours - other)).sign()) * parts
+    earned += top / 2 + scaled_lead(club.formula, lead, room.size, tables)
   }
 
   (earned, available)
 }
 
-data Placing { pair: Int, place: Int, percent: Fraction }
+data Placing { field: Int, pair: Int, place: Int, percent: Fraction }
 
-fn model_placings(rows: [Row]) -> List<Placing> {
-  totals = List.filled_by(pair_count, pair => model_total(rows, pair))
+fn model_placings(club: Club, rows: [Row]) -> List<Placing> {
+  totals = List.filled_by(pair_count, pair => model_total(club, rows, pair))
   var found = List<Placing>()
   for pair, (earned, available) in totals {
     if available == 0 { continue }
-    ahead = totals.count(other => other.0 * available > earned * other.1)
+
+    field = club.field_of(pair)
+    var place = 1
+    for rival, (theirs, out_of) in totals {
+      if club.field_of(rival) == field and theirs * available > earned * out_of { place += 1 }
+    }
+
     common = (100 * earned).gcd(available)
-    found.push(Placing {
-      pair,
-      place: ahead + 1,
-      percent: Fraction(100 * earned / common, available / common),
-    })
+    percent = Fraction(100 * earned / common, available / common)
+    found.push(Placing { field, pair, place, percent })
   }
 
-  found.sorted_by(placing => placing.place)
+  found.sorted_by(placing => (placing.field, placing.place))
 }
 
 fn placings(fields: [Field]) -> List<Placing> {
-  fields[0].standings.map(each => Placing {
+  fields.flat_map(field => field.standings.map(each => Placing {
+    field: if field.side == :east_west { 1 } else { 0 },
     pair: each.card.pair,
     place: each.place,
     percent: each.card.total.percent,
-  })
+  }))
 }
 
 fn real_placings(lines: [Text]) -> List<Placing> {
@@ -123,13 +161,21 @@ fn real_placings(lines: [Text]) -> List<Placing> {
   placings(standings.rank(night, Scoring(night)))
 }
 
-test "the standings match the model's, whatever is queried" (first: FullerDeal, more: MoreDeals) {
-  rows = seat(more + [first])
-  expect real_placings(file_lines(rows)) == model_placings(rows)
+test "the standings match the model's, whatever is queried" (
+  club: Club,
+  first: FullerDeal,
+  more: MoreDeals,
+) {
+  rows = seat(club, more + [first])
+  expect real_placings(file_lines(club, rows)) == model_placings(club, rows)
 }
 
-test "a correction's effect is what editing the file does" (first: FullerDeal, second: Deal) {
-  lines = file_lines(seat([first, second]))
+test "a correction's effect is what editing the file does" (
+  club: Club,
+  first: FullerDeal,
+  second: Deal,
+) {
+  lines = file_lines(club, seat(club, [first, second]))
   night = evening_of(pair_count, lines.join(";"))
   for effect in what_if.effects(night, Scoring(night), queries.find(night)) {
     expect placings(effect.fields) == real_placings(edited(lines, [effect.correction]))
