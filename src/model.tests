@@ -4,7 +4,7 @@ import ./helpers { evening_of }
 import ./queries
 import ./scoring { Scoring }
 import ./standings { Field }
-import ./what_if
+import ./what_if { Correction }
 
 // Nine pairs fill at most four tables, so someone always sits out.
 const pair_count = 9
@@ -35,7 +35,14 @@ table Formula  | text: Str {
 }
 
 data Club { formula: Formula, has_two_winners: Bool }
-data Row { board: Int, north_south: Int, east_west: Int, happening: Happening }
+
+data Row {
+  board: Int,
+  north_south: Int,
+  east_west: Int,
+  happening: Happening,
+  corrected: Int? = none,
+}
 
 // With two winners, North-South are the pairs with an even index.
 fn Club.field_of(self, pair: Int) -> Int {
@@ -85,7 +92,7 @@ fn file_lines(club: Club, rows: [Row]) -> List<Text> {
 
 fn score_in(row: Row) -> Int? {
   match row.happening {
-    :scored(contract) | :disputed(contract) => contract.score
+    :scored(contract) | :disputed(contract) => row.corrected else contract.score
     :awarded(_, _) => none
   }
 }
@@ -186,7 +193,7 @@ test "a correction's effect is what editing the file does" (
   }
 }
 
-fn edited(lines: [Text], corrections: [what_if.Correction]) -> List<Text> {
+fn edited(lines: [Text], corrections: [Correction]) -> List<Text> {
   var changed: List<Text> = lines
   for correction in corrections {
     at = correction.line - pair_count - 1
@@ -199,4 +206,75 @@ fn edited(lines: [Text], corrections: [what_if.Correction]) -> List<Text> {
 
 fn winners_in(lines: [Text]) -> List<Int> {
   real_placings(lines).filter(placing => placing.place == 1).map(placing => placing.pair)
+}
+
+// A short evening with many disputes, so that corrections often matter only together.
+data Tussle { first: Seat, second: Seat, contract: Contract, is_disputed: Bool }
+type CloseDeal = [Tussle; 3]
+type CloseDeals = [CloseDeal; 3]
+
+fn close_rows(club: Club, deals: CloseDeals) -> List<Row> {
+  seat(club, deals.map(deal => deal.map(each => Table {
+    first: each.first,
+    second: each.second,
+    happening: if each.is_disputed { :disputed(each.contract) } else { :scored(each.contract) },
+  })))
+}
+
+// A set of corrections is a number, in which bit n is set if the nth correction is made.
+fn is_made(set: Int, index: Size) -> Bool { set / 2.pow(index) % 2 == 1 }
+
+// Returns the model's winners for each set of corrections.
+fn winners_by_set(club: Club, rows: [Row], corrections: [Correction]) -> List<List<Int>> {
+  lines = file_lines(club, rows)
+  List.filled_by(2.pow(corrections.size), set => {
+    var corrected: List<Row> = rows
+    for index, correction in corrections {
+      if not is_made(set, index) { continue }
+
+      // Each result above this one is a line that starts with a digit.
+      at = lines[..correction.line - pair_count - 1].count(line => line[0].is_digit())
+      corrected[at].corrected = correction.score
+    }
+
+    model_placings(club, corrected).filter(each => each.place == 1).map(each => each.pair)
+  })
+}
+
+test "each verdict holds for every combination of corrections" (
+  club: Club,
+  deals: CloseDeals,
+  cut_short: u8?,
+) {
+  rows = close_rows(club, deals)
+  night = evening_of(pair_count, file_lines(club, rows).join(";"))
+  queried = queries.find(night)
+  effects = if cut_short is some(limit) {
+    what_if.effects(night, Scoring(night), queried, limit)
+  } else {
+    what_if.effects(night, Scoring(night), queried)
+  }
+
+  corrections = effects.map(effect => effect.correction)
+  winners = winners_by_set(club, rows, corrections)
+  for index, effect in effects {
+    bit = 2.pow(index)
+    deciding = List
+      .filled_by(winners.size, set => Int(set))
+      .filter(set => not is_made(set, index) and winners[set] != winners[set + bit])
+    fewest_others = deciding.map(set => Int(u64(set).count_ones())).min()
+
+    match effect.influence {
+      :cannot_decide => expect deciding == []
+      :decides(after, then) => {
+        set = after.sum(other => 2.pow(corrections.find(other) else panic("it's a correction")))
+        expect deciding.has(set) and after.size == fewest_others
+        expect winners[set + bit] == then.map(pair => Int(pair))
+      }
+      :unknown(others_tried) => {
+        expect cut_short is some(limit) and limit < winners.size
+        expect deciding.all(set => u64(set).count_ones() > others_tried)
+      }
+    }
+  }
 }
