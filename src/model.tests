@@ -2,6 +2,7 @@
 import ./fraction { Fraction }
 import ./helpers { evening_of }
 import ./queries
+import ./report
 import ./scoring { Scoring }
 import ./standings { Field }
 import ./what_if { Correction }
@@ -109,27 +110,29 @@ fn scaled_lead(formula: Formula, lead: Int, scores: Int, tables: Int) -> Int {
   }
 }
 
-// Returns the parts that a pair earned, and those that it could have.
-fn model_total(club: Club, rows: [Row], pair: Int) -> (Int, Int) {
-  tables = rows.map(row => rows.count(other => other.board == row.board)).max()
-    else panic("there are rows")
-  top = 2 * (tables - 1) * parts
-  var earned = 0, available = 0
-  for row in rows.filter(each => each.north_south == pair or each.east_west == pair) {
-    sign = if row.north_south == pair { 1 } else { -1 }
-    available += top
-    if row.happening is :awarded(first, second) {
-      earned += top * (if sign == 1 { first } else { second }) / 100
-    }
+fn most_tables(rows: [Row]) -> Int {
+  rows.map(row => rows.count(other => other.board == row.board)).max() else panic("there are rows")
+}
 
-    ours = score_in(row) else continue
-    room = rows.filter(other => other.board == row.board).filter_map(other => score_in(other))
+fn model_top(rows: [Row]) -> Int { 2 * (most_tables(rows) - 1) * parts }
 
-    lead = room.sum(other => (sign * (ours - other)).sign()) * parts
-    earned += top / 2 + scaled_lead(club.formula, lead, room.size, tables)
+// Returns the parts that one of the pairs in `row` earned there.
+fn model_points(club: Club, rows: [Row], row: Row, pair: Int) -> Int {
+  sign = if row.north_south == pair { 1 } else { -1 }
+  if row.happening is :awarded(first, second) {
+    return model_top(rows) * (if sign == 1 { first } else { second }) / 100
   }
 
-  (earned, available)
+  ours = score_in(row) else panic("it isn't an award")
+  room = rows.filter(other => other.board == row.board).filter_map(other => score_in(other))
+  lead = room.sum(other => (sign * (ours - other)).sign()) * parts
+  model_top(rows) / 2 + scaled_lead(club.formula, lead, room.size, most_tables(rows))
+}
+
+// Returns the parts that a pair earned, and those that it could have.
+fn model_total(club: Club, rows: [Row], pair: Int) -> (Int, Int) {
+  own = rows.filter(row => row.north_south == pair or row.east_west == pair)
+  (own.sum(row => model_points(club, rows, row, pair)), own.size * model_top(rows))
 }
 
 data Placing { field: Int, pair: Int, place: Int, percent: Fraction }
@@ -224,20 +227,29 @@ fn close_rows(club: Club, deals: CloseDeals) -> List<Row> {
 // A set of corrections is a number, in which bit n is set if the nth correction is made.
 fn is_made(set: Int, index: Size) -> Bool { set / 2.pow(index) % 2 == 1 }
 
+fn corrected_rows(club: Club, rows: [Row], corrections: [Correction]) -> List<Row> {
+  lines = file_lines(club, rows)
+  var corrected: List<Row> = rows
+  for correction in corrections {
+    // Each result above this one is a line that starts with a digit.
+    at = lines[..correction.line - pair_count - 1].count(line => line[0].is_digit())
+    corrected[at].corrected = correction.score
+  }
+
+  corrected
+}
+
 // Returns the model's winners for each set of corrections.
 fn winners_by_set(club: Club, rows: [Row], corrections: [Correction]) -> List<List<Int>> {
-  lines = file_lines(club, rows)
   List.filled_by(2.pow(corrections.size), set => {
-    var corrected: List<Row> = rows
+    var made = List<Correction>()
     for index, correction in corrections {
-      if not is_made(set, index) { continue }
-
-      // Each result above this one is a line that starts with a digit.
-      at = lines[..correction.line - pair_count - 1].count(line => line[0].is_digit())
-      corrected[at].corrected = correction.score
+      if is_made(set, index) { made.push(correction) }
     }
 
-    model_placings(club, corrected).filter(each => each.place == 1).map(each => each.pair)
+    model_placings(club, corrected_rows(club, rows, made))
+      .filter(each => each.place == 1)
+      .map(each => each.pair)
   })
 }
 
@@ -277,4 +289,104 @@ test "each verdict holds for every combination of corrections" (
       }
     }
   }
+}
+
+// Returns a quotient to two places, with halves rounded to even.
+fn two_places(numerator: Int, denominator: Int) -> Text {
+  hundredths = numerator.mul_div(100, denominator, :half_even) else panic("the numbers are small")
+  "{hundredths / 100}.{(hundredths % 100).zero_pad(2)}"
+}
+
+fn model_place(placing: Placing, all: [Placing]) -> Text {
+  level = all.count(other => other.field == placing.field and other.place == placing.place)
+  "{placing.place}" + if level > 1 { "=" } else { "" }
+}
+
+fn model_percent(club: Club, rows: [Row], pair: Int) -> Text {
+  (earned, available) = model_total(club, rows, pair)
+  two_places(100 * earned, available)
+}
+
+// Returns the rows of a page's tables, with one space between words and without any note at the
+// end.
+fn table_rows(page: Str) -> List<Text> {
+  page.lines()
+    .map(line => line.cut_text("exactly").0.trim_suffix("queried").words().list().join(" "))
+    .filter(line => line.contains(" Pair ") and line[0].is_digit())
+}
+
+test "the printed standings and scorecards are the model's" (
+  club: Club,
+  first: FullerDeal,
+  more: MoreDeals,
+) {
+  rows = seat(club, more + [first])
+  night = evening_of(pair_count, file_lines(club, rows).join(";"))
+  scoring = Scoring(night)
+  fields = standings.rank(night, scoring)
+  queried = queries.find(night)
+
+  all = model_placings(club, rows)
+  var standings_rows = List<Text>()
+  for placing in all {
+    pair = placing.pair
+    own = rows.filter(row => row.north_south == pair or row.east_west == pair)
+    (earned, available) = model_total(club, rows, pair)
+    place = model_place(placing, all)
+    percent = model_percent(club, rows, pair)
+    standings_rows.push(
+      "{place} {pair + 1} Pair {pair + 1} {own.size} {two_places(earned, parts)} {available / parts} {percent}"
+    )
+
+    card = report.cards_page(night, fields, queried, [pair])
+    expect table_rows(card) == own.map(row => card_row(club, rows, row, pair))
+    expect card.contains(" out of {available / parts}, or {percent}%\n")
+    expect card.contains("Place: {place} of {all.count(other => other.field == placing.field)}")
+  }
+
+  expect table_rows(report.standings_page(night, scoring.top, fields, queried)) == standings_rows
+}
+
+fn card_row(club: Club, rows: [Row], row: Row, pair: Int) -> Text {
+  sign = if row.north_south == pair { 1 } else { -1 }
+  opponents = row.north_south + row.east_west - pair + 1
+  outcome: Text = match row.happening {
+    :awarded(first, second) => "{if sign == 1 { first } else { second }}%"
+    :scored(:passed) | :disputed(:passed) => "pass"
+    :scored(contract) | :disputed(contract) =>
+      "{if sign * contract.score > 0 { "+" } else { "-" }}{contract.score.abs()}"
+  }
+
+  seats = "{if sign == 1 { "N-S" } else { "E-W" }} Pair {opponents} (pair {opponents})"
+  "{row.board + 1} {seats} {outcome} {two_places(model_points(club, rows, row, pair), parts)}"
+}
+
+test "a query lists just the pairs that its correction would move" (
+  club: Club,
+  first: FullerDeal,
+  second: Deal,
+) {
+  rows = seat(club, [first, second])
+  night = evening_of(pair_count, file_lines(club, rows).join(";"))
+  scoring = Scoring(night)
+  queried = queries.find(night)
+  effects = what_if.effects(night, scoring, queried)
+  before = model_placings(club, rows)
+
+  var moves = List<Text>()
+  for effect in effects {
+    corrected = corrected_rows(club, rows, [effect.correction])
+    after = model_placings(club, corrected)
+    for now in before {
+      then = after.first_where(each => each.pair == now.pair) else panic("it still has its boards")
+      places = [model_place(now, before), model_place(then, after)]
+      percents = [model_percent(club, rows, now.pair), model_percent(club, corrected, now.pair)]
+      if now.percent != then.percent or places[0] != places[1] {
+        moves.push("{now.pair + 1} Pair {now.pair + 1} {percents.join(" ")} {places.join(" ")}")
+      }
+    }
+  }
+
+  page = report.queries_page(night, standings.rank(night, scoring), queried, effects)
+  expect table_rows(page) == moves
 }
