@@ -9,6 +9,7 @@ test "scores from the printed table" {
   expect made(7, :no_trump, :redoubled, 0, true) == 2980
   expect [1, 2, 3, 4, 5].map(down => penalty(down, :doubled, false)) == [100, 300, 500, 800, 1100]
   expect [1, 2, 3].map(down => penalty(down, :doubled, true)) == [200, 500, 800]
+  expect penalty(3, :undoubled, false) == 150 and penalty(3, :undoubled, true) == 300
   expect penalty(13, :redoubled, true) == evening.max_score
 }
 

@@ -65,6 +65,7 @@ test "two winners get a table each" with scenarios {
       3      2     Bob         1    0.00       4     0.00
 
       """
+    expect run_command("cards night 4").stdout.ends_with("Place: 1= of 3 East-West\n")
   })
 }
 
@@ -135,18 +136,44 @@ test "a queried score counts as it was entered" with scenarios {
   })
 }
 
+test "a score that can't be made, with and without a correction" with scenarios {
+  with_evening(
+    "board 2;1 2 -620;3 4 10;5 6 10 confirmed;board 3;1 2 620;3 4 -50;5 6 50% 50%;scale neuberg",
+    () => {
+      printed = run_command("queries night").stdout
+      expect printed.contains("only North-South can score 620.\nIf it were +620:\n")
+      expect printed.contains("only East-West can score 620.\nIf it were -620:\n")
+      expect printed.contains(
+        "(pair 4)\nNeither side can score that at this vulnerability, so there's no correction to try.\n\n"
+      )
+    },
+  )
+}
+
+test "a correction that changes nothing" with scenarios {
+  with_evening("board 1;1 2 420 disputed 450;3 4 400", () => {
+    expect run_command("queries night").stdout.ends_with("""
+      If it were +450, nobody's points would change.
+      It can't change the winners, whichever other corrections here are made.
+
+      """)
+  })
+}
+
 test "an evening with nothing to query" with scenarios {
   with_evening("board 1;1 2 420;3 4 450", () => {
     expect run_command("queries night") == CommandResult { stdout: "No scores are queried.\n" }
   })
 }
 
-table Wrong  | lines: Str         | message: Str {
-  pairing    | "1 5 90"           | "line 14: pair 1 already has a result on this board, at line 12"
-  no_scale   | ""                 | "a board has only 2 of 3 scores, so give the club's formula, as in: scale neuberg"
-  wrong_name | "scale top"        | "the scale can use points, played and expected, but not top"
-  zero       | "scale 1 / points" | "the scale divides by zero"
-  unfair     | "scale points"     | "the scale is unfair: with points = 0, played = 2 and expected = 3 it gives 0, and the opponents get 2, but the top is 4"
+table Wrong  | lines: Str             | message: Str {
+  pairing    | "1 5 90"               | "line 14: pair 1 already has a result on this board, at line 12"
+  no_scale   | ""                     | "a board has only 2 of 3 scores, so give the club's formula, as in: scale neuberg"
+  wrong_name | "scale top"            | "the scale can use points, played and expected, but not top"
+  zero       | "scale 1 / points"     | "the scale divides by zero"
+  unfair     | "scale points"         | "the scale is unfair: with points = 0, played = 2 and expected = 3 it gives 0, and the opponents get 2, but the top is 4"
+  negative   | "scale 3 * points - 1" | "the scale is unfair: with points = 0, played = 2 and expected = 3 it gives -1, which is below zero"
+  backward   | "scale 3 - points"     | "the scale is unfair: with points = 1, played = 2 and expected = 3 it gives 2, which is less than a worse score gets"
 }
 
 test "an evening with a mistake gets no standings" with scenarios {

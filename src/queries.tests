@@ -41,3 +41,30 @@ test "the director has the last word" {
   expect queried(1, "420, 420, -420 confirmed, 10 confirmed") == []
   expect queried(1, "420, 420 disputed 450") == [(420, :disputed(450))]
 }
+
+// Whether East-West's 420 is queried, when the other tables have these results.
+fn doubts_420(others: Str) -> Bool { queried(1, "-420, {others}").any(each => each.0 == -420) }
+
+test "scores are alike up to 30 apart" {
+  expect doubts_420("450, 170") and not doubts_420("460, 170")
+}
+
+test "if anyone else failed to score for North-South, it takes two scores like the reverse" {
+  other = each("-50", "pass")
+  expect doubts_420("420, 420, {other}") and not doubts_420("420, 170, {other}")
+}
+
+test "those like the reverse must be a third of the others" {
+  six = "420, 420, -50, -50, -50, -50"
+  expect doubts_420(six) and not doubts_420("{six}, -50")
+}
+
+test "those like the reverse must be three times those like the score" {
+  expect doubts_420("420, 420, 420, -450") and not doubts_420("420, 420, -450")
+  five = "420, 420, 420, 420, 420, -450, -450"
+  expect doubts_420("420, {five}") and not doubts_420(five)
+}
+
+test "an award is no evidence" {
+  expect doubts_420("420, 170, 50% 50%") and not doubts_420("420, 50% 50%")
+}

@@ -30,5 +30,12 @@ expect_text err 'line 1'
 expect_exit 2 "$PROGRAM" standings missing
 expect_text err 'no such file or folder'
 
+if [ -w /dev/full ]; then
+  expect_exit 3 sh -c '"$PROGRAM" standings night > /dev/full'
+  expect_text err 'the output is incomplete'
+fi
+
+expect_exit 2 "$PROGRAM" prizes night
+
 expect_exit 0 "$PROGRAM" --help
 expect_text out usage
