@@ -101,8 +101,15 @@ fn Board.check_is_new(self, pair: PairIndex) {
 
 // Replaces the score at `line`, if that's on this board. package.stet lets only what_if call this.
 pub fn Board.correct(edit self, line: Size, score: Score) {
-  if @entries.find_where(entry => entry.line == line) is some(at) {
-    @entries[at].outcome = :played(score)
+  // Nothing else changes: no other entry, and not who sat at this table.
+  claim @number == old @number and @entries.size == (old @entries).size
+  claim every at, before in old @entries {
+    @entries[at]
+      == if before.line == line { Entry { ..before, outcome: :played(score) } } else { before }
+  }
+
+  for edit entry in @entries {
+    if entry.line == line { entry.outcome = :played(score) }
   }
 }
 

@@ -18,3 +18,12 @@ test "a passed-out deal is a score, and an award isn't" {
   board.add(Entry { ..entry(2, 2, 3), outcome: :awarded(60, 40) })
   expect board.scores() == [0]
 }
+
+test "a correction replaces the score at its line, and no other" {
+  var board = Board(1)
+  board.add(entry(7, 0, 1))
+  board.add(entry(8, 2, 3))
+  board.correct(8, -420)
+  board.correct(9, 50)
+  expect board.entries == [entry(7, 0, 1), Entry { ..entry(8, 2, 3), outcome: :played(-420) }]
+}
