@@ -12,6 +12,10 @@ pub fn Fraction.new(numerator: Int, denominator: Int = 1) -> Fraction {
   Fraction { numerator: Integer.from_int(numerator), denominator: Integer.from_int(denominator) }
 }
 
+pub spec fn is_whole(a: Fraction, whole: Int) -> Bool {
+  a.numerator.value() == whole * a.denominator.value()
+}
+
 pub spec fn is_less(a: Fraction, b: Fraction) -> Bool {
   opaque
   a.numerator.value() * b.denominator.value() < b.numerator.value() * a.denominator.value()

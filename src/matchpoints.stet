@@ -1,9 +1,20 @@
 // Matchpoints before any scaling: 2 for each score that a pair beats, and 1 for each that it ties.
 import ./evening { Score, Side }
 
+// What one side is due, counted table by table. Its own table is among `scores`, and isn't a tie.
+pub spec fn due(side: Side, score: Score, scores: [Score]) -> Int {
+  scores.sum(other => due_against(side, score, other)) - 1
+}
+
+spec fn due_against(side: Side, score: Score, other: Score) -> Int {
+  lead = if side is :north_south { score - other } else { other - score }
+  if lead > 0 { 2 } else if lead == 0 { 1 } else { 0 }
+}
+
 // Returns what one side earns for `score`, which is one of the board's `scores`.
 pub fn earned(side: Side, score: Score, scores: [Score]) -> Int {
   require scores.has(score)
+  claim result == due(side, score, scores)
 
   beaten = match side {
     :north_south => scores.count(other => other < score)

@@ -2,7 +2,7 @@
 // Nothing is known about that formula or the Python that runs it, so all of its values are checked.
 import ./arithmetic { Arithmetic }
 import ./evening { Score, Side }
-import ./fraction { Fraction, add_up_to, is_less, sum_is }
+import ./fraction { Fraction, add_up_to, is_less, is_whole, sum_is }
 import ./matchpoints
 
 pub const neuberg = "(points + 1) * expected / played - 1"
@@ -12,6 +12,13 @@ pub const proportional = "points * (expected - 1) / (played - 1)"
 pub type Scale { pub readonly played: Size, pub readonly top: Int, worth: List<Fraction> }
   claim @worth.size == 2 * @played - 1
   claim every points in 0..@worth.size { is_fair(@worth, points, @top) }
+
+  // No formula touches a board that has all its scores.
+  claim if @top == 2 * (@played - 1) { is_unscaled(@worth) }
+
+spec fn is_unscaled(worth: [Fraction]) -> Bool {
+  every points in 0..worth.size { is_whole(worth[points], points) }
+}
 
 spec fn is_fair(worth: [Fraction], points: Int, top: Int) -> Bool {
   0 <= points < worth.size
@@ -67,10 +74,16 @@ fn find_flaw(worth: [Fraction], points: Size, top: Int) -> Flaw? {
   none
 }
 
+// Whether `points` is what this side's matchpoints for `score` become.
+pub spec fn Scale.gives(self, side: Side, score: Score, scores: [Score], points: Fraction) -> Bool {
+  @worth.get(matchpoints.due(side, score, scores)) == points
+}
+
 // Returns what one side earns for `score`, which is one of the board's `scores`.
 pub fn Scale.points(self, side: Side, score: Score, scores: [Score]) -> Fraction {
   require scores.size == @played, scores.has(score)
   claim result.numerator.value() >= 0
+  claim @gives(side, score, scores, result)
 
   @worth[matchpoints.earned(side, score, scores)]
 }

@@ -1,7 +1,8 @@
 // Gives each side of each table its points.
 import ./arithmetic { Arithmetic }
-import ./evening { Board, BoardNumber, Entry, Evening, PairIndex, Percent, Score }
-import ./fraction { Fraction, sum_is }
+import ./evening { Board, BoardNumber, Entry, Evening, Outcome, PairIndex, Percent, Score, Side }
+import ./fraction { Fraction, is_less, is_whole, sum_is }
+import ./matchpoints
 import ./scale { Scale }
 
 // How an evening's boards are scored. Changing a score leaves this as it is.
@@ -12,6 +13,12 @@ pub type Scoring { pub readonly top: Int, scales: Map<Size, Scale> }
 pub data NothingToCompare {}
 
 pub fn Scoring.new(night: Evening) -> Scoring {
+  // The fullest board sets the top.
+  claim if succeeds {
+    night.boards.all(board => 2 * (board.entries.size - 1) <= result.top)
+      and night.boards.any(board => 2 * (board.entries.size - 1) == result.top)
+  }
+
   // A mistyped formula is reported even on an evening that doesn't need it.
   if night.formula is some(formula) { _ = Arithmetic.apply_formula(formula, [], 0, 0) }
 
@@ -56,8 +63,74 @@ pub spec fn ScoredEntry.adds_up(self, top: Int) -> Bool {
   }
 }
 
+spec fn scores_on(board: Board) -> List<Score> {
+  board.entries.filter_map(entry => if entry.outcome is :played(score) {
+    some(score)
+  } else {
+    none
+  })
+}
+
+// Whether `points` is what this outcome on `board` earns for this side. The director's mark has no
+// say in it, so a disputed score counts as it was entered.
+spec fn Scoring.earns(self, board: Board, outcome: Outcome, side: Side, points: Fraction) -> Bool {
+  match outcome {
+    :awarded(first, second) =>
+      is_share(points, if side is :north_south { first } else { second }, @top)
+    :played(score) => @scales.get(scores_on(board).size) is some(board_scale)
+      and board_scale.gives(side, score, scores_on(board), points)
+  }
+}
+
+// Whether `scored` is an entry of `board`, and credits each pair with the points of its own side.
+pub spec fn Scoring.credits(self, board: Board, scored: ScoredEntry) -> Bool {
+  entry = scored.entry
+  scored.board == board.number
+    and board.entries.has(entry)
+    and @earns(board, entry.outcome, :north_south, scored.points_of(entry.north_south))
+    and @earns(board, entry.outcome, :east_west, scored.points_of(entry.east_west))
+}
+
+// Of two pairs that held the same cards, the one with the better score never has fewer points.
+pub proof fn better_score_never_earns_less(
+  scoring: Scoring,
+  board: Board,
+  a: ScoredEntry,
+  b: ScoredEntry,
+) {
+  require scoring.credits(board, a), scoring.credits(board, b)
+  claim if a.entry.outcome is :played(low) and b.entry.outcome is :played(high) and low <= high {
+    not is_less(b.points_of(b.entry.north_south), a.points_of(a.entry.north_south))
+      and not is_less(a.points_of(a.entry.east_west), b.points_of(b.entry.east_west))
+  }
+
+  if a.entry.outcome is :played(low) and b.entry.outcome is :played(high) and low < high {
+    if scoring.scales.get(scores_on(board).size) is some(board_scale) {
+      scale.better_never_earns_less(board_scale, low, high, scores_on(board))
+    }
+  }
+}
+
+// On a board that has all its scores, a pair gets 2 for each that it beats and 1 for each tie.
+pub proof fn full_board_is_unscaled(scoring: Scoring, board: Board, scored: ScoredEntry) {
+  require scoring.credits(board, scored), scoring.top == 2 * (scores_on(board).size - 1)
+  claim if scored.entry.outcome is :played(score) {
+    is_whole(
+      scored.points_of(scored.entry.north_south),
+      matchpoints.due(:north_south, score, scores_on(board)),
+    )
+      and is_whole(
+        scored.points_of(scored.entry.east_west),
+        matchpoints.due(:east_west, score, scores_on(board)),
+      )
+  }
+}
+
 pub fn Scoring.score(self, boards: [Board]) -> List<ScoredEntry> {
   claim every scored in result { scored.adds_up(@top) }
+  claim every scored in result {
+    any board in boards { @credits(board, scored) }
+  }
 
   // Every entry is scored once, just as it was entered.
   claim result.map(scored => scored.entry) == boards.flat_map(board => board.entries)
@@ -67,19 +140,22 @@ pub fn Scoring.score(self, boards: [Board]) -> List<ScoredEntry> {
 
 fn Scoring.score_board(self, board: Board) -> List<ScoredEntry> {
   claim every scored in result { scored.adds_up(@top) }
+  claim every scored in result { @credits(board, scored) }
   claim result.map(scored => scored.entry) == board.entries
 
   scores = board.scores()
-  board.entries.map(entry => @score_entry(board.number, entry, scores))
+  board.entries.map(entry => @score_entry(board, entry, scores))
 }
 
-fn Scoring.score_entry(self, board: BoardNumber, entry: Entry, scores: [Score]) -> ScoredEntry {
+fn Scoring.score_entry(self, board: Board, entry: Entry, scores: [Score]) -> ScoredEntry {
   require if entry.outcome is :played(score) { scores.has(score) }
+  proved require board.entries.has(entry), scores == scores_on(board)
   claim result.adds_up(@top) and result.entry == entry
+  claim @credits(board, result)
 
   match entry.outcome {
     :awarded(first, second) => ScoredEntry {
-      board,
+      board: board.number,
       entry,
       north_south: @share(first),
       east_west: @share(second),
@@ -88,7 +164,7 @@ fn Scoring.score_entry(self, board: BoardNumber, entry: Entry, scores: [Score]) 
       board_scale = @scales.get(scores.size) else panic("the board is one of this evening's")
       proof scale.sides_share_the_top(board_scale, score, scores)
       ScoredEntry {
-        board,
+        board: board.number,
         entry,
         north_south: board_scale.points(:north_south, score, scores),
         east_west: board_scale.points(:east_west, score, scores),
