@@ -1,4 +1,4 @@
-// An exact number. Python does the sums, and this module compares and prints them.
+// An exact number. Python does the sums, and this module checks, compares and prints them.
 import big { Integer }
 
 // The parts are big because a total's denominator can be the common multiple of every board's.
@@ -42,6 +42,83 @@ pub fn add_up_to(a: Fraction, b: Fraction, total: Int) -> Bool {
 
   numerator = a.numerator.mul(b.denominator).add(b.numerator.mul(a.denominator))
   numerator.compare(a.denominator.mul(b.denominator).mul_int(total)) == 0
+}
+
+spec data Ratio { numerator: Int, denominator: Int }
+
+// The sum as it's taught at school, with nothing canceled.
+spec fn exact_sum(terms: [Fraction]) -> Ratio {
+  claim result.denominator > 0
+
+  last = terms.last() else return Ratio { numerator: 0, denominator: 1 }
+  rest = exact_sum(terms[..terms.size - 1])
+  Ratio {
+    numerator: rest.numerator * last.denominator.value()
+      + last.numerator.value() * rest.denominator,
+    denominator: rest.denominator * last.denominator.value(),
+  }
+}
+
+pub spec fn is_total(total: Fraction, terms: [Fraction]) -> Bool {
+  opaque
+  total.numerator.value() * exact_sum(terms).denominator
+    == exact_sum(terms).numerator * total.denominator.value()
+}
+
+pub fn Fraction.is_total_of(self, terms: [Fraction]) -> Bool {
+  claim result == is_total(self, terms)
+
+  var numerator = Integer.from_int(0), denominator = Integer.from_int(1)
+  for at, term in terms {
+    invariant numerator.value() == exact_sum(terms[..at]).numerator
+    invariant denominator.value() == exact_sum(terms[..at]).denominator
+
+    numerator = numerator.mul(term.denominator).add(term.numerator.mul(denominator))
+    denominator = denominator.mul(term.denominator)
+  }
+
+  @numerator.mul(denominator).compare(numerator.mul(@denominator)) == 0
+}
+
+// A check on `exact_sum` itself. If the terms are whole numbers of thirds, or of any other part,
+// their total is the plain sum of those numbers.
+pub proof fn total_counts_parts(total: Fraction, terms: [Fraction], counts: [Int], parts: Int) {
+  require is_total(total, terms), counts.size == terms.size
+  require every at, term in terms {
+    term.numerator.value() * parts == counts[at] * term.denominator.value()
+  }
+
+  claim total.numerator.value() * parts == counts.sum() * total.denominator.value()
+
+  sum_counts_parts(terms, counts, parts)
+}
+
+proof fn sum_counts_parts(terms: [Fraction], counts: [Int], parts: Int) {
+  require counts.size == terms.size
+  require every at, term in terms {
+    term.numerator.value() * parts == counts[at] * term.denominator.value()
+  }
+
+  claim exact_sum(terms).numerator * parts == counts.sum() * exact_sum(terms).denominator
+
+  if terms.size > 0 {
+    sum_counts_parts(terms[..terms.size - 1], counts[..terms.size - 1], parts)
+  }
+}
+
+pub spec fn is_percentage(percent: Fraction, part: Fraction, whole: Int) -> Bool {
+  opaque
+  percent.numerator.value() * part.denominator.value() * whole
+    == part.numerator.value() * percent.denominator.value() * 100
+}
+
+pub fn Fraction.is_percentage_of(self, part: Fraction, whole: Int) -> Bool {
+  claim result == is_percentage(self, part, whole)
+
+  @numerator.mul(part.denominator)
+      .mul_int(whole)
+      .compare(part.numerator.mul(@denominator).mul_int(100))
+    == 0
 }
 
 // Returns the number to two places. Halves round to even, so that two sides' printed points still

@@ -11,3 +11,12 @@ test "numbers that are too close for a float are told apart" {
   expect not Fraction(n - 1, n).is_below(Fraction(n - 2, n - 1))
   expect not Fraction(1, 2).is_below(Fraction(2, 4))
 }
+
+test "only the exact total and percentage pass" {
+  terms = [Fraction(1, 3), Fraction(5, 2), Fraction(0), Fraction(7, 6)]
+  expect Fraction(4).is_total_of(terms) and Fraction(8, 2).is_total_of(terms)
+  expect not Fraction(3_999_999, 1_000_000).is_total_of(terms)
+    and not Fraction(4).is_total_of(terms[1..])
+  expect Fraction(200, 3).is_percentage_of(Fraction(4), 6)
+  expect not Fraction(6667, 100).is_percentage_of(Fraction(4), 6)
+}

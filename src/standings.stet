@@ -1,14 +1,50 @@
 // Each pair's scorecard, and its place.
 import ./arithmetic { Arithmetic, Total }
 import ./evening { Evening, PairIndex, Side }
-import ./fraction { Fraction, is_less }
+import ./fraction { Fraction, is_less, is_percentage, is_total }
 import ./scoring { ScoredEntry, Scoring }
 
-pub data Card { pair: PairIndex, boards: List<ScoredEntry>, available: Int, total: Total }
+pub type Card {
+  pub readonly pair: PairIndex,
+  pub readonly boards: List<ScoredEntry>,
+  pub readonly available: Int,
+  pub readonly total: Total,
+}
+  claim @boards.size > 0
+    and @available > 0
+    and every scored in @boards { scored.entry.seats(@pair) }
+
+  // The total is exactly the sum of the pair's own points, and the percentage is exactly that over
+  // what was available.
+  claim is_total(@total.points, own_points(@pair, @boards))
+  claim is_percentage(@total.percent, @total.points, @available)
+
+spec fn own_points(pair: PairIndex, boards: [ScoredEntry]) -> List<Fraction> {
+  boards.map(scored => if scored.entry.north_south == pair {
+    scored.north_south
+  } else {
+    scored.east_west
+  })
+}
+
+// Python's answer decides the places, so it isn't taken on trust.
+fn checked_total(points: [Fraction], available: Int) -> Total {
+  claim is_total(result.points, points) and is_percentage(result.percent, result.points, available)
+
+  total = Arithmetic.total(points, available)
+  if not total.points.is_total_of(points) { panic("Python's total is the exact sum") }
+  if not total.percent.is_percentage_of(total.points, available) {
+    panic("Python's percentage is exact")
+  }
+
+  total
+}
 
 fn Card.first_side(self) -> Side { @boards[0].entry.side_of(@pair) }
 
 fn card_of(pair: PairIndex, entries: [ScoredEntry], top: Int) -> Card? {
+  proved require top > 0
+
   // Sitting out isn't a zero. A pair is measured on its own boards alone, and has no percentage at
   // all if it has none.
   claim (result is none) == not entries.any(scored => scored.entry.seats(pair))
@@ -22,7 +58,7 @@ fn card_of(pair: PairIndex, entries: [ScoredEntry], top: Int) -> Card? {
   if boards.is_empty() { return none }
 
   available = top * boards.size
-  total = Arithmetic.total(boards.map(scored => scored.points_of(pair)), available)
+  total = checked_total(boards.map(scored => scored.points_of(pair)), available)
   Card { pair, boards, available, total }
 }
 

@@ -1,3 +1,5 @@
+import sim
+import tasks
 import ./helpers { evening_of }
 
 // Returns each pair's place, number and percentage.
@@ -21,4 +23,15 @@ test "percentages that print alike don't tie" {
 test "with two winners, each direction has its own places" {
   expect ranking(6, "winners 2; board 1; 1 4 50; 2 5 0; 3 6 0")
     == ["1: 1 has 100", "2: 2 has 25", "2: 3 has 25", "1: 5 has 75", "1: 6 has 75", "3: 4 has 0"]
+}
+
+test "a total or a percentage that Python gets wrong is never used" {
+  sim.allow_panics(1)
+  Arithmetic.total.answer_next(
+    each(
+      Total { points: Fraction(33, 100), percent: Fraction(33, 2) },
+      Total { points: Fraction(1, 3), percent: Fraction(1667, 100) },
+    )
+  )
+  expect tasks.isolated(() => checked_total([Fraction(1, 3)], 2)) fails tasks.StopReport { .. }
 }
