@@ -87,7 +87,55 @@ pub proof fn places_follow_percentages(a: Fraction, b: Fraction, field: [Fractio
 pub data Standing { place: Int, card: Card }
 
 // The pairs that compete for one first place, best first. With two winners, each side has a field.
-pub data Field { side: Side?, standings: List<Standing> }
+pub type Field { pub readonly side: Side?, pub readonly standings: List<Standing> }
+  // A pair's place is one more than the number of pairs that are ahead of it.
+  claim every standing in @standings {
+    standing.place == 1 + @standings.count(other => standing.card.is_behind(other.card))
+  }
+
+  // Nobody is listed above a pair that's ahead of them.
+  claim every lower in 0..@standings.size {
+    every upper in 0..lower { not @standings[upper].card.is_behind(@standings[lower].card) }
+  }
+
+pub spec fn Card.is_behind(self, other: Card) -> Bool {
+  is_less(@total.percent, other.total.percent)
+}
+
+spec fn Field.cards(self) -> List<Card> { @standings.map(standing => standing.card) }
+
+fn Field.new(side: Side?, cards: [Card]) -> Field {
+  claim result.side == side
+
+  // Every card appears once.
+  claim is_permutation(result.cards(), cards)
+
+  percents = cards.map(card => card.total.percent)
+  var standings =
+    cards.map(card => Standing { place: place_of(card.total.percent, percents), card })
+  spec unsorted = standings
+  prove every a in unsorted {
+    every b in unsorted {
+      if a.card.is_behind(b.card) { b.place < a.place }
+    }
+  } by {
+    places_follow_percentages(b.card.total.percent, a.card.total.percent, percents)
+  }
+
+  prove every standing in unsorted {
+    standing.place == 1 + unsorted.count(other => standing.card.is_behind(other.card))
+  }
+
+  standings.sort_by(standing => standing.place)
+  prove every standing in standings {
+    standings.count(other => standing.card.is_behind(other.card))
+      == unsorted.count(other => standing.card.is_behind(other.card))
+  }
+
+  proof permutation_map(standings, unsorted, standing => standing.card)
+  prove identical(unsorted.map(standing => standing.card), cards)
+  Field { side, standings }
+}
 
 pub fn Field.find(self, pair: PairIndex) -> read Standing? {
   @standings.first_where(standing => standing.card.pair == pair)
@@ -102,32 +150,33 @@ pub fn rank(night: Evening, scoring: Scoring) -> List<Field> {
   }
 
   match night.winners {
-    :one => [Field { side: none, standings: in_order(cards) }]
-    :two => Side.all.map(side => Field {
-      side,
-      standings: in_order(cards.filter(card => card.first_side() == side)),
-    })
+    :one => [Field(none, cards)]
+    :two => Side.all.map(side => Field(side, cards.filter(card => card.first_side() == side)))
   }
 }
 
-fn in_order(cards: [Card]) -> List<Standing> {
-  claim result.size == cards.size
-  claim every standing in result {
-    cards.has(standing.card)
-      and standing.place
-        == 1 + cards.count(card => is_less(standing.card.total.percent, card.total.percent))
+pub spec fn Field.is_led_by(self, pair: PairIndex) -> Bool {
+  any leader in @standings {
+    leader.card.pair == pair and every other in @standings { not leader.card.is_behind(other.card) }
   }
-
-  percents = cards.map(card => card.total.percent)
-  var standings =
-    cards.map(card => Standing { place: place_of(card.total.percent, percents), card })
-  standings.sort_by(standing => standing.place)
-  standings
 }
 
 // Returns everyone who has or shares a first place. The same pairs always come in the same order.
 pub fn winners(fields: [Field]) -> List<PairIndex> {
-  fields
-    .flat_map(field => field.standings.filter(each => each.place == 1))
-    .map(each => each.card.pair)
+  // The winners are just the pairs that nobody in their field is ahead of.
+  claim every pair: PairIndex {
+    result.has(pair) == fields.any(field => field.is_led_by(pair))
+  }
+
+  fields.flat_map(field => field.leaders())
+}
+
+fn Field.leaders(self) -> List<PairIndex> {
+  claim every pair: PairIndex { result.has(pair) == @is_led_by(pair) }
+
+  prove every each in @standings {
+    (each.place == 1) == every other in @standings { not each.card.is_behind(other.card) }
+  }
+
+  @standings.filter(each => each.place == 1).map(each => each.card.pair)
 }
