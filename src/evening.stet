@@ -129,6 +129,8 @@ pub data Evening {
   boards: List<Board> = [],
 }
 
+pub spec fn Evening.entries(self) -> List<Entry> { @boards.flat_map(board => board.entries) }
+
 pub fn Evening.find_pair(self, label: Str) -> PairIndex? {
   @pairs.find_where(pair => pair.label.equals_no_case_ascii(label))
 }

@@ -109,6 +109,10 @@ fn Field.new(side: Side?, cards: [Card]) -> Field {
 
   // Every card appears once.
   claim is_permutation(result.cards(), cards)
+  claim every each in result.standings { cards.has(each.card) }
+  claim every pair: PairIndex {
+    result.times_listed(pair) == cards.count(card => card.pair == pair)
+  }
 
   percents = cards.map(card => card.total.percent)
   var standings =
@@ -141,18 +145,105 @@ pub fn Field.find(self, pair: PairIndex) -> read Standing? {
   @standings.first_where(standing => standing.card.pair == pair)
 }
 
-// A pair that played no boards is in no field.
-pub fn rank(night: Evening, scoring: Scoring) -> List<Field> {
+// Whether the card has each of its pair's entries in the evening once, with that pair's points for
+// it, and is out of one top for each.
+spec fn Card.is_from(self, night: Evening, scoring: Scoring) -> Bool {
+  opaque
+  @boards.map(scored => scored.entry) == night.entries().filter(entry => entry.seats(@pair))
+    and (every scored in @boards {
+      any board in night.boards { scoring.credits(board, scored) }
+    })
+    and @available == scoring.top * @boards.size
+}
+
+spec fn has_played(night: Evening, pair: Int) -> Bool {
+  opaque
+  any entry in night.entries() { entry.north_south == pair or entry.east_west == pair }
+}
+
+spec fn Field.times_listed(self, pair: Int) -> Int {
+  @standings.count(each => each.card.pair == pair)
+}
+
+spec fn Field.suits(self, card: Card) -> Bool {
+  if @side is some(side) { card.boards[0].entry.pair(side) == card.pair } else { true }
+}
+
+fn all_cards(night: Evening, scoring: Scoring) -> List<Card> {
+  claim every card in result {
+    card.pair < night.pairs.size and card.is_from(night, scoring)
+  }
+
+  claim every pair in 0..night.pairs.size {
+    result.count(card => card.pair == pair) == Int(has_played(night, pair))
+  }
+
   entries = scoring.score(night.boards)
   var cards = List<Card>()
   for pair in 0..night.pairs.size {
-    if card_of(pair, entries, scoring.top) is some(card) { cards.push(card) }
+    invariant every card in cards { card.pair < pair and card.is_from(night, scoring) }
+    invariant every earlier in 0..pair {
+      cards.count(card => card.pair == earlier) == Int(has_played(night, earlier))
+    }
+
+    prove has_played(night, pair) == entries.any(scored => scored.entry.seats(pair))
+    prove entries.filter(scored => scored.entry.seats(pair)).map(scored => scored.entry)
+      == entries.map(scored => scored.entry).filter(entry => entry.seats(pair))
+    prove cards.count(card => card.pair == pair) == 0
+    if card_of(pair, entries, scoring.top) is some(card) {
+      prove card.is_from(night, scoring)
+      cards.push(card)
+    }
   }
 
+  cards
+}
+
+pub fn rank(night: Evening, scoring: Scoring) -> List<Field> {
+  claim match night.winners {
+    :one => result.size == 1 and result[0].side is none
+    :two => result.size == 2 and result[0].side == :north_south and result[1].side == :east_west
+  }
+
+  // A pair that played is listed once, in one field. A pair that didn't is in none.
+  claim every pair in 0..night.pairs.size {
+    result.sum(field => field.times_listed(pair)) == Int(has_played(night, pair))
+  }
+
+  // It's ranked on its own card, and a side's field has only pairs that sat on that side.
+  claim every field in result {
+    every each in field.standings {
+      each.card.pair < night.pairs.size
+        and each.card.is_from(night, scoring)
+        and field.suits(each.card)
+    }
+  }
+
+  cards = all_cards(night, scoring)
   match night.winners {
     :one => [Field(none, cards)]
-    :two => Side.all.map(side => Field(side, cards.filter(card => card.first_side() == side)))
+    :two => by_direction(cards)
   }
+}
+
+fn by_direction(cards: [Card]) -> List<Field> {
+  claim result.size == 2 and result[0].side == :north_south and result[1].side == :east_west
+  claim every pair: PairIndex {
+    result.sum(field => field.times_listed(pair)) == cards.count(card => card.pair == pair)
+  }
+
+  claim every field in result {
+    every each in field.standings { cards.has(each.card) and field.suits(each.card) }
+  }
+
+  north_south = cards.filter(card => card.first_side() is :north_south)
+  east_west = cards.filter(card => card.first_side() is :east_west)
+  prove every pair: PairIndex {
+    north_south.count(card => card.pair == pair) + east_west.count(card => card.pair == pair)
+      == cards.count(card => card.pair == pair)
+  }
+
+  [Field(:north_south, north_south), Field(:east_west, east_west)]
 }
 
 pub spec fn Field.is_led_by(self, pair: PairIndex) -> Bool {
