@@ -9,9 +9,36 @@ pub data Mistake { line: Size, message: Text }
 
 type Reader { so_far: Evening = Evening {}, line: Size = 0, has_winners: Bool = false }
 
+// Only listed pairs are ranked, so an entry for any other would be dropped unnoticed.
+spec fn lists_every_pair(night: Evening) -> Bool {
+  every entry in night.entries() {
+    entry.north_south < night.pairs.size and entry.east_west < night.pairs.size
+  }
+}
+
+// A correction names its entry by the line.
+spec fn has_one_entry_per_line(night: Evening) -> Bool {
+  entries = night.entries()
+  every later in 0..entries.size {
+    every earlier in 0..later { entries[earlier].line < entries[later].line }
+  }
+}
+
+spec fn keeps_directions(entries: [Entry]) -> Bool {
+  every one in entries {
+    every other in entries { one.north_south != other.east_west }
+  }
+}
+
 pub fn read_evening(text: Str) -> Evening {
+  claim if succeeds { lists_every_pair(result) and has_one_entry_per_line(result) }
+  claim if succeeds and result.winners is :two { keeps_directions(result.entries()) }
+
   var reader = Reader {}
   for index, line in text.trim_prefix("\u{feff}").lines() {
+    invariant lists_every_pair(reader.so_far) and has_one_entry_per_line(reader.so_far)
+    invariant every entry in reader.so_far.entries() { entry.line <= index }
+
     reader.line = index + 1
     reader.read_line(line)
   }
@@ -21,8 +48,16 @@ pub fn read_evening(text: Str) -> Evening {
 }
 
 fn check_directions(night: Evening) {
+  claim if succeeds { keeps_directions(night.entries()) }
+
   var first_seats = Map<PairIndex, (Side, Size)>()
-  for entry in night.boards.flat_map(board => board.entries) {
+  entries = night.boards.flat_map(board => board.entries)
+  for at, entry in entries {
+    invariant every done in entries[..at] {
+      first_seats.get(done.north_south) is some((:north_south, _))
+        and first_seats.get(done.east_west) is some((:east_west, _))
+    }
+
     for side in Side.all {
       pair = entry.pair(side)
       (first_side, first_line) = first_seats.get_or_insert(pair, (side, entry.line))
@@ -39,7 +74,23 @@ fn check_directions(night: Evening) {
 
 fn Reader.mistake(self, take message: Text) -> Mistake { Mistake { line: @line, message } }
 
+// Whether this is `before`, with at most one more entry, which is at this line and for listed
+// pairs.
+spec fn Reader.follows(self, before: Reader) -> Bool {
+  entries = @so_far.entries()
+  earlier = before.so_far.entries()
+  @so_far.pairs.size >= before.so_far.pairs.size
+    and (entries == earlier
+      or (entries.last() is some(added)
+        and entries == earlier + [added]
+        and added.line == before.line
+        and added.north_south < @so_far.pairs.size
+        and added.east_west < @so_far.pairs.size))
+}
+
 fn Reader.read_line(edit self, line: Str) {
+  claim if succeeds { @follows(old self) }
+
   // A title or a name may have a # in it.
   is_free_text = line.words().first() is some("title" | "pair")
   content = if is_free_text { line } else { line.cut('#').0 }
@@ -100,6 +151,8 @@ fn Reader.read_pair(edit self, words: [Str]) {
 }
 
 fn Reader.read_board(edit self, words: [Str]) {
+  claim if succeeds { @follows(old self) }
+
   number = parse_board_number(words) else fail @mistake("expected a board's number, as in: board 1")
   if @so_far.boards.any(board => board.number == number) {
     fail @mistake("there's already a board {number}")
@@ -109,6 +162,8 @@ fn Reader.read_board(edit self, words: [Str]) {
 }
 
 fn Reader.read_entry(edit self, words: [Str]) {
+  claim if succeeds { @follows(old self) }
+
   if @so_far.boards.is_empty() {
     fail @mistake("expected title, scale, winners, pair or board")
   }
