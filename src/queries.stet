@@ -22,7 +22,39 @@ pub fn Query.proposed(self) -> Score? {
   }
 }
 
+// A confirmed score isn't queried, a disputed one gets the director's alternative, and no other is
+// given a correction but its reverse, if that can be scored.
+spec fn Query.is_justified(self) -> Bool {
+  match @entry.mark {
+    :confirmed => false
+    :disputed(claimed) => @proposed() == claimed
+    :unmarked => if @proposed() is some(score) {
+      score == -@entered and laws.is_possible(score, @board)
+    } else {
+      true
+    }
+  }
+}
+
 pub fn find(night: Evening) -> List<Query> {
+  // Only a score is queried, so a correction never replaces an award.
+  claim every query in result {
+    query.entry.outcome == :played(query.entered) and any board in night.boards {
+      board.number == query.board and board.entries.has(query.entry)
+    }
+  }
+
+  claim every query in result { query.is_justified() }
+
+  // No dispute is overlooked.
+  claim every board in night.boards {
+    every entry in board.entries {
+      if entry.mark is :disputed(_) and entry.outcome is :played(_) {
+        result.any(query => query.entry == entry)
+      }
+    }
+  }
+
   var found = List<Query>()
   for board in night.boards {
     for entry in board.entries {

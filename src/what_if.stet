@@ -1,5 +1,5 @@
 // Works out what corrections would change, by scoring a corrected copy of the evening.
-import ./evening { Evening, PairIndex, Score }
+import ./evening { Board, Entry, Evening, PairIndex, Score }
 import ./queries { Query }
 import ./scoring { Scoring }
 import ./standings { Field }
@@ -96,11 +96,40 @@ fn correction_for(query: Query) -> Correction? {
   Correction { line: query.entry.line, score: try query.proposed() }
 }
 
-fn rank_with(night: Evening, scoring: Scoring, corrections: [Correction]) -> List<Field> {
-  var corrected = night
-  for edit board in corrected.boards {
-    for correction in corrections { board.correct(correction.line, correction.score) }
+// The entry once these corrections are made. It keeps everything but its score.
+spec fn amended(entry: Entry, corrections: [Correction]) -> Entry {
+  last = corrections.last() else return entry
+  if last.line == entry.line { return Entry { ..entry, outcome: :played(last.score) } }
+  amended(entry, corrections[..corrections.size - 1])
+}
+
+spec fn is_amended(board: Board, entered: Board, corrections: [Correction]) -> Bool {
+  board.number == entered.number
+    and board.entries.size == entered.entries.size
+    and every at, entry in entered.entries { board.entries[at] == amended(entry, corrections) }
+}
+
+fn corrected(night: Evening, corrections: [Correction]) -> Evening {
+  // Every correction is made, and the rest of the evening is as it was.
+  claim result == Evening { ..night, boards: result.boards }
+    and result.boards.size == night.boards.size
+  claim every at, board in night.boards { is_amended(result.boards[at], board, corrections) }
+
+  Evening { ..night, boards: night.boards.map(board => corrected_board(board, corrections)) }
+}
+
+fn corrected_board(take board: Board, corrections: [Correction]) -> Board {
+  claim is_amended(result, old board, corrections)
+
+  for at, correction in corrections {
+    invariant is_amended(board, old board, corrections[..at])
+
+    board.correct(correction.line, correction.score)
   }
 
-  standings.rank(corrected, scoring)
+  board
+}
+
+fn rank_with(night: Evening, scoring: Scoring, corrections: [Correction]) -> List<Field> {
+  standings.rank(corrected(night, corrections), scoring)
 }
