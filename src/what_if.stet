@@ -56,25 +56,75 @@ fn pick(corrections: [Correction], combination: [Size]) -> List<Correction> {
   combination.map(index => corrections[index])
 }
 
+spec fn is_combination(chosen: [Size], count: Int) -> Bool {
+  every later in 0..chosen.size {
+    chosen[later] < count and every earlier in 0..later { chosen[earlier] < chosen[later] }
+  }
+}
+
+spec fn has_every_combination(
+  found: [Combination],
+  count: Int,
+  smallest: Int,
+  largest: Int,
+) -> Bool {
+  every chosen: Combination {
+    if is_combination(chosen, count) and smallest <= chosen.size <= largest { found.has(chosen) }
+  }
+}
+
 // Returns every combination of 0 or 1 of `count` things, then of 2, and so on until the next size
 // would take their number over `limit`.
 fn combinations(count: Size, limit: Size) -> List<Combination> {
+  claim result.size > 0 and has_every_combination(result, count, 0, result[result.size - 1].size)
+
   var all: List<Combination> = [[]], latest: List<Combination> = [[]]
-  for size in 1..=count {
+  for size in 1..count + 1 {
+    invariant all.size > 0 and all[all.size - 1].size < size
+    invariant has_every_combination(all, count, 0, size - 1)
+    invariant has_every_combination(latest, count, size - 1, size - 1)
+    invariant every each in latest { each.size == size - 1 }
+
     of_this_size = latest.size * (count - size + 1) / size
     if size > 1 and all.size + of_this_size > limit { break }
 
-    var larger = List<Combination>()
-    for smaller in latest {
-      start = if smaller.last() is some(last) { last + 1 } else { 0 }
-      for next in start..count { larger.push(smaller + [next]) }
-    }
-
-    all.extend(larger)
-    latest = larger
+    latest = with_one_more(latest, count, size)
+    all.extend(latest)
   }
 
   all
+}
+
+fn with_one_more(smaller: [Combination], count: Size, size: Size) -> List<Combination> {
+  proved require size >= 1, has_every_combination(smaller, count, size - 1, size - 1)
+  proved require every each in smaller { each.size == size - 1 }
+  claim has_every_combination(result, count, size, size)
+  claim every each in result { each.size == size }
+
+  larger = smaller.flat_map(each => extensions(each, count))
+  prove every chosen: Combination {
+    if is_combination(chosen, count) and chosen.size == size { larger.has(chosen) }
+  } by {
+    start = chosen[..size - 1]
+    prove is_combination(start, count)
+    prove smaller.has(start)
+    prove chosen == start + [chosen[size - 1]]
+    prove extensions(start, count).has(chosen)
+  }
+
+  larger
+}
+
+fn extensions(chosen: [Size], count: Size) -> List<Combination> {
+  claim every each in result { each.size == chosen.size + 1 }
+  claim every next in 0..count {
+    if chosen.size == 0 or chosen[chosen.size - 1] < next { result.has(chosen + [next]) }
+  }
+
+  start = if chosen.last() is some(last) { last + 1 } else { 0 }
+  var larger = List<Combination>()
+  for next in start..count { larger.push(chosen + [next]) }
+  larger
 }
 
 // Looks for the smallest combination whose winners are different without the correction at `index`.
