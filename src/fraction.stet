@@ -121,6 +121,62 @@ pub fn Fraction.is_percentage_of(self, part: Fraction, whole: Int) -> Bool {
     == 0
 }
 
+pub spec fn has_lower_average(a: [Fraction], b: [Fraction]) -> Bool {
+  opaque
+  exact_sum(a).numerator * exact_sum(b).denominator * b.size
+    < exact_sum(b).numerator * exact_sum(a).denominator * a.size
+}
+
+// Whether `percent` is the terms' average, as a percentage of `top`.
+pub spec fn is_average(percent: Fraction, terms: [Fraction], top: Int) -> Bool {
+  opaque
+  percent.numerator.value() * exact_sum(terms).denominator * terms.size * top
+    == exact_sum(terms).numerator * percent.denominator.value() * 100
+}
+
+pub proof fn percentage_is_average(
+  percent: Fraction,
+  total: Fraction,
+  terms: [Fraction],
+  top: Int,
+) {
+  require is_total(total, terms), is_percentage(percent, total, top * terms.size)
+  claim is_average(percent, terms, top)
+}
+
+pub proof fn percentages_follow_averages(
+  a: Fraction,
+  a_terms: [Fraction],
+  b: Fraction,
+  b_terms: [Fraction],
+  top: Int,
+) {
+  require top > 0, a_terms.size > 0, b_terms.size > 0
+  require is_average(a, a_terms, top), is_average(b, b_terms, top)
+  claim is_less(a, b) == has_lower_average(a_terms, b_terms)
+
+  (a_sum, b_sum) = (exact_sum(a_terms), exact_sum(b_terms))
+  equal_ratios_compare_alike(
+    Ratio { numerator: a.numerator.value() * top, denominator: a.denominator.value() * 100 },
+    Ratio { numerator: a_sum.numerator, denominator: a_sum.denominator * a_terms.size },
+    Ratio { numerator: b.numerator.value() * top, denominator: b.denominator.value() * 100 },
+    Ratio { numerator: b_sum.numerator, denominator: b_sum.denominator * b_terms.size },
+  )
+}
+
+proof fn equal_ratios_compare_alike(a: Ratio, same_as_a: Ratio, b: Ratio, same_as_b: Ratio) {
+  require a.denominator > 0, same_as_a.denominator > 0, b.denominator > 0, same_as_b.denominator > 0
+  require a.numerator * same_as_a.denominator == same_as_a.numerator * a.denominator
+  require b.numerator * same_as_b.denominator == same_as_b.numerator * b.denominator
+  claim (a.numerator * b.denominator < b.numerator * a.denominator)
+    == (same_as_a.numerator * same_as_b.denominator < same_as_b.numerator * same_as_a.denominator)
+
+  prove (b.numerator * a.denominator - a.numerator * b.denominator)
+      * (same_as_a.denominator * same_as_b.denominator)
+    == (same_as_b.numerator * same_as_a.denominator - same_as_a.numerator * same_as_b.denominator)
+      * (a.denominator * b.denominator)
+}
+
 // Returns the number to two places. Halves round to even, so that two sides' printed points still
 // add up to the top.
 pub fn Fraction.rounded(self) -> Text {

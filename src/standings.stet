@@ -1,7 +1,9 @@
 // Each pair's scorecard, and its place.
+part first_place
+
 import ./arithmetic { Arithmetic, Total }
-import ./evening { Evening, PairIndex, Side }
-import ./fraction { Fraction, is_less, is_percentage, is_total }
+import ./evening { Evening, PairIndex, Side, Winners }
+import ./fraction { Fraction, has_lower_average, is_less, is_percentage, is_total }
 import ./scoring { ScoredEntry, Scoring }
 
 pub type Card {
@@ -178,10 +180,14 @@ fn all_cards(night: Evening, scoring: Scoring) -> List<Card> {
     result.count(card => card.pair == pair) == Int(has_played(night, pair))
   }
 
+  claim scoring.score(night.boards) returns _
+    and are_cards_for(none, result, scoring.score(night.boards), night.pairs.size, scoring.top)
+
   entries = scoring.score(night.boards)
   var cards = List<Card>()
   for pair in 0..night.pairs.size {
     invariant every card in cards { card.pair < pair and card.is_from(night, scoring) }
+    invariant are_cards_for(none, cards, entries, pair, scoring.top)
     invariant every earlier in 0..pair {
       cards.count(card => card.pair == earlier) == Int(has_played(night, earlier))
     }
@@ -199,11 +205,15 @@ fn all_cards(night: Evening, scoring: Scoring) -> List<Card> {
   cards
 }
 
-pub fn rank(night: Evening, scoring: Scoring) -> List<Field> {
-  claim match night.winners {
-    :one => result.size == 1 and result[0].side is none
-    :two => result.size == 2 and result[0].side == :north_south and result[1].side == :east_west
+spec fn are_fields_for(count: Winners, fields: [Field]) -> Bool {
+  match count {
+    :one => fields.size == 1 and fields[0].side is none
+    :two => fields.size == 2 and fields[0].side == :north_south and fields[1].side == :east_west
   }
+}
+
+pub fn rank(night: Evening, scoring: Scoring) -> List<Field> {
+  claim are_fields_for(night.winners, result)
 
   // A pair that played is listed once, in one field. A pair that didn't is in none.
   claim every pair in 0..night.pairs.size {
@@ -219,15 +229,22 @@ pub fn rank(night: Evening, scoring: Scoring) -> List<Field> {
     }
   }
 
+  claim every pair: PairIndex {
+    result.any(field => field.is_led_by(pair)) == wins(night, scoring, pair)
+  }
+
   cards = all_cards(night, scoring)
-  match night.winners {
+  fields: List<Field> = match night.winners {
     :one => [Field(none, cards)]
     :two => by_direction(cards)
   }
+
+  proof fields_have_the_winners(fields, cards, night, scoring)
+  fields
 }
 
 fn by_direction(cards: [Card]) -> List<Field> {
-  claim result.size == 2 and result[0].side == :north_south and result[1].side == :east_west
+  claim are_fields_for(:two, result)
   claim every pair: PairIndex {
     result.sum(field => field.times_listed(pair)) == cards.count(card => card.pair == pair)
   }
@@ -236,38 +253,14 @@ fn by_direction(cards: [Card]) -> List<Field> {
     every each in field.standings { cards.has(each.card) and field.suits(each.card) }
   }
 
-  north_south = cards.filter(card => card.first_side() is :north_south)
-  east_west = cards.filter(card => card.first_side() is :east_west)
+  claim result[0].has_its_share_of(cards) and result[1].has_its_share_of(cards)
+
+  north_south = cards.filter(card => card.first_side() == :north_south)
+  east_west = cards.filter(card => card.first_side() == :east_west)
   prove every pair: PairIndex {
     north_south.count(card => card.pair == pair) + east_west.count(card => card.pair == pair)
       == cards.count(card => card.pair == pair)
   }
 
   [Field(:north_south, north_south), Field(:east_west, east_west)]
-}
-
-pub spec fn Field.is_led_by(self, pair: PairIndex) -> Bool {
-  any leader in @standings {
-    leader.card.pair == pair and every other in @standings { not leader.card.is_behind(other.card) }
-  }
-}
-
-// Returns everyone who has or shares a first place. The same pairs always come in the same order.
-pub fn winners(fields: [Field]) -> List<PairIndex> {
-  // The winners are just the pairs that nobody in their field is ahead of.
-  claim every pair: PairIndex {
-    result.has(pair) == fields.any(field => field.is_led_by(pair))
-  }
-
-  fields.flat_map(field => field.leaders())
-}
-
-fn Field.leaders(self) -> List<PairIndex> {
-  claim every pair: PairIndex { result.has(pair) == @is_led_by(pair) }
-
-  prove every each in @standings {
-    (each.place == 1) == every other in @standings { not each.card.is_behind(other.card) }
-  }
-
-  @standings.filter(each => each.place == 1).map(each => each.card.pair)
 }
