@@ -39,7 +39,7 @@ pub spec fn Field.is_led_by(self, pair: PairIndex) -> Bool {
   }
 }
 
-// Returns everyone who has or shares a first place. The same pairs always come in the same order.
+// Returns everyone who has or shares a first place.
 pub fn winners(fields: [Field]) -> List<PairIndex> {
   // The winners are just the pairs that nobody in their field is ahead of.
   claim every pair: PairIndex {

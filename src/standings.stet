@@ -212,16 +212,14 @@ spec fn are_fields_for(count: Winners, fields: [Field]) -> Bool {
   }
 }
 
-pub fn rank(night: Evening, scoring: Scoring) -> List<Field> {
-  claim are_fields_for(night.winners, result)
-
+pub spec fn is_ranking(fields: [Field], night: Evening, scoring: Scoring) -> Bool {
   // A pair that played is listed once, in one field. A pair that didn't is in none.
-  claim every pair in 0..night.pairs.size {
-    result.sum(field => field.times_listed(pair)) == Int(has_played(night, pair))
+  lists_each_once = every pair in 0..night.pairs.size {
+    fields.sum(field => field.times_listed(pair)) == Int(has_played(night, pair))
   }
 
   // It's ranked on its own card, and a side's field has only pairs that sat on that side.
-  claim every field in result {
+  has_own_cards = every field in fields {
     every each in field.standings {
       each.card.pair < night.pairs.size
         and each.card.is_from(night, scoring)
@@ -229,6 +227,11 @@ pub fn rank(night: Evening, scoring: Scoring) -> List<Field> {
     }
   }
 
+  are_fields_for(night.winners, fields) and lists_each_once and has_own_cards
+}
+
+pub fn rank(night: Evening, scoring: Scoring) -> List<Field> {
+  claim is_ranking(result, night, scoring)
   claim every pair: PairIndex {
     result.any(field => field.is_led_by(pair)) == wins(night, scoring, pair)
   }

@@ -32,7 +32,9 @@ test "a score with no likely correction has no effect to show" {
   expect influences("board 1; 1 2 420; 3 4 10") == []
 }
 
-test "every combination of 10 is tried" {
+test "every combination of up to 10 is tried" {
+  count = each(0..10)
+  expect Set.of(combinations(count, max_combinations)).size == 2.pow(count)
   expect Set.of(combinations(10, max_combinations)).size == 1024
   expect combinations(20, max_combinations).size == 1 + 20 + 190
 }
