@@ -34,7 +34,7 @@ test "a score with no likely correction has no effect to show" {
 
 test "every combination of up to 10 is tried" {
   count = each(0..10)
-  expect Set.of(combinations(count, max_combinations)).size == 2.pow(count)
-  expect Set.of(combinations(10, max_combinations)).size == 1024
-  expect combinations(20, max_combinations).size == 1 + 20 + 190
+  expect Set.of(combinations.smallest_first(count, max_combinations)).size == 2.pow(count)
+  expect Set.of(combinations.smallest_first(10, max_combinations)).size == 1024
+  expect combinations.smallest_first(20, max_combinations).size == 1 + 20 + 190
 }

@@ -1,0 +1,110 @@
+// The ways to choose some of a list's items.
+
+// Positions in the list, in rising order.
+pub type Combination = List<Size>
+
+pub spec fn is_combination(chosen: [Size], count: Int) -> Bool {
+  opaque
+  every later in 0..chosen.size {
+    chosen[later] < count and every earlier in 0..later { chosen[earlier] < chosen[later] }
+  }
+}
+
+pub spec fn has_every_combination(
+  found: [Combination],
+  count: Int,
+  smallest: Int,
+  largest: Int,
+) -> Bool {
+  every chosen: Combination {
+    if is_combination(chosen, count) and smallest <= chosen.size <= largest { found.has(chosen) }
+  }
+}
+
+// Returns every combination of 0 or 1 of `count` things, then of 2, and so on until the next size
+// would take their number over `limit`.
+pub fn smallest_first(count: Size, limit: Size) -> List<Combination> {
+  claim result.size > 0 and has_every_combination(result, count, 0, result[result.size - 1].size)
+  claim every each in result { is_combination(each, count) }
+
+  var all: List<Combination> = [[]], latest: List<Combination> = [[]]
+  for size in 1..count + 1 {
+    invariant all.size > 0 and all[all.size - 1].size < size
+    invariant has_every_combination(all, count, 0, size - 1)
+    invariant has_every_combination(latest, count, size - 1, size - 1)
+    invariant every each in latest { each.size == size - 1 and is_combination(each, count) }
+    invariant every each in all { is_combination(each, count) }
+
+    of_this_size = latest.size * (count - size + 1) / size
+    if size > 1 and all.size + of_this_size > limit { break }
+
+    latest = with_one_more(latest, count, size)
+    all.extend(latest)
+  }
+
+  all
+}
+
+fn with_one_more(smaller: [Combination], count: Size, size: Size) -> List<Combination> {
+  proved require size >= 1, has_every_combination(smaller, count, size - 1, size - 1)
+  proved require every each in smaller { each.size == size - 1 and is_combination(each, count) }
+  claim has_every_combination(result, count, size, size)
+  claim every each in result { each.size == size and is_combination(each, count) }
+
+  larger = smaller.flat_map(each => extensions(each, count))
+  prove every start in smaller {
+    every next in 0..count {
+      if can_follow(start, next) { larger.has(start + [next]) }
+    }
+  }
+
+  prove every chosen: Combination {
+    if is_combination(chosen, count) and chosen.size == size { larger.has(chosen) }
+  } by {
+    grows_from_a_smaller_one(chosen, count)
+  }
+
+  larger
+}
+
+spec fn can_follow(chosen: [Size], next: Int) -> Bool {
+  chosen.size == 0 or chosen[chosen.size - 1] < next
+}
+
+proof fn grows_from_a_smaller_one(chosen: [Size], count: Int) {
+  require is_combination(chosen, count), chosen.size > 0
+
+  spec start = chosen[..chosen.size - 1]
+  spec last = chosen[chosen.size - 1]
+  claim is_combination(start, count)
+    and can_follow(start, last)
+    and last < count
+    and identical(chosen, start + [last])
+}
+
+fn extensions(chosen: [Size], count: Size) -> List<Combination> {
+  proved require is_combination(chosen, count)
+  claim every each in result { each.size == chosen.size + 1 and is_combination(each, count) }
+  claim every next in 0..count {
+    if can_follow(chosen, next) { result.has(chosen + [next]) }
+  }
+
+  start = if chosen.last() is some(last) { last + 1 } else { 0 }
+  var larger = List<Combination>()
+  for next in start..count { larger.push(chosen + [next]) }
+  larger
+}
+
+pub proof fn fits_in_count(count: Int) {
+  require count >= 0
+  claim every chosen: Combination {
+    if is_combination(chosen, count) { chosen.size <= count }
+  }
+
+  prove every chosen: Combination {
+    if is_combination(chosen, count) { chosen.size <= count }
+  } by {
+    prove every at in 0..chosen.size { chosen[at] >= at }
+    prove chosen.size == 0 or chosen[chosen.size - 1] >= chosen.size - 1
+  }
+}

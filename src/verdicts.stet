@@ -1,0 +1,54 @@
+// What an effect and its verdict have to mean. `effects` is proved against these definitions.
+part of what_if
+
+spec fn Trial.is_ranked_as(self, chosen: [Size], fields: [Field]) -> Bool {
+  opaque
+  @evening_with(chosen) returns _ and standings.is_ranking(fields, @evening_with(chosen), @scoring)
+}
+
+// Whether the pair has or shares a first place, once the `chosen` corrections are made.
+spec fn Trial.wins(self, chosen: [Size], pair: PairIndex) -> Bool {
+  opaque
+  @evening_with(chosen) returns _ and standings.wins(@evening_with(chosen), @scoring, pair)
+}
+
+spec fn Trial.is_won_by(self, chosen: [Size], pairs: [PairIndex]) -> Bool {
+  every pair: PairIndex { pairs.has(pair) == @wins(chosen, pair) }
+}
+
+// Whether the `chosen` corrections give the same winners without the one at `index`.
+spec fn Trial.can_do_without(self, chosen: [Size], index: Int) -> Bool {
+  opaque
+  every pair: PairIndex {
+    @wins(chosen, pair) == @wins(chosen.filter(other => other != index), pair)
+  }
+}
+
+// What each verdict on the correction at `index` means.
+spec fn Trial.bears_out(self, index: Int, influence: Influence) -> Bool {
+  opaque
+  match influence {
+    :cannot_decide => every chosen: Combination {
+      if is_combination(chosen, @corrections.size) { @can_do_without(chosen, index) }
+    }
+    :unknown(others_tried) => every chosen: Combination {
+      if is_combination(chosen, @corrections.size) and chosen.size <= others_tried + 1 {
+        @can_do_without(chosen, index)
+      }
+    }
+    :decides(after, pairs) => any chosen: Combination {
+      is_combination(chosen, @corrections.size)
+        and @is_won_by(chosen, pairs)
+        and not @can_do_without(chosen, index)
+        and after == chosen.filter(other => other != index).map(other => @corrections[other])
+    }
+  }
+}
+
+// Whether `effect` tells the truth about the correction at `index`.
+spec fn Trial.has_effect(self, index: Size, effect: Effect) -> Bool {
+  opaque
+  @corrections.get(index) == effect.correction
+    and @is_ranked_as([index], effect.fields)
+    and @bears_out(index, effect.influence)
+}
