@@ -56,6 +56,7 @@ pub fn Entry.seats(self, pair: PairIndex) -> Bool { @north_south == pair or @eas
 
 pub fn Entry.side_of(self, pair: PairIndex) -> Side {
   require @seats(pair)
+  claim @pair(result) == pair
 
   if @north_south == pair { :north_south } else { :east_west }
 }

@@ -37,6 +37,12 @@ pub fn effects(
 }
 
 fn corrections_for(queried: [Query]) -> List<Correction> {
+  claim every correction: Correction {
+    result.has(correction) == queried.any(
+      query => query.entry.line == correction.line and query.proposed() == correction.score
+    )
+  }
+
   queried.filter_map(query => Correction { line: query.entry.line, score: try query.proposed() })
 }
 
@@ -44,6 +50,8 @@ fn corrections_for(queried: [Query]) -> List<Correction> {
 data Trial { night: read Evening, scoring: read Scoring, corrections: [Correction] }
 
 fn Trial.evening_with(self, chosen: [Size]) -> Evening {
+  claim is_amended_evening(result, @night, chosen.map(index => @corrections[index]))
+
   corrected(@night, pick(@corrections, chosen))
 }
 
@@ -133,11 +141,15 @@ spec fn is_amended(board: Board, entered: Board, corrections: [Correction]) -> B
     and every at, entry in entered.entries { board.entries[at] == amended(entry, corrections) }
 }
 
+// Every correction is made, and the rest of the evening is as it was.
+spec fn is_amended_evening(night: Evening, entered: Evening, corrections: [Correction]) -> Bool {
+  night == Evening { ..entered, boards: night.boards }
+    and night.boards.size == entered.boards.size
+    and every at, board in entered.boards { is_amended(night.boards[at], board, corrections) }
+}
+
 fn corrected(night: Evening, corrections: [Correction]) -> Evening {
-  // Every correction is made, and the rest of the evening is as it was.
-  claim result == Evening { ..night, boards: result.boards }
-    and result.boards.size == night.boards.size
-  claim every at, board in night.boards { is_amended(result.boards[at], board, corrections) }
+  claim is_amended_evening(result, night, corrections)
 
   Evening { ..night, boards: night.boards.map(board => corrected_board(board, corrections)) }
 }
