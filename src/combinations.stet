@@ -29,11 +29,10 @@ pub fn smallest_first(count: Size, limit: Size) -> List<Combination> {
 
   var all: List<Combination> = [[]], latest: List<Combination> = [[]]
   for size in 1..count + 1 {
-    invariant all.size > 0 and all[all.size - 1].size < size
     invariant has_every_combination(all, count, 0, size - 1)
+
+    // Each combination of this size is one of the latest, with one more item.
     invariant has_every_combination(latest, count, size - 1, size - 1)
-    invariant every each in latest { each.size == size - 1 and is_combination(each, count) }
-    invariant every each in all { is_combination(each, count) }
 
     of_this_size = latest.size * (count - size + 1) / size
     if size > 1 and all.size + of_this_size > limit { break }
@@ -105,6 +104,5 @@ pub proof fn fits_in_count(count: Int) {
     if is_combination(chosen, count) { chosen.size <= count }
   } by {
     prove every at in 0..chosen.size { chosen[at] >= at }
-    prove chosen.size == 0 or chosen[chosen.size - 1] >= chosen.size - 1
   }
 }

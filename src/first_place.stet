@@ -52,10 +52,6 @@ pub fn winners(fields: [Field]) -> List<PairIndex> {
 fn Field.leaders(self) -> List<PairIndex> {
   claim every pair: PairIndex { result.has(pair) == @is_led_by(pair) }
 
-  prove every each in @standings {
-    (each.place == 1) == every other in @standings { not each.card.is_behind(other.card) }
-  }
-
   @standings.filter(each => each.place == 1).map(each => each.card.pair)
 }
 
@@ -88,8 +84,8 @@ pub proof fn sitting_out_costs_nothing(a: Card, b: Card, top: Int) {
     == has_lower_average(own_points(a.pair, a.boards), own_points(b.pair, b.boards))
 
   (ours, theirs) = (own_points(a.pair, a.boards), own_points(b.pair, b.boards))
-  fraction.percentage_is_average(a.total.percent, a.total.points, ours, top)
-  fraction.percentage_is_average(b.total.percent, b.total.points, theirs, top)
+  fraction.percentage_is_average(a.total.percent, a.total.points, ours, top)  // Ours is an average.
+  fraction.percentage_is_average(b.total.percent, b.total.points, theirs, top)  // So is theirs.
   fraction.percentages_follow_averages(a.total.percent, ours, b.total.percent, theirs, top)
 }
 
@@ -161,6 +157,8 @@ proof fn fields_have_the_winners(fields: [Field], cards: [Card], night: Evening,
     leaders_have_the_best_average(fields[0], cards, entries, night.pairs.size, scoring.top)
   } else {
     splits_by_direction(:north_south, cards, entries, night.pairs.size, scoring.top)
+
+    // The same goes for the other field.
     splits_by_direction(:east_west, cards, entries, night.pairs.size, scoring.top)
     leaders_have_the_best_average(
       fields[0],

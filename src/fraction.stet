@@ -170,11 +170,6 @@ proof fn equal_ratios_compare_alike(a: Ratio, same_as_a: Ratio, b: Ratio, same_a
   require b.numerator * same_as_b.denominator == same_as_b.numerator * b.denominator
   claim (a.numerator * b.denominator < b.numerator * a.denominator)
     == (same_as_a.numerator * same_as_b.denominator < same_as_b.numerator * same_as_a.denominator)
-
-  prove (b.numerator * a.denominator - a.numerator * b.denominator)
-      * (same_as_a.denominator * same_as_b.denominator)
-    == (same_as_b.numerator * same_as_a.denominator - same_as_a.numerator * same_as_b.denominator)
-      * (a.denominator * b.denominator)
 }
 
 // Returns the number to two places. Halves round to even, so that two sides' printed points still

@@ -36,7 +36,6 @@ pub fn read_evening(text: Str) -> Evening {
 
   var reader = Reader {}
   for index, line in text.trim_prefix("\u{feff}").lines() {
-    invariant lists_every_pair(reader.so_far) and has_one_entry_per_line(reader.so_far)
     invariant every entry in reader.so_far.entries() { entry.line <= index }
 
     reader.line = index + 1

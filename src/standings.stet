@@ -260,10 +260,6 @@ fn by_direction(cards: [Card]) -> List<Field> {
 
   north_south = cards.filter(card => card.first_side() == :north_south)
   east_west = cards.filter(card => card.first_side() == :east_west)
-  prove every pair: PairIndex {
-    north_south.count(card => card.pair == pair) + east_west.count(card => card.pair == pair)
-      == cards.count(card => card.pair == pair)
-  }
 
   [Field(:north_south, north_south), Field(:east_west, east_west)]
 }

@@ -66,7 +66,6 @@ fn Trial.effects(self, limit: Size) -> List<Effect> {
   tried = combinations.smallest_first(@corrections.size, limit)
   largest = tried[tried.size - 1].size
   winners = @try_each(tried)
-  prove has_every_combination(winners.keys(), @corrections.size, 0, largest)
 
   var found = List<Effect>()
   for index, correction in @corrections {
@@ -78,7 +77,6 @@ fn Trial.effects(self, limit: Size) -> List<Effect> {
       influence: @influence(index, winners, largest),
     }
 
-    prove @has_effect(index, effect)
     found.push(effect)
   }
 
