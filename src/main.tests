@@ -160,6 +160,21 @@ test "a correction that changes nothing" with scenarios {
   })
 }
 
+// Returns boards that each have a dispute which makes no difference.
+fn harmless_disputes(count: Size) -> Text {
+  List.filled_by(count, at => "board {at + 1};1 2 110 disputed 140;3 4 90;").join("")
+}
+
+test "ten corrections are cleared in every combination, and eleven aren't" with scenarios {
+  (count, verdict) = each(
+    (10, "It can't change the winners, whichever other corrections here are made.\n"),
+    (11, "Nor does it with up to 4 of the others. More at once weren't tried.\n"),
+  )
+  with_evening(harmless_disputes(count), () => {
+    expect run_command("queries night").stdout.count(verdict) == count
+  })
+}
+
 test "an evening with nothing to query" with scenarios {
   with_evening("board 1;1 2 420;3 4 450", () => {
     expect run_command("queries night") == CommandResult { stdout: "No scores are queried.\n" }
