@@ -47,17 +47,47 @@ A pair earns 2 points for each score that it beats and 1 for each tie. The fulle
 
 A score is queried if it's disputed, if it can't be made at the board's vulnerability, or if it would fit the other tables much better on the other side. It counts as entered until the director edits the file.
 
-Each query shows the percentages and places that its correction would change, and whether it could change the winners, alone or with other corrections. With up to 10 corrections, every combination is tried, which takes up to 2 seconds for 15 tables and 35 for 100. With more, it tries only the smaller combinations, and says so.
+Each query shows the percentages and places that its correction would change, and whether it could change the winners, alone or with other corrections. With up to 10 corrections, every combination is tried, which for 10 takes about 3 seconds with 15 tables and 30 with 100. With more, it tries only the smaller combinations, and says so.
 
 ## What's proved
 
+These hold for every run that finishes. Nothing proves that a run does finish.
+
+**Pairings**
 - No board has a pair twice, or against itself.
-- The two sides' points for a score add up to exactly the top, and an award is exactly its percentage of the top.
-- A board's scale never gives a better score fewer points, or any score less than zero. For the club's formula, which runs in Python, this and the sum are checked on every run, and what's proved is that no scale skips the check.
-- Scoring takes each entry once, just as it's given.
+- In an evening that's been accepted, every result is for listed pairs and has a line to itself. With two winners, no pair changes direction.
+
+**Points**
+- The fullest board sets the top. Each entry is scored once, as it was entered, even if it's queried, and each pair is credited with its own side's points.
+- On a board that has all its scores, a pair gets 2 for each score that it beats and 1 for each tie. An award is exactly its percentage of the top.
+- The two sides' points for a score add up to exactly the top, and a better score never earns fewer points, or any score less than zero. On a short board this rests on a check of the formula (below).
+
+**Places**
 - A scorecard has just the boards where that pair has an entry, and is out of one top for each. So sitting out isn't a zero.
-- Given the percentages, the smallest lead earns a better place, and only an exact tie shares one.
+- Its total is the exact sum of its points, and its percentage is exactly that over what was available. This rests on a check of Python's answers (below).
+- Each pair that played is ranked once, in its own direction if there are two winners, and no other pair is ranked. The list is best first. The smallest lead earns a better place, and only an exact tie shares one.
+- The winners are just the pairs that have or share the best average per board played, overall or in their direction.
 
-The program can't write any file, and only the module that tries out corrections, on a copy, may call the function that changes a score.
+**Queries**
+- Every disputed score is queried, with the director's alternative as its correction. An award or a confirmed score never is. Any other correction is the score reversed, and is in the program's table of possible scores for that board.
+- Trying a correction changes the score on its line, in a copy of the evening, and nothing else. The standings that it's said to give are that copy's, by all the rules above.
+- "It can't change the winners" holds for every combination of the listed corrections, and "nor does it with up to N of the others" for every one that small. If a correction is said to change the winners, by itself or after others, it does, and to the pairs named.
 
-The rest is only tested: reading the file, Python's sums and percentages, crediting each pair with its own side's points, splitting the pairs for two winners, finding queries, what corrections would change, and printing. Generated evenings are compared with a plain model.
+The program can't write any file, and only the module that tries out corrections may call the function that changes a score.
+
+## What's checked on every run
+
+Nothing is proved about the Python code, so Stet checks its answers, and what's proved is that no answer skips its check.
+
+- Each value of the club's formula is checked for the sum to the top, for its order and for being zero or more. An unfair formula is refused.
+- Each total and percentage is checked to be exact. A wrong one would be a bug, and stops the program with exit code 101 before it prints any standings.
+
+## What's only tested
+
+- That the evening is what the file says, and which files are refused.
+- That a short board's values are the ones that the club's formula gives, and not those of some other fair formula.
+- The table of possible scores, and which scores seem entered for the wrong side.
+- That the corrected copy is the evening that you'd get by editing the file, that a verdict names as few other corrections as it can, and that 10 corrections are always tried in full.
+- Rounding and printing, including the words for each verdict, and that the command passes the right evening from each step to the next.
+
+Generated evenings, with one winner or two and with each kind of scale, are compared with a plain model: their standings, the printed tables and scorecards, and each verdict against every combination of corrections.
