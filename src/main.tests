@@ -150,6 +150,23 @@ test "a score that can't be made, with and without a correction" with scenarios 
   )
 }
 
+test "a disputed score is still queried for the wrong side" with scenarios {
+  with_evening("board 2;1 2 620;3 4 -620 disputed -650;5 6 600", () => {
+    printed = run_command("queries night").stdout
+    expect printed.contains("Wrong side? At this vulnerability, only North-South can score 620.\n")
+    expect printed.lines().filter(line => line.starts_with("If it") or line.contains("winners"))
+      == [
+        "If it were -650, nobody's points would change.",
+        "It can't change the winners, whichever other corrections here are made.",
+        "If it were +620:",
+        "The winners would change to Fay (pair 6).",
+        "If it were +650:",
+        "The winners would change to Cat (pair 3) and Fay (pair 6).",
+      ]
+    expect printed.starts_with("Provisional: 1 score is queried")
+  })
+}
+
 test "a correction that changes nothing" with scenarios {
   with_evening("board 1;1 2 420 disputed 450;3 4 400", () => {
     expect run_command("queries night").stdout.ends_with("""
