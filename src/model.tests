@@ -196,6 +196,30 @@ test "a correction's effect is what editing the file does" (
   }
 }
 
+// Returns the corrections that are tried, and the doubts that the queries page raises by itself.
+fn doubts(lines: [Text]) -> (List<Correction>, List<Text>) {
+  night = evening_of(pair_count, lines.join(";"))
+  scoring = Scoring(night)
+  queried = queries.find(night)
+  effects = what_if.effects(night, scoring, queried, limit: 0)
+  page = report.queries_page(night, standings.rank(night, scoring), queried, effects)
+  raised =
+    page.lines().filter(line => line.starts_with("Wrong side?") or line.starts_with("Neither side"))
+  (effects.map(effect => effect.correction), raised.map(line => line.cut(',').0.cut('.').0))
+}
+
+test "a dispute hides no doubt about a score, and takes away no correction" (
+  club: Club,
+  first: FullerDeal,
+  more: MoreDeals,
+) {
+  lines = file_lines(club, seat(club, more + [first]))
+  (tried, raised) = doubts(lines)
+  (tried_anyway, raised_anyway) = doubts(lines.map(line => line.cut_text(" disputed").0))
+  expect raised == raised_anyway
+  expect tried_anyway.all(correction => tried.has(correction))
+}
+
 fn edited(lines: [Text], corrections: [Correction]) -> List<Text> {
   var changed: List<Text> = lines
   for correction in corrections {

@@ -55,6 +55,18 @@ pub fn find(night: Evening) -> List<Query> {
     }
   }
 
+  // Unless it's confirmed, a score that only the other side can make is tried on that side.
+  claim every board in night.boards {
+    every entry in board.entries {
+      if entry.outcome is :played(score)
+          and entry.mark is not :confirmed
+          and not laws.is_possible(score, board.number)
+          and laws.is_possible(-score, board.number) {
+        result.any(query => query.entry == entry and query.proposed() == -score)
+      }
+    }
+  }
+
   var found = List<Query>()
   for board in night.boards {
     for entry in board.entries {
