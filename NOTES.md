@@ -11,7 +11,7 @@
 2. A better score on a deal never earns us fewer points.
 3. Sitting out never counts as scoring zero: we're measured only on the boards where we have a score or an award.
 4. Places come from exact fractions. We share a place only if we're exactly level.
-5. A suspicious result counts as it was entered until the director changes it.
+5. A suspicious result counts as it was entered until the director changes it, and is queried until then, unless it's confirmed.
 6. No pair is scored twice on one board, or against itself.
 7. What a query says a correction would change is what happens when the director makes it.
 8. A correction is said to be unable to change the winners only if that's so for every combination of the listed corrections.
@@ -30,4 +30,5 @@
 - Vulnerability follows the standard 16-board cycle.
 - Two scores are alike if they're for the same side and at most 30 apart. A score fits better reversed if there are at least two others, all for the other side, and one is like its reverse. Otherwise those like its reverse must be at least two, a third of the others, and three times as many as are like the score itself.
 - The correction for a wrong side reverses the score, and doesn't swap the pairs. It's never proposed if that score is impossible.
-- A disputed score gets just the director's alternative as its correction. A score that's impossible for both sides gets none.
+- A disputed score is checked like any other. If it has several corrections, they're never made together, but each counts toward the 10 that are tried in full.
+- A score that's impossible for both sides gets no correction but the director's alternative.

@@ -45,9 +45,9 @@ A pair earns 2 points for each score that it beats and 1 for each tie. The fulle
 
 ## Queries
 
-A score is queried if it's disputed, if it can't be made at the board's vulnerability, or if it would fit the other tables much better on the other side. It counts as entered until the director edits the file.
+A score is queried if it's disputed, if it can't be made at the board's vulnerability, or if it would fit the other tables much better on the other side. It counts as entered until the director edits the file. A disputed score that also seems to be for the wrong side has up to three corrections: the director's alternative, and each of the two scores reversed.
 
-Each query shows the percentages and places that its correction would change, and whether it could change the winners, alone or with other corrections. With up to 10 corrections, every combination is tried, which for 10 takes about 3 seconds with 15 tables and 30 with 100. With more, it tries only the smaller combinations, and says so.
+Each query shows the percentages and places that a correction would change, and whether it could change the winners, alone or with other corrections. With up to 10 corrections, every combination is tried, which for 10 takes about 3 seconds with 15 tables and 30 with 100. With more, it tries only the smaller combinations, and says so.
 
 ## What's proved
 
@@ -69,9 +69,10 @@ These hold for every run that finishes. Nothing proves that a run does finish.
 - The winners are just the pairs that have or share the best average per board played, overall or in their direction.
 
 **Queries**
-- Every disputed score is queried, with the director's alternative as its correction. An award or a confirmed score never is. Any other correction is the score reversed, and is in the program's table of possible scores for that board.
+- Every disputed score is queried, with the director's alternative as a correction. An award or a confirmed score never is. Any other correction is the reverse of a score on that line, and is in the program's table of possible scores for that board.
+- A score that the table allows only for the other side is tried on that side, even if it's disputed, unless it's confirmed.
 - Trying a correction changes the score on its line, in a copy of the evening, and nothing else. The standings that it's said to give are that copy's, by all the rules above.
-- "It can't change the winners" holds for every combination of the listed corrections, and "nor does it with up to N of the others" for every one that small. If a correction is said to change the winners, by itself or after others, it does, and to the pairs named.
+- "It can't change the winners" holds for every combination of the listed corrections, one to a line, and "nor does it with up to N of the others" for every one that small. If a correction is said to change the winners, by itself or after others, it does, and to the pairs named.
 
 The program can't write any file, and only the module that tries out corrections may call the function that changes a score.
 
@@ -86,7 +87,7 @@ Nothing is proved about the Python code, so Stet checks its answers, and what's 
 
 - That the evening is what the file says, and which files are refused.
 - That a short board's values are the ones that the club's formula gives, and not those of some other fair formula.
-- The table of possible scores, and which scores seem entered for the wrong side.
+- The table of possible scores, and which scores would fit the other tables better on the other side.
 - That the corrected copy is the evening that you'd get by editing the file, that a verdict names as few other corrections as it can, and that 10 corrections are always tried in full.
 - Rounding and printing, including the words for each verdict, and that the command passes the right evening from each step to the next.
 

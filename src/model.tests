@@ -263,18 +263,30 @@ fn corrected_rows(club: Club, rows: [Row], corrections: [Correction]) -> List<Ro
   corrected
 }
 
-// Returns the model's winners for each set of corrections.
-fn winners_by_set(club: Club, rows: [Row], corrections: [Correction]) -> List<List<Int>> {
-  List.filled_by(2.pow(corrections.size), set => {
-    var made = List<Correction>()
-    for index, correction in corrections {
-      if is_made(set, index) { made.push(correction) }
-    }
+// Returns the model's winners for each set of up to `most` corrections, all for different lines.
+fn winners_by_set(
+  club: Club,
+  rows: [Row],
+  corrections: [Correction],
+  most: Int,
+) -> Map<Int, List<Int>> {
+  var sets: List<(Int, List<Correction>)> = [(0, [])]
+  for index, next in corrections {
+    larger = sets
+      .filter(((_, made)) => made.size < most and made.all(each => each.line != next.line))
+      .map(((set, made)) => (set + 2.pow(index), made + [next]))
+    sets.append(larger)
+  }
 
-    model_placings(club, corrected_rows(club, rows, made))
-      .filter(each => each.place == 1)
-      .map(each => each.pair)
-  })
+  Map.of(
+    sets,
+    ((set, made)) => (
+      set,
+      model_placings(club, corrected_rows(club, rows, made))
+        .filter(each => each.place == 1)
+        .map(each => each.pair),
+    ),
+  )
 }
 
 test "each verdict holds for every combination of corrections" (
@@ -292,12 +304,20 @@ test "each verdict holds for every combination of corrections" (
   }
 
   corrections = effects.map(effect => effect.correction)
-  winners = winners_by_set(club, rows, corrections)
+  most_at_once = effects.map(effect => match effect.influence {
+    :cannot_decide => corrections.size
+    :decides(after, _) => after.size + 1
+    :unknown(others_tried) => others_tried + 1
+  })
+
+  winners = winners_by_set(club, rows, corrections, most_at_once.max() else 0)
   for index, effect in effects {
     bit = 2.pow(index)
-    deciding = List
-      .filled_by(winners.size, set => Int(set))
-      .filter(set => not is_made(set, index) and winners[set] != winners[set + bit])
+    deciding = winners.keys().filter(
+      set => not is_made(set, index)
+        and winners.has(set + bit)
+        and winners[set] != winners[set + bit]
+    )
     fewest_others = deciding.map(set => Int(u64(set).count_ones())).min()
 
     match effect.influence {
@@ -308,7 +328,7 @@ test "each verdict holds for every combination of corrections" (
         expect winners[set + bit] == then.map(pair => Int(pair))
       }
       :unknown(others_tried) => {
-        expect cut_short is some(limit) and limit < winners.size
+        expect (cut_short.map(limit => Int(limit)) else 1024) < 2.pow(corrections.size)
         expect deciding.all(set => u64(set).count_ones() > others_tried)
       }
     }

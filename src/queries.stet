@@ -1,38 +1,44 @@
 // Finds the scores that the director should look at. It changes none of them.
-import ./evening { BoardNumber, Entry, Evening, Mark, Score }
+import ./evening { BoardNumber, Entry, Evening, Score }
 import ./laws
 
 // Two scores for one side are alike if they're no more than an overtrick apart.
 const overtrick = 30
 
-pub type Reason =
-  | disputed(claimed: Score)
+// What looks wrong about a score, whether or not anyone disputes it.
+pub type Doubt =
   | wrong_vulnerability  // only the other side can score this on this board
   | against_the_room(others: List<Score>)
   | impossible  // neither side can
 
-pub data Query { board: BoardNumber, entry: Entry, entered: Score, reason: Reason }
+// A score that's disputed, in doubt, or both.
+pub data Query { board: BoardNumber, entry: Entry, entered: Score, doubt: Doubt? }
 
-// Returns the score that may be the right one, if there's a likely one.
-pub fn Query.proposed(self) -> Score? {
-  match @reason {
-    :disputed(claimed) => claimed
-    :wrong_vulnerability | :against_the_room(_) => -@entered
-    :impossible => none
+// Returns the scores that may be the right one.
+pub fn Query.proposed(self) -> List<Score> {
+  var scores = List<Score>()
+  if @entry.mark is :disputed(claimed) { scores.push(claimed) }
+  if @doubt is some(:wrong_vulnerability | :against_the_room(_)) {
+    scores.push_unique(-@entered)
+
+    // A line that's written from the wrong side has its alternative reversed too.
+    if @entry.mark is :disputed(claimed)
+        and -claimed != @entered
+        and laws.is_possible(-claimed, @board) {
+      scores.push_unique(-claimed)
+    }
   }
+
+  scores
 }
 
-// A confirmed score isn't queried, a disputed one gets the director's alternative, and no other is
-// given a correction but its reverse, if that can be scored.
+// A confirmed score isn't queried. A correction is the director's alternative, or else the reverse
+// of a score on that line, if that can be scored.
 spec fn Query.is_justified(self) -> Bool {
-  match @entry.mark {
-    :confirmed => false
-    :disputed(claimed) => @proposed() == claimed
-    :unmarked => if @proposed() is some(score) {
-      score == -@entered and laws.is_possible(score, @board)
-    } else {
-      true
-    }
+  @entry.mark is not :confirmed and every score in @proposed() {
+    @entry.mark == :disputed(score)
+      or (laws.is_possible(score, @board)
+        and (score == -@entered or @entry.mark == :disputed(-score)))
   }
 }
 
@@ -49,8 +55,8 @@ pub fn find(night: Evening) -> List<Query> {
   // No dispute is overlooked.
   claim every board in night.boards {
     every entry in board.entries {
-      if entry.mark is :disputed(_) and entry.outcome is :played(_) {
-        result.any(query => query.entry == entry)
+      if entry.mark is :disputed(claimed) and entry.outcome is :played(_) {
+        result.any(query => query.entry == entry and query.proposed().has(claimed))
       }
     }
   }
@@ -62,7 +68,7 @@ pub fn find(night: Evening) -> List<Query> {
           and entry.mark is not :confirmed
           and not laws.is_possible(score, board.number)
           and laws.is_possible(-score, board.number) {
-        result.any(query => query.entry == entry and query.proposed() == -score)
+        result.any(query => query.entry == entry and query.proposed().has(-score))
       }
     }
   }
@@ -71,9 +77,12 @@ pub fn find(night: Evening) -> List<Query> {
   for board in night.boards {
     for entry in board.entries {
       entered = entry.score() else continue
+      if entry.mark is :confirmed { continue }
+
       others = board.entries.filter(other => other != entry).filter_map(other => other.score())
-      if reason_to_query(entered, entry.mark, board.number, others) is some(reason) {
-        found.push(Query { board: board.number, entry, entered, reason })
+      doubt = doubt_about(entered, board.number, others)
+      if doubt is not none or entry.mark is :disputed(_) {
+        found.push(Query { board: board.number, entry, entered, doubt })
       }
     }
   }
@@ -81,16 +90,12 @@ pub fn find(night: Evening) -> List<Query> {
   found
 }
 
-fn reason_to_query(score: Score, mark: Mark, board: BoardNumber, others: [Score]) -> Reason? {
-  match mark {
-    :confirmed => none
-    :disputed(claimed) => :disputed(claimed)
-    :unmarked => match (laws.is_possible(score, board), laws.is_possible(-score, board)) {
-      (false, false) => :impossible
-      (false, true) => :wrong_vulnerability
-      (true, true) if fits_better_reversed(score, others) => :against_the_room(others.sorted())
-      (true, _) => none
-    }
+fn doubt_about(score: Score, board: BoardNumber, others: [Score]) -> Doubt? {
+  match (laws.is_possible(score, board), laws.is_possible(-score, board)) {
+    (false, false) => :impossible
+    (false, true) => :wrong_vulnerability
+    (true, true) if fits_better_reversed(score, others) => :against_the_room(others.sorted())
+    (true, _) => none
   }
 }
 

@@ -1,10 +1,10 @@
 import ./helpers { evening_of }
 
-// Returns each queried score with its reason, on a board that has these results.
-fn queried(board: BoardNumber, results: Str) -> List<(Score, Reason)> {
+// Returns each queried score with any doubt about it, on a board that has these results.
+fn queried(board: BoardNumber, results: Str) -> List<(Score, Doubt?)> {
   var lines = "board {board}"
   for at, entry in results.split(',').list() { lines.add(";{2 * at + 1} {2 * at + 2} {entry}") }
-  find(evening_of(20, lines)).map(query => (query.entered, query.reason))
+  find(evening_of(20, lines)).map(query => (query.entered, query.doubt))
 }
 
 test "a score that would fit in on the other side is queried" {
@@ -39,7 +39,25 @@ expect queried(1, "420, 620") == [(620, :impossible)]
 
 test "the director has the last word" {
   expect queried(1, "420, 420, -420 confirmed, 10 confirmed") == []
-  expect queried(1, "420, 420 disputed 450") == [(420, :disputed(450))]
+  expect queried(1, "420, 420 disputed 450") == [(420, none)]
+}
+
+// Returns the corrections for one result on board 1, where two other tables have 420.
+fn proposed_for(entry: Str) -> List<Score> {
+  find(evening_of(6, "board 1;1 2 {entry};3 4 420;5 6 420")).flat_map(query => query.proposed())
+}
+
+test "a disputed line that seems to be for the wrong side has both its scores reversed" {
+  expect proposed_for("420 disputed -450") == [-450]
+  expect proposed_for("-420 disputed -450") == [-450, 420, 450]
+  expect proposed_for("-420 disputed 50") == [50, 420, -50]
+}
+
+test "no correction is repeated, is the score as entered, or is an impossible reverse" {
+  expect proposed_for("-420 disputed 420") == [420]
+  expect proposed_for("-420 disputed pass") == [0, 420]
+  expect proposed_for("-420 disputed -620") == [-620, 420]
+  expect proposed_for("620 disputed 420") == [420]
 }
 
 // Whether East-West's 420 is queried, when the other tables have these results.

@@ -6,8 +6,11 @@ pub fn queries_page(night: Evening, fields: [Field], queried: [Query], effects: 
 
   var paragraphs: List<Text> = [provisional(queried)]
   for query in queried {
-    var paragraph = query_heading(night, query) + line(reason_text(query))
-    if effects.first_where(each => each.correction.line == query.entry.line) is some(effect) {
+    var paragraph = query_heading(night, query)
+    if query.entry.mark is :disputed(_) { paragraph += line("It's marked as disputed.") }
+    if query.doubt is some(doubt) { paragraph += line(doubt_text(query, doubt)) }
+    for effect in effects {
+      if effect.correction.line != query.entry.line { continue }
       paragraph += changes(night, fields, effect) + line(verdict(night, effect.influence))
     }
 
@@ -23,16 +26,16 @@ fn query_heading(night: Evening, query: Query) -> Text {
     + line("{pair_text(night, entry.north_south)} against {pair_text(night, entry.east_west)}")
 }
 
-fn reason_text(query: Query) -> Text {
-  match query.reason {
-    :disputed(_) => "It's marked as disputed."
+fn doubt_text(query: Query, doubt: Doubt) -> Text {
+  match doubt {
     :wrong_vulnerability => {
       other: Side = if query.entered > 0 { :east_west } else { :north_south }
       "Wrong side? At this vulnerability, only {other.title} can score {query.entered.abs()}."
     }
     :against_the_room(others) => "Wrong side? The other tables have {tally(others)}."
-    :impossible =>
+    :impossible if query.proposed().is_empty() =>
       "Neither side can score that at this vulnerability, so there's no correction to try."
+    :impossible => "Neither side can score that at this vulnerability."
   }
 }
 
@@ -80,8 +83,9 @@ fn verdict(night: Evening, influence: Influence) -> Text {
   match influence {
     :decides([], winners) => "The winners would change to {winners_text(night, winners)}."
     :decides(after, winners) => {
-      lines = after.map(correction => "line {correction.line}").join(" and ")
-      "{not_alone} With {lines} corrected first, it changes them to {winners_text(night, winners)}."
+      made =
+        after.map(each => "line {each.line} corrected to {score_text(each.score)}").join(" and ")
+      "{not_alone} With {made} first, it changes them to {winners_text(night, winners)}."
     }
     :cannot_decide => "It can't change the winners, whichever other corrections here are made."
     :unknown(0) => "{not_alone} There are too many queries to try them together."

@@ -4,7 +4,7 @@ part cards_page, queries_page
 import printf
 import unicode
 import ./evening { Evening, Outcome, PairIndex, Score, Side }
-import ./queries { Query }
+import ./queries { Doubt, Query }
 import ./standings { Card, Field, Standing }
 import ./what_if { Effect, Influence }
 

@@ -24,20 +24,27 @@ spec fn Trial.can_do_without(self, chosen: [Size], index: Int) -> Bool {
   }
 }
 
+// Whether these are some of the corrections, with no two for the same line.
+spec fn Trial.is_choice(self, chosen: [Size]) -> Bool {
+  is_combination(chosen, @corrections.size) and every one in chosen {
+    every other in chosen {
+      one == other or @corrections[one].line != @corrections[other].line
+    }
+  }
+}
+
 // What each verdict on the correction at `index` means.
 spec fn Trial.bears_out(self, index: Int, influence: Influence) -> Bool {
   opaque
   match influence {
     :cannot_decide => every chosen: Combination {
-      if is_combination(chosen, @corrections.size) { @can_do_without(chosen, index) }
+      if @is_choice(chosen) { @can_do_without(chosen, index) }
     }
     :unknown(others_tried) => every chosen: Combination {
-      if is_combination(chosen, @corrections.size) and chosen.size <= others_tried + 1 {
-        @can_do_without(chosen, index)
-      }
+      if @is_choice(chosen) and chosen.size <= others_tried + 1 { @can_do_without(chosen, index) }
     }
     :decides(after, pairs) => any chosen: Combination {
-      is_combination(chosen, @corrections.size)
+      @is_choice(chosen)
         and @is_won_by(chosen, pairs)
         and not @can_do_without(chosen, index)
         and after == chosen.filter(other => other != index).map(other => @corrections[other])

@@ -27,7 +27,7 @@ pub fn effects(
   queried: [Query],
   limit: Size = max_combinations,
 ) -> List<Effect> {
-  // Each query's correction is tried, and judged against all the others.
+  // Each query's corrections are tried, and judged against all the others.
   claim result.size == corrections_for(queried).size
   claim every index, effect in result {
     Trial { night, scoring, corrections: corrections_for(queried) }.has_effect(index, effect)
@@ -39,11 +39,12 @@ pub fn effects(
 fn corrections_for(queried: [Query]) -> List<Correction> {
   claim every correction: Correction {
     result.has(correction) == queried.any(
-      query => query.entry.line == correction.line and query.proposed() == correction.score
+      query => query.entry.line == correction.line and query.proposed().has(correction.score)
     )
   }
 
-  queried.filter_map(query => Correction { line: query.entry.line, score: try query.proposed() })
+  queried.flat_map(query => query.proposed()
+    .map(score => Correction { line: query.entry.line, score }))
 }
 
 // An evening with the corrections that could be made to it.
@@ -57,6 +58,13 @@ fn Trial.evening_with(self, chosen: [Size]) -> Evening {
 
 fn pick(corrections: [Correction], combination: [Size]) -> List<Correction> {
   combination.map(index => corrections[index])
+}
+
+// A line has only one score, so two corrections for the same line are alternatives.
+fn Trial.can_make(self, chosen: [Size]) -> Bool {
+  chosen.all(
+    one => chosen.all(other => one == other or @corrections[one].line != @corrections[other].line)
+  )
 }
 
 fn Trial.effects(self, limit: Size) -> List<Effect> {
@@ -112,7 +120,11 @@ fn Trial.influence(self, index: Size, winners: WinnersByCombination, largest: Si
 
   // The smallest combinations come first, so a verdict names as few others as it can.
   for chosen, with_it in winners {
-    invariant every done, _ in winners { _rest.has(done) or @can_do_without(done, index) }
+    invariant every done, _ in winners {
+      _rest.has(done) or not @is_choice(done) or @can_do_without(done, index)
+    }
+
+    if not @can_make(chosen) { continue }
 
     others = chosen.filter(other => other != index)
     without_it = winners.get(others) else panic("every smaller combination was tried")

@@ -23,6 +23,17 @@ test "a correction that would undo another's change matters too" {
     == [:decides([Correction { line: 7, score: 430 }], [0, 3]), :decides([], [1, 2])]
 }
 
+test "two corrections for one line are never made together" {
+  // The wrong side changes the winners, and neither of the other scores would.
+  night = evening_of(
+    6,
+    "board 1; 1 2 420; 3 4 420; 5 6 -450 disputed -50; board 8; 5 1 50; 2 6 90; 3 4 0",
+  )
+  found = effects(night, Scoring(night), queries.find(night))
+  expect found.map(effect => (effect.correction.score, effect.influence))
+    == [(-50, :cannot_decide), (450, :decides([], [1, 3])), (50, :cannot_decide)]
+}
+
 test "a search that's cut short never says that a correction can't matter" {
   expect influences(close, limit: 7)[2] == :unknown(1)
   expect influences(close, limit: each(0, 6)) == [:unknown(0), :unknown(0), :unknown(0)]
