@@ -177,6 +177,31 @@ test "a correction that changes nothing" with scenarios {
   })
 }
 
+test "no dispute is cleared while an impossible score is still to be mended" with scenarios {
+  with_evening("board 1;1 2 420 disputed 450;3 4 {each("4300", "4300 disputed 4310")}", () => {
+    printed = run_command("queries night").stdout
+    expect not printed.contains("can't change the winners")
+    expect printed.contains("""
+      If it were +450, nobody's points would change.
+      It may yet change the winners, once line 9 is mended. With just the corrections here, it doesn't.
+      """)
+  })
+}
+
+test "once an impossible score has a possible alternative, each dispute gets its verdict"
+    with scenarios {
+  (alternative, verdict) = each(
+    (
+      430,
+      "With line 9 corrected to +430 first, it changes them to Ann (pair 1) and Dan (pair 4).\n",
+    ),
+    (480, "It can't change the winners, whichever other corrections here are made.\n"),
+  )
+  with_evening("board 1;1 2 420 disputed 450;3 4 4300 disputed {alternative}", () => {
+    expect run_command("queries night").stdout.contains("{verdict}\nLine 9")
+  })
+}
+
 // Returns boards that each have a dispute which makes no difference.
 fn harmless_disputes(count: Size) -> Text {
   List.filled_by(count, at => "board {at + 1};1 2 110 disputed 140;3 4 90;").join("")
