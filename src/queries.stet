@@ -61,14 +61,18 @@ pub fn find(night: Evening) -> List<Query> {
     }
   }
 
-  // Unless it's confirmed, a score that only the other side can make is tried on that side.
+  // Unless it's confirmed, a score that can't be made is queried. If the other side can make it,
+  // it's tried on that side.
   claim every board in night.boards {
     every entry in board.entries {
       if entry.outcome is :played(score)
           and entry.mark is not :confirmed
-          and not laws.is_possible(score, board.number)
-          and laws.is_possible(-score, board.number) {
-        result.any(query => query.entry == entry and query.proposed().has(-score))
+          and not laws.is_possible(score, board.number) {
+        any query in result {
+          query.entry == entry
+            and query.board == board.number
+            and (query.proposed().has(-score) or not laws.is_possible(-score, board.number))
+        }
       }
     }
   }

@@ -3,6 +3,7 @@ part verdicts
 
 import ./combinations { Combination, has_every_combination, is_combination }
 import ./evening { Board, Entry, Evening, PairIndex, Score }
+import ./laws
 import ./queries { Query }
 import ./scoring { Scoring }
 import ./standings { Field }
@@ -31,6 +32,14 @@ pub fn effects(
   claim result.size == corrections_for(queried).size
   claim every index, effect in result {
     Trial { night, scoring, corrections: corrections_for(queried) }.has_effect(index, effect)
+  }
+
+  // Nothing is cleared unless every queried line was tried with a score that it could really have.
+  claim if result.any(effect => effect.influence is :cannot_decide) {
+    every query in queried {
+      laws.is_possible(query.entered, query.board)
+        or any score in query.proposed() { laws.is_possible(score, query.board) }
+    }
   }
 
   Trial { night, scoring, corrections: corrections_for(queried) }.effects(limit)
