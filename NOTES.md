@@ -4,7 +4,6 @@
 - **Is a 60% award always 60%?** The Laws raise "average plus" to a pair's own percentage for the evening if that's higher. The spec says that the director supplies percentages, so each is used just as it's written.
 - **Must a pair play some least number of boards to win?** The spec gives none, so one board is enough. The standings show each pair's number of boards.
 - **What if the club's formula breaks rule 1?** The evening is refused, with a case that shows why. The formula is never mended or replaced by a default.
-- **Should "It can't change the winners" wait until every query has a correction?** It covers the corrections that are listed. A score that neither side can make has none, so once the director mends that one, the others may matter after all. For now the verdict is still given, and the director has to run `queries` again.
 
 ## Rules that must always hold
 1. On an ordinarily scored deal, our points and our opponents' add up to exactly the top, however few times it was played.
@@ -14,7 +13,7 @@
 5. A suspicious result counts as it was entered until the director changes it, and is queried until then, unless it's confirmed.
 6. No pair is scored twice on one board, or against itself.
 7. What a query says a correction would change is what happens when the director makes it.
-8. A correction is said to be unable to change the winners only if that's so for every combination of the listed corrections.
+8. A correction is said to be unable to change the winners only if that's so for every combination of the listed corrections, and no impossible score is waiting for one.
 9. We're credited with our own side's points, and our total and percentage are exactly what our scorecard adds up to.
 10. If we played, we're ranked once, and we win just if nobody that we compete with is ahead of us.
 

@@ -49,6 +49,8 @@ A score is queried if it's disputed, if it can't be made at the board's vulnerab
 
 Each query shows the percentages and places that a correction would change, and whether it could change the winners, alone or with other corrections. With up to 10 corrections, every combination is tried, which for 10 takes about 3 seconds with 15 tables and 30 with 100. With more, it tries only the smaller combinations, and says so.
 
+A score that neither side can make has no correction to try. Until it's mended, confirmed or disputed with a possible score, no other query is said to be unable to change the winners.
+
 ## What's proved
 
 These hold for every run that finishes. Nothing proves that a run does finish.
@@ -70,7 +72,8 @@ These hold for every run that finishes. Nothing proves that a run does finish.
 
 **Queries**
 - Every disputed score is queried, with the director's alternative as a correction. An award or a confirmed score never is. Any other correction is the reverse of a score on that line, and is in the program's table of possible scores for that board.
-- A score that the table allows only for the other side is tried on that side, even if it's disputed, unless it's confirmed.
+- Unless it's confirmed, a score that isn't in that table is queried. If the other side can make it, it's tried on that side, even if it's disputed.
+- "It can't change the winners" is never said while a queried line has no possible score, as entered or as a correction.
 - Trying a correction changes the score on its line, in a copy of the evening, and nothing else. The standings that it's said to give are that copy's, by all the rules above.
 - "It can't change the winners" holds for every combination of the listed corrections, one to a line, and "nor does it with up to N of the others" for every one that small. If a correction is said to change the winners, by itself or after others, it does, and to the pairs named.
 

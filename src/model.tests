@@ -305,7 +305,7 @@ test "each verdict holds for every combination of corrections" (
 
   corrections = effects.map(effect => effect.correction)
   most_at_once = effects.map(effect => match effect.influence {
-    :cannot_decide => corrections.size
+    :cannot_decide | :waits_for(_) => corrections.size
     :decides(after, _) => after.size + 1
     :unknown(others_tried) => others_tried + 1
   })
@@ -322,6 +322,7 @@ test "each verdict holds for every combination of corrections" (
 
     match effect.influence {
       :cannot_decide => expect deciding == []
+      :waits_for(_) => expect false  // On boards 1 to 3, some side can make each of these scores.
       :decides(after, then) => {
         set = after.sum(other => 2.pow(corrections.find(other) else panic("it's a correction")))
         expect deciding.has(set) and after.size == fewest_others

@@ -32,6 +32,10 @@ pub fn Query.proposed(self) -> List<Score> {
   scores
 }
 
+pub fn Query.has_a_possible_score(self) -> Bool {
+  laws.is_possible(@entered, @board) or @proposed().any(score => laws.is_possible(score, @board))
+}
+
 // A confirmed score isn't queried. A correction is the director's alternative, or else the reverse
 // of a score on that line, if that can be scored.
 spec fn Query.is_justified(self) -> Bool {

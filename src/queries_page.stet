@@ -88,6 +88,11 @@ fn verdict(night: Evening, influence: Influence) -> Text {
       "{not_alone} With {made} first, it changes them to {winners_text(night, winners)}."
     }
     :cannot_decide => "It can't change the winners, whichever other corrections here are made."
+    :waits_for(lines) => {
+      named = lines.map(number => "line {number}").join(" and ")
+      are_mended = if lines.size == 1 { "is mended" } else { "are mended" }
+      "It may yet change the winners, once {named} {are_mended}. With just the corrections here, it doesn't."
+    }
     :unknown(0) => "{not_alone} There are too many queries to try them together."
     :unknown(others) =>
       "{not_alone} Nor does it with up to {others} of the others. More at once weren't tried."

@@ -33,13 +33,18 @@ spec fn Trial.is_choice(self, chosen: [Size]) -> Bool {
   }
 }
 
+spec fn Trial.never_needs(self, index: Int) -> Bool {
+  every chosen: Combination {
+    if @is_choice(chosen) { @can_do_without(chosen, index) }
+  }
+}
+
 // What each verdict on the correction at `index` means.
 spec fn Trial.bears_out(self, index: Int, influence: Influence) -> Bool {
   opaque
   match influence {
-    :cannot_decide => every chosen: Combination {
-      if @is_choice(chosen) { @can_do_without(chosen, index) }
-    }
+    :cannot_decide => @unmended.is_empty() and @never_needs(index)
+    :waits_for(lines) => lines == @unmended and not lines.is_empty() and @never_needs(index)
     :unknown(others_tried) => every chosen: Combination {
       if @is_choice(chosen) and chosen.size <= others_tried + 1 { @can_do_without(chosen, index) }
     }

@@ -17,7 +17,8 @@ pub data Correction { line: Size, score: Score }
 pub type Influence =
   | decides(after: List<Correction>, winners: List<PairIndex>)  // once these others are made
   | cannot_decide
-  | unknown(others_tried: Size)  // it doesn't with up to this many others, and more weren't tried
+  | waits_for(lines: List<Size>)  // it doesn't so far, but these have no possible score to try
+  | unknown(others_tried: Size)   // it doesn't with up to this many others, and more weren't tried
 
 // `fields` has the standings with this correction alone.
 pub data Effect { correction: Correction, fields: List<Field>, influence: Influence }
@@ -31,7 +32,12 @@ pub fn effects(
   // Each query's corrections are tried, and judged against all the others.
   claim result.size == corrections_for(queried).size
   claim every index, effect in result {
-    Trial { night, scoring, corrections: corrections_for(queried) }.has_effect(index, effect)
+    Trial {
+      night,
+      scoring,
+      corrections: corrections_for(queried),
+      unmended: unmended_lines(queried),
+    }.has_effect(index, effect)
   }
 
   // Nothing is cleared unless every queried line was tried with a score that it could really have.
@@ -42,7 +48,12 @@ pub fn effects(
     }
   }
 
-  Trial { night, scoring, corrections: corrections_for(queried) }.effects(limit)
+  Trial {
+    night,
+    scoring,
+    corrections: corrections_for(queried),
+    unmended: unmended_lines(queried),
+  }.effects(limit)
 }
 
 fn corrections_for(queried: [Query]) -> List<Correction> {
@@ -56,8 +67,17 @@ fn corrections_for(queried: [Query]) -> List<Correction> {
     .map(score => Correction { line: query.entry.line, score }))
 }
 
-// An evening with the corrections that could be made to it.
-data Trial { night: read Evening, scoring: read Scoring, corrections: [Correction] }
+fn unmended_lines(queried: [Query]) -> List<Size> {
+  queried.filter(query => not query.has_a_possible_score()).map(query => query.entry.line)
+}
+
+// An evening with the corrections that could be made to it. The `unmended` lines need some other.
+data Trial {
+  night: read Evening,
+  scoring: read Scoring,
+  corrections: [Correction],
+  unmended: [Size],
+}
 
 fn Trial.evening_with(self, chosen: [Size]) -> Evening {
   claim is_amended_evening(result, @night, chosen.map(index => @corrections[index]))
@@ -144,7 +164,8 @@ fn Trial.influence(self, index: Size, winners: WinnersByCombination, largest: Si
   }
 
   proof combinations.fits_in_count(@corrections.size)
-  if largest == @corrections.size { :cannot_decide } else { :unknown(largest - 1) }
+  if largest != @corrections.size { return :unknown(largest - 1) }
+  if @unmended.is_empty() { :cannot_decide } else { :waits_for(@unmended) }
 }
 
 // The entry once these corrections are made. It keeps everything but its score.
