@@ -35,6 +35,12 @@ test "nothing is given twice" {
   expect complaint("scale neuberg\nscale points") == "8: there's already a scale"
 }
 
+test "a label is the same pair however its letters are typed" {
+  other = each("ö1", "O\u{308}1")
+  expect complaint("pair Ö1 Eve\npair {other} Eve") == "8: there's already a pair {other}"
+  expect complaint("pair Ö1 Eve\n3 {other} 50") == "accepted"
+}
+
 test "numbers are checked as they come in" {
   expect complaint("3 E4 {each("7600", "-7600", "0% 100%")}") == "accepted"
   score = each("425", "7610", "-7610", "4S", "99999999999999999990")
