@@ -1,5 +1,6 @@
 // An evening as the director entered it. A *board* is one deal, and has an entry for each table
 // that was to play it.
+import unicode
 
 // The most that a deal can score, for thirteen down, redoubled and vulnerable.
 pub const max_score = 7600
@@ -133,5 +134,6 @@ pub data Evening {
 pub spec fn Evening.entries(self) -> List<Entry> { @boards.flat_map(board => board.entries) }
 
 pub fn Evening.find_pair(self, label: Str) -> PairIndex? {
-  @pairs.find_where(pair => pair.label.equals_no_case_ascii(label))
+  key = unicode.name_key(label)
+  @pairs.find_where(pair => unicode.name_key(pair.label) == key)
 }
