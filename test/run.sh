@@ -27,6 +27,12 @@ echo 'board one' > wrong
 expect_exit 1 "$PROGRAM" standings wrong
 expect_text err 'line 1'
 
+# Python has a warning of its own for this formula, which the director shouldn't see.
+echo 'scale 1if 1else 2' > wrong
+expect_exit 1 "$PROGRAM" standings wrong
+expect_text err 'the scale must be a formula'
+[ "$(wc -l < err)" -eq 1 ] || { echo "expected one message, but got: $(cat err)"; exit 1; }
+
 expect_exit 2 "$PROGRAM" standings missing
 expect_text err 'no such file or folder'
 
