@@ -2,6 +2,7 @@
 import ast
 import operator
 import re
+import warnings
 from fractions import Fraction
 
 import stet
@@ -37,7 +38,9 @@ def evaluator(node, formula):
 
 def apply_formula(formula, points, played, expected):
     try:
-        evaluate = evaluator(ast.parse(formula, mode="eval").body, formula)
+        with warnings.catch_warnings(action="error"):  # Raise a SyntaxError, and print no warning.
+            tree = ast.parse(formula, mode="eval")
+        evaluate = evaluator(tree.body, formula)
         return [to_stet(evaluate({"points": each, "played": played, "expected": expected})) for each in points]
     except (SyntaxError, ValueError, RecursionError, MemoryError):  # The last two mean that it nests too deeply.
         raise FormulaError.malformed() from None
