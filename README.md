@@ -47,7 +47,7 @@ A pair earns 2 points for each score that it beats and 1 for each tie. The fulle
 
 A score is queried if it's disputed, if it can't be made at the board's vulnerability, or if it would fit the other tables much better on the other side. It counts as entered until the director edits the file. A disputed score that also seems to be for the wrong side has up to three corrections: the director's alternative, and each of the two scores reversed.
 
-Each query shows the percentages and places that a correction would change, and whether it could change the winners, alone or with other corrections. With up to 10 corrections, every combination is tried, which for 10 takes about 3 seconds with 15 tables and 30 with 100. With more, it tries only the smaller combinations, and says so.
+Each query shows the percentages and places that a correction would change, and whether it could change the winners, alone or with other corrections. With up to 10 corrections, every combination is tried, which for 10 takes about 3 seconds with 15 tables and 30 to 60 with 100. With more, it tries only the smaller combinations, and says so.
 
 A score that neither side can make has no correction to try. Until it's mended, confirmed or disputed with a possible score, no other query is said to be unable to change the winners.
 
@@ -91,7 +91,8 @@ Nothing is proved about the Python code, so Stet checks its answers, and what's 
 - That the evening is what the file says, and which files are refused.
 - That a short board's values are the ones that the club's formula gives, and not those of some other fair formula.
 - The table of possible scores, and which scores would fit the other tables better on the other side.
-- That the corrected copy is the evening that you'd get by editing the file, that a verdict names as few other corrections as it can, and that 10 corrections are always tried in full.
+- That the corrected copy is the evening that you'd get by editing the file, and that 10 corrections are always tried in full.
+- That a correction which is said to change the winners after others doesn't do so by itself, or after fewer.
 - Rounding and printing, including the words for each verdict, and that the command passes the right evening from each step to the next.
 
-Generated evenings, with one winner or two and with each kind of scale, are compared with a plain model: their standings, the printed tables and scorecards, and each verdict against every combination of corrections.
+Generated evenings, with one winner or two and with each kind of scale, are compared with a plain model: their standings, the printed tables and scorecards, and each verdict against every combination of corrections that it speaks of.
