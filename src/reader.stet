@@ -36,6 +36,7 @@ pub fn read_evening(text: Str) -> Evening {
 
   var reader = Reader {}
   for index, line in text.trim_prefix("\u{feff}").lines() {
+    // Every entry so far is from an earlier line, so this line's can't share its number.
     invariant every entry in reader.so_far.entries() { entry.line <= index }
 
     reader.line = index + 1
