@@ -167,6 +167,41 @@ test "a disputed score is still queried for the wrong side" with scenarios {
   })
 }
 
+test "every command refuses a dispute whose alternative is missing its minus" with scenarios {
+  command = each("standings", "cards", "queries")
+  with_evening("board 3;1 2 -170 disputed 620;3 4 -600", () => {
+    expect run_command("{command} night") == refusal(
+      1,
+      "line 8: the alternative 620 can't be right: on board 3, only East-West can score 620",
+    )
+  })
+}
+
+test "a line that's wholly from the wrong side is queried, and not refused" with scenarios {
+  with_evening("board 2;1 2 -620 disputed -1370;3 4 630", () => {
+    expect run_command("queries night").stdout == """
+      Provisional: 1 score is queried, and counted as entered.
+
+      Line 8, board 2: -620
+      Ann (pair 1) against Bob (pair 2)
+      It's marked as disputed.
+      Wrong side? At this vulnerability, only North-South can score 620.
+      If it were -1370, nobody's points would change.
+      It can't change the winners, whichever other corrections here are made.
+      If it were +620, nobody's points would change.
+      It can't change the winners, whichever other corrections here are made.
+      If it were +1370:
+      Pair  Names  Percent  Would be  Place  Would be
+      2     Bob     100.00      0.00  1=     3=
+      3     Cat     100.00      0.00  1=     3=
+      1     Ann       0.00    100.00  3=     1=
+      4     Dan       0.00    100.00  3=     1=
+      The winners would change to Ann (pair 1) and Dan (pair 4).
+
+      """
+  })
+}
+
 test "a correction that changes nothing" with scenarios {
   with_evening("board 1;1 2 420 disputed 450;3 4 400", () => {
     expect run_command("queries night").stdout.ends_with("""
