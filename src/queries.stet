@@ -65,6 +65,16 @@ pub fn find(night: Evening) -> List<Query> {
     }
   }
 
+  // On a line that's wholly from the wrong side, the alternative is tried on the right one.
+  claim every query in result {
+    if query.entry.mark is :disputed(claimed)
+        and not laws.is_possible(query.entered, query.board)
+        and laws.is_possible(-query.entered, query.board)
+        and laws.is_possible(-claimed, query.board) {
+      query.proposed().has(-claimed)
+    }
+  }
+
   // Unless it's confirmed, a score that can't be made is queried. If the other side can make it,
   // it's tried on that side.
   claim every board in night.boards {

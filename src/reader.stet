@@ -3,6 +3,7 @@ import ./evening {
   Board, BoardNumber, Entry, Evening, Hundredths, Mark, Outcome, Pair, PairIndex, Percent, Score,
   Side,
 }
+import ./laws
 import ./scale
 
 pub data Mistake { line: Size, message: Text }
@@ -30,8 +31,22 @@ spec fn keeps_directions(entries: [Entry]) -> Bool {
   }
 }
 
+// A verdict on an alternative that can't be scored says nothing about the dispute. It's let in only
+// on a line that's wholly from the wrong side, where both scores are tried reversed.
+spec fn has_possible_alternatives(board: Board) -> Bool {
+  every entry in board.entries {
+    if entry.mark is :disputed(claimed) and not laws.is_possible(claimed, board.number) {
+      entry.outcome is :played(entered)
+        and not laws.is_possible(entered, board.number)
+        and laws.is_possible(-entered, board.number)
+        and laws.is_possible(-claimed, board.number)
+    }
+  }
+}
+
 pub fn read_evening(text: Str) -> Evening {
   claim if succeeds { lists_every_pair(result) and has_one_entry_per_line(result) }
+  claim if succeeds { result.boards.all(board => has_possible_alternatives(board)) }
   claim if succeeds and result.winners is :two { keeps_directions(result.entries()) }
 
   var reader = Reader {}

@@ -81,3 +81,41 @@ test "a score can be confirmed or disputed, and stays as it was entered" {
   expect complaint("3 E4 420 disputed +420") == "7: a dispute needs two different scores"
   expect complaint(each("3 E4 420 disputed", "3 E4 60% 40% confirmed")).starts_with("7: expected")
 }
+
+// Who can make each score on boards 1 to 4, where nobody, North-South, East-West and everybody is
+// vulnerable.
+table Points | value: Int | scorers: Str {
+  passed     | 0          | "both both both both"
+  one_down   | 50         | "both North-South East-West neither"
+  part_score | 170        | "both both both both"
+  game       | 420        | "both East-West North-South neither"
+  big_game   | 620        | "neither North-South East-West both"
+  slam       | 1370       | "neither North-South East-West both"
+  mistyped   | 4300       | "neither neither neither neither"
+}
+
+data Written { points: Points, side: Side }
+
+fn Written.score(self) -> Int {
+  if @side is :north_south { @points.value } else { -@points.value }
+}
+
+fn Written.scorer(self, board: Int) -> Text { @points.scorers.words().list()[(board - 1) % 4] }
+
+test "a dispute is refused just if its alternative can't be scored, unless the line is reversed" {
+  board = each(17..=20)
+  entered = Written { points: each(Points.all), side: each(Side.all) }
+  claimed = Written { points: each(Points.all), side: each(Side.all) }
+  if entered.score() == claimed.score() { return }
+
+  is_reversed = [entered, claimed].all(score => score.scorer(board) == score.side.other().title)
+  opening = "8: the alternative {claimed.score()} can't be right: on board {board}"
+  expected: Text = match claimed.scorer(board) {
+    "both" => "accepted"
+    "neither" => "{opening}, neither side can score {claimed.points.value}"
+    side if side == claimed.side.title or is_reversed => "accepted"
+    side => "{opening}, only {side} can score {claimed.points.value}"
+  }
+
+  expect complaint("board {board}\n1 2 {entered.score()} disputed {claimed.score()}") == expected
+}
