@@ -7,7 +7,7 @@
 - **Should the pairings be checked against a movement?** The file has none. So a forgotten result looks like a sit-out, and if a pair's number is mistyped as that of a pair who sat the board out, they get its points with no warning.
 - **Should it take more to suspect a wrong side?** On a part-score board where both sides score, an honest -100 among several +110s is queried. A correct evening of 15 tables can have over 10 such queries, and then none is cleared until the director confirms some. A stricter rule would miss more real mistakes.
 - **Can "the wrong side" mean that the pairs are in the wrong order?** Only the score is reversed. With one winner, a line whose pairs are swapped but whose score fits the room isn't noticed.
-- **Should an award be open to dispute, and a dispute's alternative be checked?** For now only a score can be disputed, and the alternative is tried as it's written, even if nobody could score it.
+- **Should an award be open to dispute?** For now only a score can be disputed.
 
 ## Rules that must always hold
 1. On an ordinarily scored deal, our points and our opponents' add up to exactly the top, however few times it was played.

@@ -47,6 +47,8 @@ A pair earns 2 points for each score that it beats and 1 for each tie. The fulle
 
 A score is queried if it's disputed, if it can't be made at the board's vulnerability, or if it would fit the other tables much better on the other side. It counts as entered until the director edits the file. A disputed score that also seems to be for the wrong side has up to three corrections: the director's alternative, and each of the two scores reversed.
 
+An evening is refused if a dispute's alternative can't be scored as it's written on that board. The exception is a line that's wholly from the wrong side, where only the other side can make either score. That's accepted and queried.
+
 Each query shows the percentages and places that a correction would change, and whether it could change the winners, alone or with other corrections. With up to 10 corrections, every combination is tried, which for 10 takes about 3 seconds with 15 tables and 30 to 60 with 100. With more, it tries only the smaller combinations, and says so.
 
 A score that neither side can make has no correction to try. Until it's mended, confirmed or disputed with a possible score, no other query is said to be unable to change the winners.
@@ -72,6 +74,7 @@ These hold for every run that finishes. Nothing proves that a run does finish.
 
 **Queries**
 - Every disputed score is queried, with the director's alternative as a correction. An award or a confirmed score never is. Any other correction is the reverse of a score on that line, and is in the program's table of possible scores for that board.
+- In an evening that's been accepted, every dispute's alternative is in that table, or else the line is wholly from the wrong side, and the alternative is tried reversed too.
 - Unless it's confirmed, a score that isn't in that table is queried. If the other side can make it, it's tried on that side, even if it's disputed.
 - "It can't change the winners" is never said while a queried line has no possible score, as entered or as a correction.
 - Trying a correction changes the score on its line, in a copy of the evening, and nothing else. The standings that it's said to give are that copy's, by all the rules above.

@@ -177,6 +177,16 @@ test "every command refuses a dispute whose alternative is missing its minus" wi
   })
 }
 
+test "an alternative that nobody can score is refused, whatever was entered" with scenarios {
+  (entered, claimed) = each((4300, 4310), (480, 4300), (-420, -620))
+  with_evening("board 1;1 2 420 disputed 450;3 4 {entered} disputed {claimed}", () => {
+    expect run_command("queries night") == refusal(
+      1,
+      "line 9: the alternative {claimed} can't be right: on board 1, neither side can score {claimed.abs()}",
+    )
+  })
+}
+
 test "a line that's wholly from the wrong side is queried, and not refused" with scenarios {
   with_evening("board 2;1 2 -620 disputed -1370;3 4 630", () => {
     expect run_command("queries night").stdout == """
@@ -213,7 +223,7 @@ test "a correction that changes nothing" with scenarios {
 }
 
 test "no dispute is cleared while an impossible score is still to be mended" with scenarios {
-  with_evening("board 1;1 2 420 disputed 450;3 4 {each("4300", "4300 disputed 4310")}", () => {
+  with_evening("board 1;1 2 420 disputed 450;3 4 4300", () => {
     printed = run_command("queries night").stdout
     expect not printed.contains("can't change the winners")
     expect printed.contains("""

@@ -72,6 +72,12 @@ fn seat(club: Club, deals: [Deal]) -> List<Row> {
   rows
 }
 
+// North-South can't score 430 when they're vulnerable, but on board 2 it goes with 420 to make a
+// line that's wholly from the wrong side.
+fn alternative(board: Int, contract: Contract) -> Int {
+  if board is 1 | 3 or (board == 2 and contract is :game) { 430 } else { 400 }
+}
+
 fn file_lines(club: Club, rows: [Row]) -> List<Text> {
   var lines: List<Text> = [
     "scale {club.formula.text}",
@@ -82,7 +88,7 @@ fn file_lines(club: Club, rows: [Row]) -> List<Text> {
     lines.push(
       "{row.north_south + 1} {row.east_west + 1} " + match row.happening {
         :scored(contract) => "{contract.score}"
-        :disputed(contract) => "{contract.score} disputed 430"
+        :disputed(contract) => "{contract.score} disputed {alternative(row.board + 1, contract)}"
         :awarded(first, second) => "{first}% {second}%"
       }
     )

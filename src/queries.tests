@@ -56,7 +56,7 @@ test "a disputed line that seems to be for the wrong side has both its scores re
 test "no correction is repeated, is the score as entered, or is an impossible reverse" {
   expect proposed_for("-420 disputed 420") == [420]
   expect proposed_for("-420 disputed pass") == [0, 420]
-  expect proposed_for("-420 disputed -620") == [-620, 420]
+  expect find(evening_of(2, "board 2;1 2 -620 disputed 1370"))[0].proposed() == [1370, 620]
   expect proposed_for("620 disputed 420") == [420]
 }
 

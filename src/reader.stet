@@ -33,20 +33,22 @@ spec fn keeps_directions(entries: [Entry]) -> Bool {
 
 // A verdict on an alternative that can't be scored says nothing about the dispute. It's let in only
 // on a line that's wholly from the wrong side, where both scores are tried reversed.
-spec fn has_possible_alternatives(board: Board) -> Bool {
-  every entry in board.entries {
-    if entry.mark is :disputed(claimed) and not laws.is_possible(claimed, board.number) {
-      entry.outcome is :played(entered)
-        and not laws.is_possible(entered, board.number)
-        and laws.is_possible(-entered, board.number)
-        and laws.is_possible(-claimed, board.number)
+spec fn has_possible_alternatives(night: Evening) -> Bool {
+  every board in night.boards {
+    every entry in board.entries {
+      if entry.mark is :disputed(claimed) and not laws.is_possible(claimed, board.number) {
+        entry.outcome is :played(entered)
+          and not laws.is_possible(entered, board.number)
+          and laws.is_possible(-entered, board.number)
+          and laws.is_possible(-claimed, board.number)
+      }
     }
   }
 }
 
 pub fn read_evening(text: Str) -> Evening {
   claim if succeeds { lists_every_pair(result) and has_one_entry_per_line(result) }
-  claim if succeeds { result.boards.all(board => has_possible_alternatives(board)) }
+  claim if succeeds { has_possible_alternatives(result) }
   claim if succeeds and result.winners is :two { keeps_directions(result.entries()) }
 
   var reader = Reader {}
@@ -90,7 +92,7 @@ fn check_directions(night: Evening) {
 fn Reader.mistake(self, take message: Text) -> Mistake { Mistake { line: @line, message } }
 
 // Whether this is `before`, with at most one more entry, which is at this line and for listed
-// pairs.
+// pairs, and breaks no rule that was kept before.
 spec fn Reader.follows(self, before: Reader) -> Bool {
   entries = @so_far.entries()
   earlier = before.so_far.entries()
@@ -101,6 +103,7 @@ spec fn Reader.follows(self, before: Reader) -> Bool {
         and added.line == before.line
         and added.north_south < @so_far.pairs.size
         and added.east_west < @so_far.pairs.size))
+    and if has_possible_alternatives(before.so_far) { has_possible_alternatives(@so_far) }
 }
 
 fn Reader.read_line(edit self, line: Str) {
@@ -187,6 +190,7 @@ fn Reader.read_entry(edit self, words: [Str]) {
   east_west = @known_pair(words[1])
   (outcome, mark) = @marked_outcome(words[2..])
   entry = Entry { line: @line, north_south, east_west, outcome, mark }
+  @check_dispute(entry, @so_far.boards[@so_far.boards.size - 1].number)
 
   @so_far.boards[@so_far.boards.size - 1].add(entry) catch e {
     fail @mistake(match e {
@@ -195,6 +199,22 @@ fn Reader.read_entry(edit self, words: [Str]) {
         "pair {@so_far.pairs[pair].label} already has a result on this board, at line {line}"
     })
   }
+}
+
+fn Reader.check_dispute(self, entry: Entry, board: BoardNumber) {
+  (:played(entered), :disputed(claimed)) = (entry.outcome, entry.mark) else return
+  if laws.is_possible(claimed, board) { return }
+
+  opening = "the alternative {claimed} can't be right: on board {board}"
+  if not laws.is_possible(-claimed, board) {
+    fail @mistake("{opening}, neither side can score {claimed.abs()}")
+  }
+
+  // If the score is for the wrong side too, the line is queried with both of them reversed.
+  if not laws.is_possible(entered, board) and laws.is_possible(-entered, board) { return }
+
+  other: Side = if claimed > 0 { :east_west } else { :north_south }
+  fail @mistake("{opening}, only {other.title} can score {claimed.abs()}")
 }
 
 fn Reader.known_pair(self, label: Str) -> PairIndex {

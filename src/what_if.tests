@@ -44,13 +44,7 @@ test "a score with no likely correction has no effect to show" {
 }
 
 test "a harmless dispute is cleared just if no impossible score is left without a possible one" {
-  (entry, waits) = each(
-    ("4300", true),
-    ("4300 disputed 4310", true),
-    ("4300 disputed 480", false),
-    ("4300 confirmed", false),
-    ("480 disputed 4300", false),
-  )
+  (entry, waits) = each(("4300", true), ("4300 disputed 480", false), ("4300 confirmed", false))
   expected: Influence = if waits { :waits_for([7]) } else { :cannot_decide }
   expect influences("board 1; 1 2 420 disputed 450; 3 4 {entry}")[0] == expected
 }
