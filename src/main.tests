@@ -247,6 +247,51 @@ test "once an impossible score has a possible alternative, each dispute gets its
   })
 }
 
+const not_alone = "By itself, it doesn't change the winners."
+
+// Returns the verdicts on the queries page.
+fn verdicts() -> List<Text> {
+  run_command("queries night").stdout
+    .lines()
+    .filter(line => line.contains("winners"))
+    .map(line => copy line)
+}
+
+test "a correction that needs two others first names them both" with scenarios {
+  first = "board 1;1 2 110;3 4 110;5 6 140 disputed 110;"
+  second = "board 2;1 3 140;2 5 110 disputed 140;4 6 140;"
+  third = "board 3;1 4 110;2 6 170 disputed 110;3 5 170"
+  outcome = "it changes them to Cat (pair 3)."
+  with_evening(first + second + third, () => {
+    expect verdicts() == [
+      "{not_alone} With line 13 corrected to +140 and line 17 corrected to +110 first, {outcome}",
+      "{not_alone} With line 10 corrected to +110 and line 17 corrected to +110 first, {outcome}",
+      "{not_alone} With line 10 corrected to +110 and line 13 corrected to +140 first, {outcome}",
+    ]
+  })
+}
+
+// No verdict can depend on more than nine others, since eleven are never tried together.
+test "a verdict names all the others that it needs, however many there are" with scenarios {
+  alternatives = ["+170", "-110", "pass", "+90", "-140", "+120", "-90", "+140", "-170", "+110"]
+  needed = alternatives[..each(2..=10)]
+
+  // Ann and Dan win every board, and lose the evening only if all the disputed ones are turned.
+  var lines = "", corrections = List<Text>()
+  for at, alternative in needed {
+    lines.add("board {at + 1};1 2 200 disputed {alternative};3 4 180;")
+    corrections.push("line {8 + 3 * at} corrected to {alternative}")
+  }
+
+  for at in 1..needed.size { lines.add("board {needed.size + at};1 2 200;3 4 180;") }
+  with_evening(lines, () => {
+    expect verdicts() == corrections.map(own => {
+      others = corrections.filter(other => other != own).join(" and ")
+      "{not_alone} With {others} first, it changes them to Bob (pair 2) and Cat (pair 3)."
+    })
+  })
+}
+
 // Returns boards that each have a dispute which makes no difference.
 fn harmless_disputes(count: Size) -> Text {
   List.filled_by(count, at => "board {at + 1};1 2 110 disputed 140;3 4 90;").join("")
