@@ -78,7 +78,7 @@ These hold for every run that finishes. Nothing proves that a run does finish.
 - Unless it's confirmed, a score that isn't in that table is queried. If the other side can make it, it's tried on that side, even if it's disputed.
 - "It can't change the winners" is never said while a queried line has no possible score, as entered or as a correction.
 - Trying a correction changes the score on its line, in a copy of the evening, and nothing else. The standings that it's said to give are that copy's, by all the rules above.
-- "It can't change the winners" holds for every combination of the listed corrections, one to a line, and "nor does it with up to N of the others" for every one that small. If a correction is said to change the winners, by itself or after others, it does, and to the pairs named.
+- "It can't change the winners" holds for every combination of the listed corrections, one to a line, and "nor does it with up to N of the others" for every one that small. If a correction is said to change the winners, by itself or after others, it does, and to the pairs named. It doesn't after any fewer others.
 - The words "The winners would change" are used only of a correction that needs no other. If it needs others, the verdict's words include the line and score of each, however many there are.
 
 The program can't write any file, and only the module that tries out corrections may call the function that changes a score.
@@ -96,7 +96,6 @@ Nothing is proved about the Python code, so Stet checks its answers, and what's 
 - That a short board's values are the ones that the club's formula gives, and not those of some other fair formula.
 - The table of possible scores, and which scores would fit the other tables better on the other side.
 - That the corrected copy is the evening that you'd get by editing the file, and that 10 corrections are always tried in full.
-- That a correction which is said to change the winners after others doesn't do so by itself, or after fewer.
-- Rounding and printing, including the rest of each verdict's words and that they name no needless correction, and that the command passes the right evening from each step to the next.
+- Rounding and printing, including the rest of each verdict's words and that they add no correction of their own, and that the command passes the right evening from each step to the next.
 
 Generated evenings, with one winner or two and with each kind of scale, are compared with a plain model: their standings, the printed tables and scorecards, and each verdict against every combination of corrections that it speaks of.

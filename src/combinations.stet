@@ -21,15 +21,23 @@ pub spec fn has_every_combination(
   }
 }
 
+pub spec fn is_smallest_first(found: [Combination]) -> Bool {
+  every later in 0..found.size {
+    every earlier in 0..later { found[earlier].size <= found[later].size }
+  }
+}
+
 // Returns every combination of 0 or 1 of `count` things, then of 2, and so on until the next size
 // would take their number over `limit`.
 pub fn smallest_first(count: Size, limit: Size) -> List<Combination> {
   claim result.size > 0 and has_every_combination(result, count, 0, result[result.size - 1].size)
   claim every each in result { is_combination(each, count) }
+  claim is_smallest_first(result)
 
   var all: List<Combination> = [[]], latest: List<Combination> = [[]]
   for size in 1..count + 1 {
     invariant has_every_combination(all, count, 0, size - 1)
+    invariant is_smallest_first(all) and every each in all { each.size < size }
 
     // Each combination of this size is one of the latest, with one more item.
     invariant has_every_combination(latest, count, size - 1, size - 1)

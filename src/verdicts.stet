@@ -39,16 +39,23 @@ spec fn Trial.never_needs(self, index: Int) -> Bool {
   }
 }
 
+// Whether it makes no difference in any choice of up to `most` corrections, itself included.
+spec fn Trial.never_needs_among(self, index: Int, most: Int) -> Bool {
+  every chosen: Combination {
+    if @is_choice(chosen) and chosen.size <= most { @can_do_without(chosen, index) }
+  }
+}
+
 // What each verdict on the correction at `index` means.
 spec fn Trial.bears_out(self, index: Int, influence: Influence) -> Bool {
   opaque
   match influence {
     :cannot_decide => @unmended.is_empty() and @never_needs(index)
     :waits_for(lines) => lines == @unmended and not lines.is_empty() and @never_needs(index)
-    :unknown(others_tried) => every chosen: Combination {
-      if @is_choice(chosen) and chosen.size <= others_tried + 1 { @can_do_without(chosen, index) }
-    }
-    :decides(after, pairs) => any chosen: Combination {
+    :unknown(others_tried) => @never_needs_among(index, others_tried + 1)
+
+    // It changes the winners after these others, and not after any fewer.
+    :decides(after, pairs) => @never_needs_among(index, after.size) and any chosen: Combination {
       @is_choice(chosen)
         and @is_won_by(chosen, pairs)
         and not @can_do_without(chosen, index)

@@ -1,7 +1,7 @@
 // Works out what corrections would change, by scoring a corrected copy of the evening.
 part verdicts
 
-import ./combinations { Combination, has_every_combination, is_combination }
+import ./combinations { Combination, has_every_combination, is_combination, is_smallest_first }
 import ./evening { Board, Entry, Evening, PairIndex, Score }
 import ./laws
 import ./queries { Query }
@@ -132,6 +132,8 @@ fn Trial.rank(self, chosen: [Size]) -> List<Field> {
 type WinnersByCombination = Map<Combination, List<PairIndex>>
 
 fn Trial.try_each(self, tried: [Combination]) -> WinnersByCombination {
+  proved require is_smallest_first(tried)
+  claim is_smallest_first(result.keys())
   claim every chosen: Combination { result.has(chosen) == tried.has(chosen) }
   claim every chosen, pairs in result { @is_won_by(chosen, pairs) }
 
@@ -145,6 +147,8 @@ fn Trial.influence(self, index: Size, winners: WinnersByCombination, largest: Si
   proved require every chosen, pairs in winners { @is_won_by(chosen, pairs) }
   proved require every chosen, _ in winners { is_combination(chosen, @corrections.size) }
   proved require has_every_combination(winners.keys(), @corrections.size, 0, largest)
+  proved require is_smallest_first(winners.keys())
+  proved require every chosen, _ in winners { chosen.size <= largest }
   claim @bears_out(index, result)
 
   // The smallest combinations come first, so a verdict names as few others as it can.
