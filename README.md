@@ -47,6 +47,8 @@ A pair earns 2 points for each score that it beats and 1 for each tie. The fulle
 
 A score is queried if it's disputed, if it can't be made at the board's vulnerability, or if it would fit the other tables much better on the other side. It counts as entered until the director edits the file. A disputed score that also seems to be for the wrong side has up to three corrections: the director's alternative, and each of the two scores reversed.
 
+The rule for a score that would fit better on the other side is a guess. It misses some mistakes, and queries some honest scores.
+
 An evening is refused if a dispute's alternative can't be scored as it's written on that board. The exception is a line that's wholly from the wrong side, where only the other side can make either score. That's accepted and queried.
 
 Each query shows the percentages and places that a correction would change, and whether it could change the winners, alone or with other corrections. With up to 10 corrections, every combination is tried, which for 10 takes about 3 seconds with 15 tables and 30 to 60 with 100. With more, it tries only the smaller combinations, and says so.

@@ -128,6 +128,30 @@ test "each query shows what its correction would change" with scenarios {
   })
 }
 
+test "a contract that went down among part-scores isn't queried" with scenarios {
+  first = "board 1;1 2 110;3 4 110;5 6 -100;board 2;1 3 100;2 5 100;4 6 -110;"
+  second = "board 3;1 4 100;2 6 -100;3 5 100;board 8;1 5 80;2 4 80;3 6 -50"
+  with_evening(first + second, () => {
+    expect run_command("queries night").stdout == """
+      Provisional: 1 score is queried, and counted as entered.
+
+      Line 17, board 3: -100
+      Bob (pair 2) against Fay (pair 6)
+      Wrong side? The other tables have +100 (2 times).
+      If it were +100:
+      Pair  Names  Percent  Would be  Place  Would be
+      6     Fay     100.00     87.50  1      1
+      1     Ann      75.00     68.75  2      2
+      2     Bob      43.75     56.25  3=     3
+      3     Cat      43.75     37.50  3=     4
+      4     Dan      18.75     25.00  5=     5=
+      5     Eve      18.75     25.00  5=     5=
+      It can't change the winners, whichever other corrections here are made.
+
+      """
+  })
+}
+
 test "a queried score counts as it was entered" with scenarios {
   with_evening(doubtful, () => {
     printed = run_command("standings night").stdout

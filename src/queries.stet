@@ -2,7 +2,6 @@
 import ./evening { BoardNumber, Entry, Evening, Score }
 import ./laws
 
-// Two scores for one side are alike if they're no more than an overtrick apart.
 const overtrick = 30
 
 // What looks wrong about a score, whether or not anyone disputes it.
@@ -129,4 +128,9 @@ fn fits_better_reversed(score: Score, others: [Score]) -> Bool {
   like_reversed >= 2 and like_reversed >= 3 * like_entered and 3 * like_reversed >= others.size
 }
 
-fn are_alike(a: Score, b: Score) -> Bool { a.sign() == b.sign() and (a - b).abs() <= overtrick }
+// Two scores for one side are alike if they're no more than an overtrick apart. But 50 and 100 come
+// only from a failed contract, so they're unlike the part-scores that happen to be near them.
+fn are_alike(a: Score, b: Score) -> Bool {
+  if a.abs() is 50 | 100 or b.abs() is 50 | 100 { return a == b }
+  a.sign() == b.sign() and (a - b).abs() <= overtrick
+}

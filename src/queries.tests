@@ -67,6 +67,24 @@ test "scores are alike up to 30 apart" {
   expect doubts_420("450, 170") and not doubts_420("460, 170")
 }
 
+test "50 and 100 are alike only to the very same score" {
+  (failed, near) = each((50, 70), (50, 80), (100, 70), (100, 80), (100, 90), (100, 110), (100, 130))
+  sign = each(1, -1)
+  (odd, usual) = each((sign * failed, -sign * near), (sign * near, -sign * failed))
+  expect queried(1, "{usual}, {usual}, {odd}") == []
+  expect queried(1, "{usual}, {usual}, {-usual}").map(each => each.0) == [-usual]
+}
+
+test "any other score is still alike to those near it" {
+  (odd, usual) = each((90, 110), (150, 140), (200, 170), (300, 270))
+  expect queried(1, "{usual}, {usual}, {-odd}").map(each => each.0) == [-odd]
+}
+
+test "a 100 doesn't vouch for a 110 on its side either" {
+  expect queried(1, "110, 110, -110, -100").map(each => each.0) == [-110]
+  expect queried(1, "110, 110, -110, -90") == []
+}
+
 test "if anyone else failed to score for North-South, it takes two scores like the reverse" {
   other = each("-50", "pass")
   expect doubts_420("420, 420, {other}") and not doubts_420("420, 170, {other}")
