@@ -34,6 +34,8 @@ Building needs Python 3.11 or later and a C compiler. Keep the folder matchpoint
 
 Write nothing for a pair that sits out or a board that a table didn't play. If both directions use the same numbers, call the pairs N1, E1 and so on.
 
+To catch a mistyped pair, put a line such as `rounds of 3` above the first board. It means that boards 1 to 3 are played against the same opponents, as are 4 to 6, and so on, whatever their order in the file. A score or an award that gives a pair a second opponent within one such set is refused. A table may still miss boards of a set and, with one winner, change direction within it. A forgotten result, or a wrong number that clashes with no other line, still goes unnoticed.
+
 A pair earns 2 points for each score that it beats and 1 for each tie. The fullest board sets the top, and `scale` brings a board with fewer scores up to it. It's one of these names, or the club's own formula, with numbers and `+ - * / ( )`.
 
 | Name | Formula |
@@ -61,7 +63,7 @@ These hold for every run that finishes. Nothing proves that a run does finish.
 
 **Pairings**
 - No board has a pair twice, or against itself.
-- In an evening that's been accepted, every result is for listed pairs and has a line to itself. With two winners, no pair changes direction.
+- In an evening that's been accepted, every result is for listed pairs and has a line to itself. With two winners, no pair changes direction. With `rounds of`, no pair meets two different opponents within one set of boards.
 
 **Points**
 - The fullest board sets the top. Each entry is scored once, as it was entered, even if it's queried, and each pair is credited with its own side's points.

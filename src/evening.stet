@@ -12,6 +12,9 @@ pub type Hundredths = Decimal(2)
 pub type Percent = Hundredths where 0 <= it <= 100
 pub type BoardNumber = Int where it >= 1
 
+// The number of boards that are played together against the same opponents.
+pub type RoundSize = Int where it >= 1
+
 // A position in the evening's list of pairs.
 pub type PairIndex = Size
 
@@ -127,6 +130,7 @@ pub data Evening {
   title: Text? = none,
   formula: Text? = none,
   winners: Winners = :one,
+  round_size: RoundSize? = none,
   pairs: List<Pair> = [],
   boards: List<Board> = [],
 }

@@ -354,6 +354,51 @@ test "an evening with a mistake gets no standings" with scenarios {
   })
 }
 
+test "every command refuses the number of a pair that sat out" with scenarios {
+  (boards, message) = each(
+    (
+      "board 1;1 2 420;3 4 450;board 2;1 2 140;3 5 170",
+      "line 14: pair 3 already met pair 4 in this round, at line 11",
+    ),
+    (
+      "board 4;1 2 620;3 4 60% 40%;board 2;1 3 140;2 5 170;board 3;1 2 110;5 4 140",
+      "line 17: pair 4 already met pair 3 in this round, at line 11",
+    ),
+  )
+  command = each("standings", "cards", "queries")
+  with_evening("scale neuberg;rounds of 2;{boards}", () => {
+    expect run_command("{command} night") == refusal(1, message)
+  })
+}
+
+test "rounds of no boards" with scenarios {
+  with_evening("rounds of 0;board 1;1 2 420;3 4 450", () => {
+    expect run_command("standings night")
+      == refusal(1, "line 7: expected a whole number of boards, 1 or more, as in: rounds of 3")
+  })
+}
+
+test "an evening that keeps to its rounds is scored as ever" with scenarios {
+  boards =
+    "board 1;1 2 420;3 4 450;board 2;2 1 140;3 4 170;board 3;1 3 110;2 5 60% 40%;board 4;1 3 620"
+  with_evening("scale neuberg;{each("rounds of 2", "")};{boards}", () => {
+    expect run_command("standings night").stdout == """
+      Club night
+      4 boards, with a top of 2
+
+      Place  Pair  Names  Boards  Points  Out of  Percent
+      1      3     Cat         4    6.00       8    75.00
+      2      2     Bob         3    3.20       6    53.33
+      3      1     Ann         4    4.00       8    50.00
+      4      5     Eve         1    0.80       2    40.00
+      5      4     Dan         2    0.00       4     0.00
+
+      No boards played, so no place: Fay (pair 6)
+
+      """
+  })
+}
+
 test "a missing file" with scenarios {
   with_evening("", () => {
     expect run_command("standings x") == refusal(2, "\"x\": no such file or folder")

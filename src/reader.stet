@@ -1,9 +1,10 @@
 // Reads the director's file, whose format is in README.md.
 import ./evening {
-  Board, BoardNumber, Entry, Evening, Hundredths, Mark, Outcome, Pair, PairIndex, Percent, Score,
-  Side,
+  Board, BoardNumber, Entry, Evening, Hundredths, Mark, Outcome, Pair, PairIndex, Percent,
+  RoundSize, Score, Side,
 }
 import ./laws
+import ./rounds
 import ./scale
 
 pub data Mistake { line: Size, message: Text }
@@ -46,9 +47,13 @@ spec fn has_possible_alternatives(night: Evening) -> Bool {
   }
 }
 
+spec fn keeps_rounds(night: Evening) -> Bool {
+  if night.round_size is some(size) { rounds.keeps_opponents(night.boards, size) }
+}
+
 pub fn read_evening(text: Str) -> Evening {
   claim if succeeds { lists_every_pair(result) and has_one_entry_per_line(result) }
-  claim if succeeds { has_possible_alternatives(result) }
+  claim if succeeds { has_possible_alternatives(result) and keeps_rounds(result) }
   claim if succeeds and result.winners is :two { keeps_directions(result.entries()) }
 
   var reader = Reader {}
@@ -103,7 +108,8 @@ spec fn Reader.follows(self, before: Reader) -> Bool {
         and added.line == before.line
         and added.north_south < @so_far.pairs.size
         and added.east_west < @so_far.pairs.size))
-    and if has_possible_alternatives(before.so_far) { has_possible_alternatives(@so_far) }
+    and (if has_possible_alternatives(before.so_far) { has_possible_alternatives(@so_far) })
+    and (if keeps_rounds(before.so_far) { keeps_rounds(@so_far) })
 }
 
 fn Reader.read_line(edit self, line: Str) {
@@ -118,11 +124,13 @@ fn Reader.read_line(edit self, line: Str) {
     ["title", ..] => @read_title(words[1..])
     ["scale", ..] => @read_scale(words[1..])
     ["winners", ..] => @read_winners(words[1..])
+    ["rounds", ..] => @read_rounds(words[1..])
     ["pair", ..] => @read_pair(words[1..])
     ["board", ..] => @read_board(words[1..])
     [_, _, _, ..] => @read_entry(words)
-    else =>
-      fail @mistake("expected title, scale, winners, pair, board, or a result such as: 1 2 420")
+    else => fail @mistake(
+      "expected title, scale, winners, rounds, pair, board, or a result such as: 1 2 420"
+    )
   }
 }
 
@@ -157,6 +165,16 @@ fn Reader.read_winners(edit self, words: [Str]) {
   }
 }
 
+fn Reader.read_rounds(edit self, words: [Str]) {
+  if @so_far.round_size is not none { fail @mistake("there's already a line for the rounds") }
+  if not @so_far.boards.is_empty() {
+    fail @mistake("the rounds must be given above the first board")
+  }
+
+  @so_far.round_size = parse_round_size(words)
+    else fail @mistake("expected a whole number of boards, 1 or more, as in: rounds of 3")
+}
+
 fn Reader.read_pair(edit self, words: [Str]) {
   // The digit keeps a label from being a keyword, or a player's name after a forgotten number.
   if words.size < 2 or not words[0].bytes.any(byte => byte.is_digit()) or words[0].has('#') {
@@ -183,14 +201,18 @@ fn Reader.read_entry(edit self, words: [Str]) {
   claim if succeeds { @follows(old self) }
 
   if @so_far.boards.is_empty() {
-    fail @mistake("expected title, scale, winners, pair or board")
+    fail @mistake("expected title, scale, winners, rounds, pair or board")
   }
 
   north_south = @known_pair(words[0])
   east_west = @known_pair(words[1])
   (outcome, mark) = @marked_outcome(words[2..])
   entry = Entry { line: @line, north_south, east_west, outcome, mark }
-  @check_dispute(entry, @so_far.boards[@so_far.boards.size - 1].number)
+  board = @so_far.boards[@so_far.boards.size - 1].number
+  @check_dispute(entry, board)
+
+  // A pair that's against itself has a plainer message below.
+  if north_south != east_west { @check_opponents(entry, board) }
 
   @so_far.boards[@so_far.boards.size - 1].add(entry) catch e {
     fail @mistake(match e {
@@ -215,6 +237,13 @@ fn Reader.check_dispute(self, entry: Entry, board: BoardNumber) {
 
   other: Side = if claimed > 0 { :east_west } else { :north_south }
   fail @mistake("{opening}, only {other.title} can score {claimed.abs()}")
+}
+
+fn Reader.check_opponents(self, entry: Entry, board: BoardNumber) {
+  size = @so_far.round_size else return
+  clash = rounds.find_clash(@so_far.boards, size, board, entry) else return
+  (pair, opponent) = (@so_far.pairs[clash.pair].label, @so_far.pairs[clash.opponent].label)
+  fail @mistake("pair {pair} already met pair {opponent} in this round, at line {clash.line}")
 }
 
 fn Reader.known_pair(self, label: Str) -> PairIndex {
@@ -251,6 +280,11 @@ fn Reader.percent(self, word: Str) -> Percent {
 fn parse_board_number(words: [Str]) -> BoardNumber? {
   [word] = words else return none
   BoardNumber.of(try word.to_int())
+}
+
+fn parse_round_size(words: [Str]) -> RoundSize? {
+  ["of", word] = words else return none
+  RoundSize.of(try word.to_int())
 }
 
 fn parse_score(word: Str) -> Score? {

@@ -1,3 +1,5 @@
+import ./helpers { evening_of }
+
 const start = "pair 1 Ann\npair 2 Bob\npair 3 Cat\npair E4 Dan\nboard 1\n1 2 420\n"
 
 test "every kind of line" {
@@ -118,4 +120,49 @@ test "a dispute is refused just if its alternative can't be scored, unless the l
   }
 
   expect complaint("board {board}\n1 2 {entered.score()} disputed {claimed.score()}") == expected
+}
+
+// Returns what's said about these lines, which follow six pairs. There's a ; for each line break.
+fn said_of(lines: Str) -> Text {
+  _ = evening_of(6, lines) catch e { return "{e.line}: {e.message}" }
+  "accepted"
+}
+
+test "the rounds are a whole number of boards, given once above the first board" {
+  expect evening_of(2, "rounds  of 3 # as ever;board 1").round_size == 3
+  expect evening_of(2, "board 1").round_size is none
+  expect said_of("rounds of {each(1, Int.max_value())};board {Int.max_value()};1 2 50")
+    == "accepted"
+  expect said_of("rounds of 2;rounds of 2") == "8: there's already a line for the rounds"
+  expect said_of("board 1;rounds of 2") == "8: the rounds must be given above the first board"
+}
+
+test "a line for the rounds that's mistyped" {
+  words = each("", "of", "3", "to 3", "of 0", "of -1", "of 1.5", "of three", "of 3 boards")
+  expect said_of("rounds {words}")
+    == "7: expected a whole number of boards, 1 or more, as in: rounds of 3"
+}
+
+test "a second opponent is refused, with the pair's first result in the round" {
+  (entry, clash) = each(
+    ("1 5 50", "pair 1 already met pair 2 in this round, at line 9"),
+    ("5 2 50% 50%", "pair 2 already met pair 1 in this round, at line 9"),
+    ("3 1 50", "pair 3 already met pair 4 in this round, at line 12"),
+    ("1 1 50", "pair 1 can't play against itself"),
+  )
+  expect said_of("rounds of 3;board 3;1 2 50% 50%;board 1;2 1 50;3 4 50;board 2;{entry}")
+    == "14: {clash}"
+}
+
+test "a pair that's twice on one board is refused, whoever it's against" {
+  expect said_of("rounds of 2;board 1;1 2 50;2 1 50")
+    == "10: pair 2 already has a result on this board, at line 9"
+  expect said_of("rounds of 2;board 1;1 2 50;1 3 50")
+    == "10: pair 1 already met pair 2 in this round, at line 9"
+}
+
+test "a table may miss boards of a round, and change direction in it only with one winner" {
+  boards = "rounds of 3;board 1;1 2 50;3 4 50;board 2;3 4 50;board 3;2 1 50;board 4;1 4 50"
+  expect said_of(boards) == "accepted"
+  expect said_of("{boards};winners 2").starts_with("14: pair 2 sat East-West at line 9")
 }
