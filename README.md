@@ -97,6 +97,7 @@ Nothing is proved about the Python code, so Stet checks its answers, and what's 
 ## What's only tested
 
 - That the evening is what the file says, and which files are refused.
+- Which earlier result a second opponent's refusal names, and that `rounds of` changes no points or places.
 - That a short board's values are the ones that the club's formula gives, and not those of some other fair formula.
 - The table of possible scores, and which scores would fit the other tables better on the other side.
 - That the corrected copy is the evening that you'd get by editing the file, and that 10 corrections are always tried in full.

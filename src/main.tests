@@ -407,7 +407,7 @@ test "a missing file" with scenarios {
 
 test "a damaged file is scored or refused, and never crashes" (position: u16, new_byte: u8?)
     with scenarios {
-  whole = "{pairs}winners 1;scale (points+1)*expected/played-1;{doubtful}board 2;1 3 60% 40%;2 4 pass;5 6 -620 confirmed"
+  whole = "{pairs}winners 1;rounds of 1;scale (points+1)*expected/played-1;{doubtful}board 2;1 3 60% 40%;2 4 pass;5 6 -620 confirmed"
   var input = whole.replace(";", "\n").into_bytes()
   index = Int(position) % input.size
   if new_byte is some(byte) { input[index] = byte } else { input.truncate(index) }

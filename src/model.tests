@@ -85,16 +85,18 @@ fn file_lines(club: Club, rows: [Row]) -> List<Text> {
   ]
   for at, row in rows {
     if at == 0 or rows[at - 1].board != row.board { lines.push("board {row.board + 1}") }
-    lines.push(
-      "{row.north_south + 1} {row.east_west + 1} " + match row.happening {
-        :scored(contract) => "{contract.score}"
-        :disputed(contract) => "{contract.score} disputed {alternative(row.board + 1, contract)}"
-        :awarded(first, second) => "{first}% {second}%"
-      }
-    )
+    lines.push(result_line(row))
   }
 
   lines
+}
+
+fn result_line(row: Row) -> Text {
+  "{row.north_south + 1} {row.east_west + 1} " + match row.happening {
+    :scored(contract) => "{contract.score}"
+    :disputed(contract) => "{contract.score} disputed {alternative(row.board + 1, contract)}"
+    :awarded(first, second) => "{first}% {second}%"
+  }
 }
 
 fn score_in(row: Row) -> Int? {
@@ -440,4 +442,51 @@ test "a query lists just the pairs that its correction would move" (
 
   page = report.queries_page(night, standings.rank(night, scoring), queried, effects)
   expect table_rows(page) == moves
+}
+
+type SmallNumber = Int where 1 <= it <= 7
+type NumberedDeals = List<(SmallNumber, FullerDeal)> where it.size <= 7
+
+// A result as one of its pairs would remember it.
+data Meeting { pair: Int, opponent: Int, round: Int, line: Int }
+
+fn complaint_about(lines: [Text]) -> Text? {
+  _ = evening_of(pair_count, lines.join(";")) catch e { return "{e.line}: {e.message}" }
+  none
+}
+
+test "rounds refuse just a second opponent, and change no points or places" (
+  club: Club,
+  size: SmallNumber,
+  first: (SmallNumber, FullerDeal),
+  more: NumberedDeals,
+) {
+  // The round of each board, from board 1 on.
+  rounds = List.filled_by(7, round => List.filled(size, round)).flat_map(boards => boards)
+  var lines = file_lines(club, []) + ["rounds of {size}"], meetings = List<Meeting>()
+  for (number, deal) in [first] + more {
+    if lines.has("board {number}") { continue }
+
+    lines.push("board {number}")
+    round = rounds[number - 1]
+    for row in seat(club, [deal]) {
+      lines.push(result_line(Row { ..row, board: number - 1 }))
+      line = pair_count + lines.size
+      (north_south, east_west) = (row.north_south + 1, row.east_west + 1)
+      added = [
+        Meeting { pair: north_south, opponent: east_west, round, line },
+        Meeting { pair: east_west, opponent: north_south, round, line },
+      ]
+      clashes = added.filter_map(now => {
+        then = try meetings.first_where(each => each.pair == now.pair and each.round == round)
+        if then.opponent == now.opponent { return none }
+        "{line}: pair {now.pair} already met pair {then.opponent} in this round, at line {then.line}"
+      })
+
+      expect complaint_about(lines) == clashes.first()
+      if clashes.is_empty() { meetings.extend(added) } else { _ = lines.pop() }
+    }
+  }
+
+  expect real_placings(lines) == real_placings(lines.filter(line => not line.starts_with("rounds")))
 }

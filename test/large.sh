@@ -24,3 +24,7 @@ grep -Eq '^Total: [0-9]+ [0-9]+/[0-9]{21,} out of 7128' cards
 
 "$PROGRAM" queries night > queries
 test "$(grep -cF 'The winners would change to Players (pair 3).' queries)" = 2
+
+# The whole evening is one round, which gives each result the most others to be checked against.
+{ echo 'rounds of 36'; cat night; } > one_round
+"$PROGRAM" standings one_round | cmp - standings
