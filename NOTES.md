@@ -24,7 +24,7 @@ None.
 - A score must be a multiple of 10 from -7600 to 7600. An award is 0% to 100% with at most two decimal places, and a table's two needn't add up to 100%.
 - An award counts as it's written, so 60% is never raised to a pair's own percentage. It can't be disputed.
 - One board is enough to be ranked, even if it's an award.
-- With `rounds of`, a refusal names a pair's first result in the set, by the file's order. If both pairs have met others, it names North-South.
+- With `rounds of`, a refusal names a pair's first result in the set, by the file's order. If both pairs have met others, it names North-South. A round's size, like a board's number, has to be less than 2^63.
 - With two winners, a pair must sit the same way all evening.
 - At least one board needs entries from two tables. `scale` is needed only if some board has two or more scores but fewer than expected.
 - A board's only score gets half the top for each side, whatever the formula.
@@ -33,4 +33,5 @@ None.
 - Vulnerability follows the standard 16-board cycle.
 - Two scores are alike if they're for the same side and at most 30 apart, but 50 and 100 are each alike only to the very same score. A score fits better reversed if there are at least two others, all for the other side, and one is like its reverse. Otherwise those like its reverse must be at least two, a third of the others, and three times as many as are like the score itself.
 - A wrong side reverses the score, never the pairs. A reversed score is never proposed if it's impossible.
+- If a correction would change the winners after any of several sets of others, its verdict names one of the smallest.
 - A disputed score is checked like any other. If it has several corrections, they're never made together, but each counts toward the 10 that are tried in full.
