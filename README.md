@@ -83,7 +83,7 @@ These hold for every run that finishes. Nothing proves that a run does finish.
 - "It can't change the winners" is never said while a queried line has no possible score, as entered or as a correction.
 - Trying a correction changes the score on its line, in a copy of the evening, and nothing else. The standings that it's said to give are that copy's, by all the rules above.
 - "It can't change the winners" holds for every combination of the listed corrections, one to a line, and "nor does it with up to N of the others" for every one that small. If a correction is said to change the winners, by itself or after others, it does, and to the pairs named. It doesn't after any fewer others.
-- The words "The winners would change" are used only of a correction that needs no other. If it needs others, the verdict's words include the line and score of each, however many there are.
+- A verdict begins "The winners would change" just if the correction changes them by itself. If it needs others first, the verdict's words include the line and score of each, however many there are.
 
 The program can't write any file, and only the module that tries out corrections may call the function that changes a score.
 

@@ -81,8 +81,9 @@ fn winners_text(night: Evening, winners: [PairIndex]) -> Text {
 fn verdict(night: Evening, influence: Influence) -> Text {
   // A change of winners is announced outright only if it needs no other correction. Otherwise each
   // one that it needs is named.
+  claim result.starts_with("The winners would change") == (influence is :decides([], _))
   claim if influence is :decides(after, _) {
-    result.starts_with("The winners would change") == after.is_empty() and every other in after {
+    every other in after {
       result.contains("line {other.line} corrected to {score_text(other.score)}")
     }
   }
