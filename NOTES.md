@@ -4,25 +4,30 @@
 None.
 
 ## Rules that must always hold
-1. On an ordinarily scored deal, our points and our opponents' add up to exactly the top, however few times it was played.
+1. On an ordinarily scored deal, our points and our opponents' add up to exactly the top, however few times it was played. So do a score's two sides on a board with weighted scores.
 2. A better score on a deal never earns us fewer points.
 3. Sitting out never counts as scoring zero: we're measured only on the boards where we have a score or an award.
 4. Places come from exact fractions. We share a place only if we're exactly level.
-5. A suspicious result counts as it was entered until the director changes it, and is queried until then, unless it's confirmed.
+5. A suspicious result counts as it was entered until the director changes it, and is queried until then, unless it's confirmed. A weighted score is the director's own ruling, and is never queried.
 6. No pair is scored twice on one board, or against itself.
 7. What a query says a correction would change is what happens when the director makes it.
 8. A correction is said to be unable to change the winners only if that's so for every combination of the listed corrections, and no impossible score is waiting for one.
-9. We're credited with our own side's points, and our total and percentage are exactly what our scorecard adds up to.
+9. We're credited with our own side's points, and our total and percentage are exactly what our scorecard adds up to, after its penalties.
 10. If we played, we're ranked once, and we win just if nobody that we compete with is ahead of us.
 11. A verdict names exactly the other corrections that it depends on.
 12. With `rounds of`, we never meet two different opponents within one set of boards.
 13. `rounds of` never changes the points or places of an evening that's accepted.
+14. `A+` is never worth less than 60%, nor than our own percentage. `A-` is never worth more than 40%, nor than our own. Our own is the exact one over our plain and weighted scores, with no award or penalty in it.
+15. A penalty costs us exactly its amount, and changes nobody else's points.
 
 ## Other rules
 - Reading stops at the first mistake, and nothing is scored. A pair has to be listed above its results, and a board can be given only once.
 - A pair's label needs a digit, and its letters' case is ignored. A `#` in a title or a pair's names isn't a comment.
-- A score must be a multiple of 10 from -7600 to 7600. An award is 0% to 100% with at most two decimal places, and a table's two needn't add up to 100%.
-- An award counts as it's written, so 60% is never raised to a pair's own percentage. It can't be disputed.
+- A score must be a multiple of 10 from -7600 to 7600. An award is `A+`, `A`, `A-`, or 0% to 100% with at most two decimal places, and a table's two needn't add up to 100%.
+- A written percentage counts as it's written, so 60% is never raised to a pair's own percentage. No award can be disputed.
+- A weight is whole if its value is, so 70.0% is 70%. In a weighted score, `pass` and 0 are the same score. One that's impossible as written is refused, even if it's wholly from the wrong side.
+- A penalty for a pair that never played is found once the whole file is read, after any change of direction, and the first such line is named.
+- A scorecard's penalties come below the boards that were sat out. One that rounds to nothing is printed as 0.00, and still counts.
 - One board is enough to be ranked, even if it's an award.
 - With `rounds of`, a refusal names a pair's first result in the set, by the file's order. If both pairs have met others, it names North-South. A round's size, like a board's number, has to be less than 2^63.
 - With two winners, a pair must sit the same way all evening.
