@@ -45,6 +45,12 @@ A pair earns 2 points for each score that it beats and 1 for each tie. The fulle
 
 `points` is what the pair earned, `played` is the board's number of scores, and `expected` is the fullest board's number of scores and awards.
 
+## Rulings
+
+    penalty 3 25%             # pair 3 loses a quarter of a top
+
+**Penalties.** The amount is above 0% and at most 100% of one top, with at most two decimal places. The line may come anywhere below the pair's listing, and doesn't end a board. Several add up, and a total may go below zero. Boards and "Out of" don't change, but points, percentages, places and winners all come after penalties. A penalty for a pair with no score or award is refused.
+
 ## Queries
 
 A score is queried if it's disputed, if it can't be made at the board's vulnerability, or if it would fit the other tables much better on the other side. It counts as entered until the director edits the file. A disputed score that also seems to be for the wrong side has up to three corrections: the director's alternative, and each of the two scores reversed.

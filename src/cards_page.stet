@@ -11,6 +11,7 @@ fn scorecard(night: Evening, fields: [Field], queried: [Query], pair: PairIndex)
       return line(pair_text(night, pair))
         + boards_table(night, standing.card, queried)
         + boards_missed(night, pair)
+        + penalty_lines(standing.card)
         + summary(standing, field)
     }
   }
@@ -39,12 +40,12 @@ fn boards_table(night: Evening, card: Card, queried: [Query]) -> Text {
 fn outcome_text(outcome: Outcome, side: Side) -> Text {
   match outcome {
     :played(score) => score_text(side.view_of(score))
-    :awarded(north_south, east_west) => {
-      percent = if side is :north_south { north_south } else { east_west }
-      "{percent.text().without_trailing_zeros()}%"
-    }
+    :awarded(north_south, east_west) =>
+      percent_text(if side is :north_south { north_south } else { east_west })
   }
 }
+
+fn percent_text(percent: Percent) -> Text { "{percent.text().without_trailing_zeros()}%" }
 
 fn boards_missed(night: Evening, pair: PairIndex) -> Text {
   missed = night.boards
@@ -59,6 +60,16 @@ fn boards_missed(night: Evening, pair: PairIndex) -> Text {
   } else {
     line("Boards sat out, which don't count: {missed.join(", ")}")
   }
+}
+
+fn penalty_lines(card: Card) -> Text {
+  card.deductions
+    .map(
+      each => line(
+        "Penalty of {percent_text(each.penalty.amount)} of a top: {each.points.rounded()}"
+      )
+    )
+    .join("")
 }
 
 fn summary(standing: Standing, field: Field) -> Text {

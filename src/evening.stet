@@ -123,6 +123,9 @@ pub fn Board.scores(self) -> List<Score> { @entries.filter_map(entry => entry.sc
 
 pub data Pair { label: Text, names: Text }
 
+// A fine, as a percentage of one top.
+pub data Penalty { line: Size, pair: PairIndex, amount: Percent } where amount > 0
+
 // With two winners, as in a Mitchell movement, each direction is ranked by itself.
 pub type Winners = one | two
 
@@ -133,6 +136,7 @@ pub data Evening {
   round_size: RoundSize? = none,
   pairs: List<Pair> = [],
   boards: List<Board> = [],
+  penalties: List<Penalty> = [],
 }
 
 pub spec fn Evening.entries(self) -> List<Entry> { @boards.flat_map(board => board.entries) }

@@ -121,16 +121,17 @@ pub fn Fraction.is_percentage_of(self, part: Fraction, whole: Int) -> Bool {
     == 0
 }
 
-pub spec fn has_lower_average(a: [Fraction], b: [Fraction]) -> Bool {
+// Compares two sums, each divided by its own count.
+pub spec fn has_lower_average(a: [Fraction], a_count: Int, b: [Fraction], b_count: Int) -> Bool {
   opaque
-  exact_sum(a).numerator * exact_sum(b).denominator * b.size
-    < exact_sum(b).numerator * exact_sum(a).denominator * a.size
+  exact_sum(a).numerator * exact_sum(b).denominator * b_count
+    < exact_sum(b).numerator * exact_sum(a).denominator * a_count
 }
 
-// Whether `percent` is the terms' average, as a percentage of `top`.
-pub spec fn is_average(percent: Fraction, terms: [Fraction], top: Int) -> Bool {
+// Whether `percent` is the terms' sum divided by `count`, as a percentage of `top`.
+pub spec fn is_average(percent: Fraction, terms: [Fraction], count: Int, top: Int) -> Bool {
   opaque
-  percent.numerator.value() * exact_sum(terms).denominator * terms.size * top
+  percent.numerator.value() * exact_sum(terms).denominator * count * top
     == exact_sum(terms).numerator * percent.denominator.value() * 100
 }
 
@@ -138,29 +139,32 @@ pub proof fn percentage_is_average(
   percent: Fraction,
   total: Fraction,
   terms: [Fraction],
+  count: Int,
   top: Int,
 ) {
-  require is_total(total, terms), is_percentage(percent, total, top * terms.size)
-  claim is_average(percent, terms, top)
+  require is_total(total, terms), is_percentage(percent, total, top * count)
+  claim is_average(percent, terms, count, top)
 }
 
 pub proof fn percentages_follow_averages(
   a: Fraction,
   a_terms: [Fraction],
+  a_count: Int,
   b: Fraction,
   b_terms: [Fraction],
+  b_count: Int,
   top: Int,
 ) {
-  require top > 0, a_terms.size > 0, b_terms.size > 0
-  require is_average(a, a_terms, top), is_average(b, b_terms, top)
-  claim is_less(a, b) == has_lower_average(a_terms, b_terms)
+  require top > 0, a_count > 0, b_count > 0
+  require is_average(a, a_terms, a_count, top), is_average(b, b_terms, b_count, top)
+  claim is_less(a, b) == has_lower_average(a_terms, a_count, b_terms, b_count)
 
   (a_sum, b_sum) = (exact_sum(a_terms), exact_sum(b_terms))
   equal_ratios_compare_alike(
     Ratio { numerator: a.numerator.value() * top, denominator: a.denominator.value() * 100 },
-    Ratio { numerator: a_sum.numerator, denominator: a_sum.denominator * a_terms.size },
+    Ratio { numerator: a_sum.numerator, denominator: a_sum.denominator * a_count },
     Ratio { numerator: b.numerator.value() * top, denominator: b.denominator.value() * 100 },
-    Ratio { numerator: b_sum.numerator, denominator: b_sum.denominator * b_terms.size },
+    Ratio { numerator: b_sum.numerator, denominator: b_sum.denominator * b_count },
   )
 }
 

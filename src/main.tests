@@ -399,6 +399,34 @@ test "an evening that keeps to its rounds is scored as ever" with scenarios {
   })
 }
 
+test "a scorecard's penalties come just above its total" with scenarios {
+  penalties = "penalty 6 100%;penalty 5 10%;penalty 6 62.5%;penalty 6 0.01%"
+  with_evening("scale neuberg;{short_board}{penalties}", () => {
+    expect run_command("cards night 6").stdout == """
+      Fay (pair 6)
+      Board  Sat  Against       Result  Points
+          1  E-W  Eve (pair 5)    -450    1.00
+      Boards sat out, which don't count: 2
+      Penalty of 100% of a top: -4.00
+      Penalty of 62.5% of a top: -2.50
+      Penalty of 0.01% of a top: 0.00
+      Total: -5 1251/2500 out of 4, or -137.51%
+      Place: 6 of 6
+
+      """
+    expect run_command("standings night").stdout
+      .ends_with("6      6     Fay         1   -5.50       4  -137.51\n")
+  })
+}
+
+test "every command refuses a penalty for a pair that never played" with scenarios {
+  command = each("standings", "cards", "queries")
+  with_evening("scale neuberg;penalty 5 25%;board 1;1 2 420;3 4 450", () => {
+    expect run_command("{command} night")
+      == refusal(1, "line 8: pair 5 has no score or award to take a penalty from")
+  })
+}
+
 test "a missing file" with scenarios {
   with_evening("", () => {
     expect run_command("standings x") == refusal(2, "\"x\": no such file or folder")

@@ -1,6 +1,6 @@
 // Reads the director's file, whose format is in README.md.
 import ./evening {
-  Board, BoardNumber, Entry, Evening, Hundredths, Mark, Outcome, Pair, PairIndex, Percent,
+  Board, BoardNumber, Entry, Evening, Hundredths, Mark, Outcome, Pair, PairIndex, Penalty, Percent,
   RoundSize, Score, Side,
 }
 import ./laws
@@ -51,10 +51,18 @@ spec fn keeps_rounds(night: Evening) -> Bool {
   if night.round_size is some(size) { rounds.keeps_opponents(night.boards, size) }
 }
 
+// A pair that never played has no total, so its penalty would be dropped unnoticed.
+spec fn fines_only_players(night: Evening) -> Bool {
+  every penalty in night.penalties {
+    any entry in night.entries() { entry.seats(penalty.pair) }
+  }
+}
+
 pub fn read_evening(text: Str) -> Evening {
   claim if succeeds { lists_every_pair(result) and has_one_entry_per_line(result) }
   claim if succeeds { has_possible_alternatives(result) and keeps_rounds(result) }
   claim if succeeds and result.winners is :two { keeps_directions(result.entries()) }
+  claim if succeeds { fines_only_players(result) }
 
   var reader = Reader {}
   for index, line in text.trim_prefix("\u{feff}").lines() {
@@ -66,6 +74,7 @@ pub fn read_evening(text: Str) -> Evening {
   }
 
   if reader.so_far.winners is :two { check_directions(reader.so_far) }
+  check_penalties(reader.so_far)
   reader.so_far
 }
 
@@ -89,6 +98,19 @@ fn check_directions(night: Evening) {
           line: entry.line,
           message: "{earlier}, and with two winners it can't change",
         }
+      }
+    }
+  }
+}
+
+fn check_penalties(night: Evening) {
+  claim succeeds == fines_only_players(night)
+
+  for penalty in night.penalties {
+    if not night.boards.any(board => board.entries.any(entry => entry.seats(penalty.pair))) {
+      fail Mistake {
+        line: penalty.line,
+        message: "pair {night.pairs[penalty.pair].label} has no score or award to take a penalty from",
       }
     }
   }
@@ -127,9 +149,10 @@ fn Reader.read_line(edit self, line: Str) {
     ["rounds", ..] => @read_rounds(words[1..])
     ["pair", ..] => @read_pair(words[1..])
     ["board", ..] => @read_board(words[1..])
+    ["penalty", ..] => @read_penalty(words[1..])
     [_, _, _, ..] => @read_entry(words)
     else => fail @mistake(
-      "expected title, scale, winners, rounds, pair, board, or a result such as: 1 2 420"
+      "expected title, scale, winners, rounds, pair, board, penalty, or a result such as: 1 2 420"
     )
   }
 }
@@ -197,11 +220,22 @@ fn Reader.read_board(edit self, words: [Str]) {
   @so_far.boards.push(Board(number))
 }
 
+fn Reader.read_penalty(edit self, words: [Str]) {
+  [label, word] =
+    words else fail @mistake("expected a pair and a share of a top, as in: penalty 3 25%")
+  pair = @known_pair(label)
+  amount = parse_penalty(word) else fail @mistake(
+    "{word} isn't a penalty: expected more than 0% and up to 100%, to at most two places"
+  )
+
+  @so_far.penalties.push(Penalty { line: @line, pair, amount })
+}
+
 fn Reader.read_entry(edit self, words: [Str]) {
   claim if succeeds { @follows(old self) }
 
   if @so_far.boards.is_empty() {
-    fail @mistake("expected title, scale, winners, rounds, pair or board")
+    fail @mistake("expected title, scale, winners, rounds, pair, board or penalty")
   }
 
   north_south = @known_pair(words[0])
@@ -293,4 +327,9 @@ fn parse_score(word: Str) -> Score? {
 
 fn parse_percent(word: Str) -> Percent? {
   Percent.of(try Hundredths.read(try word.strip_suffix("%")))
+}
+
+fn parse_penalty(word: Str) -> Percent? {
+  amount = try parse_percent(word)
+  if amount > 0 { amount } else { none }
 }

@@ -166,3 +166,25 @@ test "a table may miss boards of a round, and change direction in it only with o
   expect said_of(boards) == "accepted"
   expect said_of("{boards};winners 2").starts_with("14: pair 2 sat East-West at line 9")
 }
+
+test "a penalty may come anywhere below its pair, and doesn't end a board" {
+  night = evening_of(4, "penalty 3 0.01%;rounds of 2;board 1;1 2 50;penalty 1 100% # late;3 4 50")
+  expect night.penalties
+    == [Penalty { line: 5, pair: 2, amount: 0.01 }, Penalty { line: 9, pair: 0, amount: 100 }]
+  expect night.boards[0].entries.size == 2
+  expect said_of("penalty 7 25%;pair 7 Gil;board 1;7 1 50") == "7: no pair 7 is listed above"
+}
+
+test "a penalty that's mistyped" {
+  amount = each("0%", "0.00%", "-25%", "100.01%", "12.345%", "25", "%", "A-")
+  expect complaint("penalty 1 {amount}")
+    == "7: {amount} isn't a penalty: expected more than 0% and up to 100%, to at most two places"
+  expect complaint("penalty {each("", "1", "25%", "1 2 25%", "1 25% late")}")
+    == "7: expected a pair and a share of a top, as in: penalty 3 25%"
+}
+
+test "a penalty needs a score or an award, from anywhere in the evening" {
+  penalties = "penalty 2 5%;penalty 4 5%;penalty 3 5%;board 1;1 2 50"
+  expect said_of(penalties) == "8: pair 4 has no score or award to take a penalty from"
+  expect said_of("{penalties};board 2;3 4 {each("pass", "0% 0%")}") == "accepted"
+}

@@ -1,6 +1,8 @@
-// Gives each side of each table its points.
+// Gives each side of each table its points, and each penalty its cost.
 import ./arithmetic { Arithmetic }
-import ./evening { Board, BoardNumber, Entry, Evening, Outcome, PairIndex, Percent, Score, Side }
+import ./evening {
+  Board, BoardNumber, Entry, Evening, Outcome, PairIndex, Penalty, Percent, Score, Side,
+}
 import ./fraction { Fraction, is_less, is_whole, sum_is }
 import ./matchpoints
 import ./scale { Scale }
@@ -50,8 +52,8 @@ pub fn ScoredEntry.points_of(self, pair: PairIndex) -> Fraction {
   }
 }
 
-spec fn is_share(points: Fraction, percent: Percent, top: Int) -> Bool {
-  points.numerator.value() * 10_000 == points.denominator.value() * percent.units * top
+spec fn is_share(points: Fraction, percent: Percent, whole: Int) -> Bool {
+  points.numerator.value() * 10_000 == points.denominator.value() * percent.units * whole
 }
 
 // A score shares out exactly the top, and an award gives each side exactly its percentage of it.
@@ -126,6 +128,31 @@ pub proof fn full_board_is_unscaled(scoring: Scoring, board: Board, scored: Scor
   }
 }
 
+// What a penalty adds to its pair's total, which is less than zero.
+pub data Deduction { penalty: Penalty, points: Fraction }
+
+pub spec fn Deduction.is_exact(self, top: Int) -> Bool { is_share(@points, @penalty.amount, -top) }
+
+// All the points that an evening gives or takes.
+pub data Sheet { entries: List<ScoredEntry>, deductions: List<Deduction> }
+
+pub fn Scoring.sheet(self, night: Evening) -> Sheet {
+  // The boards are scored without a look at the penalties.
+  claim @score(night.boards) returns _ and result.entries == @score(night.boards)
+
+  // Every penalty is taken once, for exactly its amount.
+  claim result.deductions.map(deduction => deduction.penalty) == night.penalties
+  claim every deduction in result.deductions { deduction.is_exact(@top) }
+
+  Sheet {
+    entries: @score(night.boards),
+    deductions: night.penalties.map(penalty => Deduction {
+      penalty,
+      points: share(penalty.amount, -@top),
+    }),
+  }
+}
+
 pub fn Scoring.score(self, boards: [Board]) -> List<ScoredEntry> {
   claim every scored in result { scored.adds_up(@top) }
   claim every scored in result {
@@ -157,8 +184,8 @@ fn Scoring.score_entry(self, board: Board, entry: Entry, scores: [Score]) -> Sco
     :awarded(first, second) => ScoredEntry {
       board: board.number,
       entry,
-      north_south: @share(first),
-      east_west: @share(second),
+      north_south: share(first, @top),
+      east_west: share(second, @top),
     }
     :played(score) => {
       board_scale = @scales.get(scores.size) else panic("the board is one of this evening's")
@@ -173,4 +200,4 @@ fn Scoring.score_entry(self, board: Board, entry: Entry, scores: [Score]) -> Sco
   }
 }
 
-fn Scoring.share(self, percent: Percent) -> Fraction { Fraction(percent.units * @top, 10_000) }
+fn share(percent: Percent, whole: Int) -> Fraction { Fraction(percent.units * whole, 10_000) }

@@ -4,11 +4,12 @@ part first_place
 import ./arithmetic { Arithmetic, Total }
 import ./evening { Evening, PairIndex, Side, Winners }
 import ./fraction { Fraction, has_lower_average, is_less, is_percentage, is_total }
-import ./scoring { ScoredEntry, Scoring }
+import ./scoring { Deduction, ScoredEntry, Scoring, Sheet }
 
 pub type Card {
   pub readonly pair: PairIndex,
   pub readonly boards: List<ScoredEntry>,
+  pub readonly deductions: List<Deduction>,
   pub readonly available: Int,
   pub readonly total: Total,
 }
@@ -16,10 +17,20 @@ pub type Card {
     and @available > 0
     and every scored in @boards { scored.entry.seats(@pair) }
 
-  // The total is exactly the sum of the pair's own points, and the percentage is exactly that over
-  // what was available.
-  claim is_total(@total.points, own_points(@pair, @boards))
+  // The total is exactly the sum of the pair's own points and deductions, and the percentage is
+  // exactly that over what was available.
+  claim is_total(@total.points, @terms())
   claim is_percentage(@total.percent, @total.points, @available)
+
+spec fn Card.terms(self) -> List<Fraction> { terms_of(@pair, @boards, @deductions) }
+
+spec fn terms_of(
+  pair: PairIndex,
+  boards: [ScoredEntry],
+  deductions: [Deduction],
+) -> List<Fraction> {
+  own_points(pair, boards) + deductions.map(deduction => deduction.points)
+}
 
 spec fn own_points(pair: PairIndex, boards: [ScoredEntry]) -> List<Fraction> {
   boards.map(scored => if scored.entry.north_south == pair {
@@ -44,24 +55,27 @@ fn checked_total(points: [Fraction], available: Int) -> Total {
 
 fn Card.first_side(self) -> Side { @boards[0].entry.side_of(@pair) }
 
-fn card_of(pair: PairIndex, entries: [ScoredEntry], top: Int) -> Card? {
+fn card_of(pair: PairIndex, sheet: Sheet, top: Int) -> Card? {
   proved require top > 0
 
   // Sitting out isn't a zero. A pair is measured on its own boards alone, and has no percentage at
   // all if it has none.
-  claim (result is none) == not entries.any(scored => scored.entry.seats(pair))
+  claim (result is none) == not sheet.entries.any(scored => scored.entry.seats(pair))
   claim if result is some(card) {
     card.pair == pair
-      and card.boards == entries.filter(scored => scored.entry.seats(pair))
+      and card.boards == boards_of(pair, sheet)
+      and card.deductions == deductions_of(pair, sheet)
       and card.available == top * card.boards.size
   }
 
-  boards = entries.filter(scored => scored.entry.seats(pair))
+  boards = sheet.entries.filter(scored => scored.entry.seats(pair))
   if boards.is_empty() { return none }
 
+  deductions = sheet.deductions.filter(deduction => deduction.penalty.pair == pair)
   available = top * boards.size
-  total = checked_total(boards.map(scored => scored.points_of(pair)), available)
-  Card { pair, boards, available, total }
+  var terms = boards.map(scored => scored.points_of(pair))
+  terms.append(deductions.map(deduction => deduction.points))
+  Card { pair, boards, deductions, available, total: checked_total(terms, available) }
 }
 
 fn place_of(percent: Fraction, field: [Fraction]) -> Int {
@@ -148,7 +162,7 @@ pub fn Field.find(self, pair: PairIndex) -> read Standing? {
 }
 
 // Whether the card has each of its pair's entries in the evening once, with that pair's points for
-// it, and is out of one top for each.
+// it, and is out of one top for each. It has each of that pair's penalties too, and no other's.
 spec fn Card.is_from(self, night: Evening, scoring: Scoring) -> Bool {
   opaque
   @boards.map(scored => scored.entry) == night.entries().filter(entry => entry.seats(@pair))
@@ -156,6 +170,9 @@ spec fn Card.is_from(self, night: Evening, scoring: Scoring) -> Bool {
       any board in night.boards { scoring.credits(board, scored) }
     })
     and @available == scoring.top * @boards.size
+    and @deductions.map(deduction => deduction.penalty)
+      == night.penalties.filter(penalty => penalty.pair == @pair)
+    and every deduction in @deductions { deduction.is_exact(scoring.top) }
 }
 
 spec fn has_played(night: Evening, pair: Int) -> Bool {
@@ -180,14 +197,15 @@ fn all_cards(night: Evening, scoring: Scoring) -> List<Card> {
     result.count(card => card.pair == pair) == Int(has_played(night, pair))
   }
 
-  claim scoring.score(night.boards) returns _
-    and are_cards_for(none, result, scoring.score(night.boards), night.pairs.size, scoring.top)
+  claim scoring.sheet(night) returns _
+    and are_cards_for(none, result, scoring.sheet(night), night.pairs.size, scoring.top)
 
-  entries = scoring.score(night.boards)
+  sheet = scoring.sheet(night)
+  spec entries = sheet.entries
   var cards = List<Card>()
   for pair in 0..night.pairs.size {
     invariant every card in cards { card.pair < pair and card.is_from(night, scoring) }
-    invariant are_cards_for(none, cards, entries, pair, scoring.top)
+    invariant are_cards_for(none, cards, sheet, pair, scoring.top)
     invariant every earlier in 0..pair {
       cards.count(card => card.pair == earlier) == Int(has_played(night, earlier))
     }
@@ -196,7 +214,7 @@ fn all_cards(night: Evening, scoring: Scoring) -> List<Card> {
     prove entries.filter(scored => scored.entry.seats(pair)).map(scored => scored.entry)
       == entries.map(scored => scored.entry).filter(entry => entry.seats(pair))
     prove cards.count(card => card.pair == pair) == 0
-    if card_of(pair, entries, scoring.top) is some(card) {
+    if card_of(pair, sheet, scoring.top) is some(card) {
       prove card.is_from(night, scoring)
       cards.push(card)
     }

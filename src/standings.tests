@@ -25,6 +25,13 @@ test "with two winners, each direction has its own places" {
     == ["1: 1 has 100", "2: 2 has 25", "2: 3 has 25", "1: 5 has 75", "1: 6 has 75", "3: 4 has 0"]
 }
 
+test "penalties add up, can decide the winners, and leave the others' percentages alone" {
+  boards = "board 1; 1 2 50; 3 4 0; board 2; 1 3 50; 2 4 50"
+  expect ranking(4, boards) == ["1: 1 has 75", "1: 4 has 75", "3: 2 has 25", "3: 3 has 25"]
+  expect ranking(4, "{boards}; penalty 1 0.01%; penalty 2 100%; penalty 2 25%")
+    == ["1: 4 has 75", "2: 1 has 74 199/200", "3: 3 has 25", "4: 2 has -37 1/2"]
+}
+
 test "a total or a percentage that Python gets wrong is never used" {
   sim.allow_panics(1)
   Arithmetic.total.answer_next(
