@@ -47,7 +47,10 @@ A pair earns 2 points for each score that it beats and 1 for each tie. The fulle
 
 ## Rulings
 
+    2 4 A+ 40%                # either half of an award may be A+, A or A-
     penalty 3 25%             # pair 3 loses a quarter of a top
+
+**Averages.** `A` is 50% of the top. `A+` is 60%, or the pair's own percentage if that's higher, and `A-` is 40%, or their own if that's lower. Their own is the exact one over the boards where they have a score, with no award or penalty in it. With no such board, they get 60% or 40%. Either letter case will do.
 
 **Penalties.** The amount is above 0% and at most 100% of one top, with at most two decimal places. The line may come anywhere below the pair's listing, and doesn't end a board. Several add up, and a total may go below zero. Boards and "Out of" don't change, but points, percentages, places and winners all come after penalties. A penalty for a pair with no score or award is refused.
 

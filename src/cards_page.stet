@@ -41,7 +41,14 @@ fn outcome_text(outcome: Outcome, side: Side) -> Text {
   match outcome {
     :played(score) => score_text(side.view_of(score))
     :awarded(north_south, east_west) =>
-      percent_text(if side is :north_south { north_south } else { east_west })
+      award_text(if side is :north_south { north_south } else { east_west })
+  }
+}
+
+fn award_text(award: Award) -> Text {
+  match award {
+    :percent(percent) => percent_text(percent)
+    :average(average) => average.label
   }
 }
 

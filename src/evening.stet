@@ -36,7 +36,15 @@ pub fn Side.view_of(self, score: Score) -> Score {
   }
 }
 
-pub type Outcome = played(Score) | awarded(north_south: Percent, east_west: Percent)
+// Average plus and average minus may be worth the pair's own percentage instead of their usual one.
+pub table Average | label: Str | usual: Percent {
+  plus            | "A+"       | 60
+  level           | "A"        | 50
+  minus           | "A-"       | 40
+}
+
+pub type Award = percent(Percent) | average(Average)
+pub type Outcome = played(Score) | awarded(north_south: Award, east_west: Award)
 
 // What the director says about a score. It affects the queries, but never the points.
 pub type Mark = unmarked | confirmed | disputed(claimed: Score)
@@ -67,6 +75,11 @@ pub fn Entry.side_of(self, pair: PairIndex) -> Side {
 
 pub fn Entry.score(self) -> Score? {
   if @outcome is :played(score) { score } else { none }
+}
+
+pub fn Entry.award(self, side: Side) -> Award? {
+  :awarded(north_south, east_west) = @outcome else return none
+  if side is :north_south { north_south } else { east_west }
 }
 
 pub type Board { pub readonly number: BoardNumber, pub readonly entries: List<Entry> }

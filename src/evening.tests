@@ -15,7 +15,7 @@ test "a pair can't play itself, or play a board again from either side" {
 test "a passed-out deal is a score, and an award isn't" {
   var board = Board(1)
   board.add(Entry { ..entry(1, 0, 1), outcome: :played(0) })
-  board.add(Entry { ..entry(2, 2, 3), outcome: :awarded(60, 40) })
+  board.add(Entry { ..entry(2, 2, 3), outcome: :awarded(:percent(60), :average(:minus)) })
   expect board.scores() == [0]
 }
 

@@ -65,8 +65,9 @@ pub spec fn is_total(total: Fraction, terms: [Fraction]) -> Bool {
     == exact_sum(terms).numerator * total.denominator.value()
 }
 
-pub fn Fraction.is_total_of(self, terms: [Fraction]) -> Bool {
-  claim result == is_total(self, terms)
+fn sum_of(terms: [Fraction]) -> Fraction {
+  claim result.numerator.value() == exact_sum(terms).numerator
+  claim result.denominator.value() == exact_sum(terms).denominator
 
   var numerator = Integer.from_int(0), denominator = Integer.from_int(1)
   for at, term in terms {
@@ -77,7 +78,37 @@ pub fn Fraction.is_total_of(self, terms: [Fraction]) -> Bool {
     denominator = denominator.mul(term.denominator)
   }
 
-  @numerator.mul(denominator).compare(numerator.mul(@denominator)) == 0
+  Fraction { numerator, denominator }
+}
+
+pub fn Fraction.is_total_of(self, terms: [Fraction]) -> Bool {
+  claim result == is_total(self, terms)
+
+  sum = sum_of(terms)
+  @numerator.mul(sum.denominator).compare(sum.numerator.mul(@denominator)) == 0
+}
+
+// Returns a number that's above, at or below zero as `a` is above, at or below the terms' mean.
+// With no terms, it's zero.
+pub spec fn lead_over_mean(a: Fraction, terms: [Fraction]) -> Int {
+  a.numerator.value() * exact_sum(terms).denominator * terms.size
+    - exact_sum(terms).numerator * a.denominator.value()
+}
+
+pub fn mean_of(terms: [Fraction]) -> Fraction? {
+  claim (result is none) == terms.is_empty()
+  claim if result is some(mean) { lead_over_mean(mean, terms) == 0 }
+
+  if terms.is_empty() { return none }
+
+  sum = sum_of(terms)
+  Fraction { numerator: sum.numerator, denominator: sum.denominator.mul_int(terms.size) }
+}
+
+pub proof fn compares_with_mean(a: Fraction, mean: Fraction, terms: [Fraction]) {
+  require terms.size > 0, lead_over_mean(mean, terms) == 0
+  claim is_less(a, mean) == (lead_over_mean(a, terms) < 0)
+  claim is_less(mean, a) == (lead_over_mean(a, terms) > 0)
 }
 
 // A check on `exact_sum` itself. If the terms are whole numbers of thirds, or of any other part,

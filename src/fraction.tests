@@ -20,3 +20,8 @@ test "only the exact total and percentage pass" {
   expect Fraction(200, 3).is_percentage_of(Fraction(4), 6)
   expect not Fraction(6667, 100).is_percentage_of(Fraction(4), 6)
 }
+
+test "a mean is exact, and nothing has none" {
+  expect mean_of([Fraction(1, 3), Fraction(1, 2), Fraction(0)])?.exact() == "5/18"
+  expect mean_of([]) is none
+}

@@ -427,6 +427,69 @@ test "every command refuses a penalty for a pair that never played" with scenari
   })
 }
 
+const names = [
+  "Ada & Ben", "Cleo & Dev", "Esme & Finn", "Gus & Hana", "Ivo & Jun", "Kit & Lena", "Mo & Noor",
+  "Otto & Pia",
+]
+
+// As `with_evening`, but with Neuberg or another scale on line 1, and then this many of the
+// `names`.
+fn with_club(pair_count: Size, lines: Str, scene: fn(), scale: Str = "neuberg") {
+  listed = List.filled_by(pair_count, at => "pair {at + 1} {names[at]};").join("")
+  scenarios.run(main, autostart: false, () => {
+    write_file("night", "scale {scale};{listed}{lines};".replace(";", "\n"))
+    scene()
+  })
+}
+
+test "standings with averages" with scenarios {
+  first = "board 1;1 2 450;3 4 420;5 6 420;board 2;1 3 140;2 5 170;4 6 110;"
+  second = "board 3;1 4 A+ a-;3 2 A+ A-;7 5 A+ A;board 4;1 6 60% A-;2 4 620;3 5 650"
+  with_club(7, first + second, () => {
+    expect run_command("standings night").stdout == """
+      Club night
+      4 boards, with a top of 4
+
+      Place  Pair  Names        Boards  Points  Out of  Percent
+      1      6     Kit & Lena        3    8.60      12    71.67
+      2      1     Ada & Ben         4   11.40      16    71.25
+      3      7     Mo & Noor         1    2.40       4    60.00
+      4      3     Esme & Finn       4    8.90      16    55.62
+      5      4     Gus & Hana        4    8.10      16    50.62
+      6      2     Cleo & Dev        4    6.00      16    37.50
+      7      5     Ivo & Jun         4    3.50      16    21.88
+
+      """
+  })
+}
+
+test "scorecards with averages and penalties" with scenarios {
+  first = "penalty 1 25%;board 1;1 2 450;penalty 2 100%;3 4 420;board 2;1 3 140;4 2 140;"
+  with_club(4, first + "board 3;1 4 A+ A-;2 3 A- A;penalty 1 12.5%", () => {
+    expect run_command("cards night 1 2").stdout == """
+      Ada & Ben (pair 1)
+      Board  Sat  Against               Result  Points
+          1  N-S  Cleo & Dev (pair 2)     +450    2.00
+          2  N-S  Esme & Finn (pair 3)    +140    1.00
+          3  N-S  Gus & Hana (pair 4)       A+    1.50
+      Penalty of 25% of a top: -0.50
+      Penalty of 12.5% of a top: -0.25
+      Total: 3 3/4 out of 6, or 62.50%
+      Place: 2 of 4
+
+      Cleo & Dev (pair 2)
+      Board  Sat  Against               Result  Points
+          1  E-W  Ada & Ben (pair 1)      -450    0.00
+          2  E-W  Gus & Hana (pair 4)     -140    1.00
+          3  N-S  Esme & Finn (pair 3)      A-    0.50
+      Penalty of 100% of a top: -2.00
+      Total: -1/2 out of 6, or -8.33%
+      Place: 4 of 4
+
+      """
+  })
+}
+
 test "a missing file" with scenarios {
   with_evening("", () => {
     expect run_command("standings x") == refusal(2, "\"x\": no such file or folder")

@@ -1,7 +1,7 @@
 // Reads the director's file, whose format is in README.md.
 import ./evening {
-  Board, BoardNumber, Entry, Evening, Hundredths, Mark, Outcome, Pair, PairIndex, Penalty, Percent,
-  RoundSize, Score, Side,
+  Average, Award, Board, BoardNumber, Entry, Evening, Hundredths, Mark, Outcome, Pair, PairIndex,
+  Penalty, Percent, RoundSize, Score, Side,
 }
 import ./laws
 import ./rounds
@@ -286,16 +286,16 @@ fn Reader.known_pair(self, label: Str) -> PairIndex {
 
 fn Reader.marked_outcome(self, words: [Str]) -> (Outcome, Mark) {
   match words {
-    [first, second] if first.ends_with("%") =>
-      (:awarded(@percent(first), @percent(second)), :unmarked)
-    [score] if not score.ends_with("%") => (:played(@score(score)), :unmarked)
+    [first, second] if looks_like_award(first) =>
+      (:awarded(@award(first), @award(second)), :unmarked)
+    [score] if not looks_like_award(score) => (:played(@score(score)), :unmarked)
     [score, "confirmed"] => (:played(@score(score)), :confirmed)
     [score, "disputed", claimed] => {
       if @score(score) == @score(claimed) { fail @mistake("a dispute needs two different scores") }
       (:played(@score(score)), :disputed(@score(claimed)))
     }
     else => fail @mistake(
-      "expected a result like one of these: -110, -110 confirmed, 420 disputed 450, 60% 40%"
+      "expected a result like one of these: -110, -110 confirmed, 420 disputed 450, 60% 40%, A+ A-"
     )
   }
 }
@@ -306,10 +306,16 @@ fn Reader.score(self, word: Str) -> Score {
   )
 }
 
-fn Reader.percent(self, word: Str) -> Percent {
-  parse_percent(word)
-    else fail @mistake("{word} isn't an award: expected 0% to 100%, to at most two places")
+fn Reader.award(self, word: Str) -> Award {
+  if parse_average(word) is some(average) { return :average(average) }
+
+  percent = parse_percent(word) else fail @mistake(
+    "{word} isn't an award: expected A+, A, A-, or 0% to 100%, to at most two places"
+  )
+  :percent(percent)
 }
+
+fn looks_like_award(word: Str) -> Bool { word.ends_with("%") or parse_average(word) is not none }
 
 fn parse_board_number(words: [Str]) -> BoardNumber? {
   [word] = words else return none
@@ -323,6 +329,10 @@ fn parse_round_size(words: [Str]) -> RoundSize? {
 
 fn parse_score(word: Str) -> Score? {
   if word == "pass" { 0 } else { Score.of(try word.to_int()) }
+}
+
+fn parse_average(word: Str) -> Average? {
+  Average.all.first_where(average => word.equals_no_case_ascii(average.label))
 }
 
 fn parse_percent(word: Str) -> Percent? {

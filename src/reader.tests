@@ -11,7 +11,12 @@ test "every kind of line" {
   expect found.boards.map(board => board.number) == [1, 7]
   expect found.boards[0].entries == [
     Entry { line: 9, north_south: 0, east_west: 1, outcome: :played(420) },
-    Entry { line: 10, north_south: 2, east_west: 3, outcome: :awarded(62.5, 40) },
+    Entry {
+      line: 10,
+      north_south: 2,
+      east_west: 3,
+      outcome: :awarded(:percent(62.5), :percent(40)),
+    },
   ]
   expect found.boards[1].scores() == [0, 50]
 }
@@ -187,4 +192,24 @@ test "a penalty needs a score or an award, from anywhere in the evening" {
   penalties = "penalty 2 5%;penalty 4 5%;penalty 3 5%;board 1;1 2 50"
   expect said_of(penalties) == "8: pair 4 has no score or award to take a penalty from"
   expect said_of("{penalties};board 2;3 4 {each("pass", "0% 0%")}") == "accepted"
+}
+
+test "either half of an award may be an average, in either case" {
+  (word, award) = each(
+    ("A+", Award.average(:plus)),
+    ("a+", Award.average(:plus)),
+    ("A", Award.average(:level)),
+    ("a", Award.average(:level)),
+    ("A-", Award.average(:minus)),
+    ("a-", Award.average(:minus)),
+  )
+  entries = evening_of(4, "board 1;1 2 {word} 40%;3 4 60% {word}").boards[0].entries
+  expect entries.map(entry => entry.outcome)
+    == [:awarded(award, :percent(40)), :awarded(:percent(60), award)]
+}
+
+test "an average that's mistyped, alone or marked" {
+  word = each("A++", "A=", "+", "420", "pass")
+  expect complaint("3 E4 A+ {word}").starts_with("7: {word} isn't an award")
+  expect complaint("3 E4 {each("A+", "420 A-", "A A confirmed")}").starts_with("7: expected")
 }

@@ -3,7 +3,7 @@ part cards_page, queries_page
 
 import printf
 import unicode
-import ./evening { Evening, Outcome, PairIndex, Percent, Score, Side }
+import ./evening { Award, Evening, Outcome, PairIndex, Percent, Score, Side }
 import ./queries { Doubt, Query }
 import ./standings { Card, Field, Standing }
 import ./what_if { Effect, Influence }

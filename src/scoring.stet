@@ -1,9 +1,12 @@
 // Gives each side of each table its points, and each penalty its cost.
+part averages
+
 import ./arithmetic { Arithmetic }
 import ./evening {
-  Board, BoardNumber, Entry, Evening, Outcome, PairIndex, Penalty, Percent, Score, Side,
+  Average, Award, Board, BoardNumber, Entry, Evening, Outcome, PairIndex, Penalty, Percent, Score,
+  Side,
 }
-import ./fraction { Fraction, is_less, is_whole, sum_is }
+import ./fraction { Fraction, is_less, is_whole, lead_over_mean, sum_is }
 import ./matchpoints
 import ./scale { Scale }
 
@@ -56,12 +59,21 @@ spec fn is_share(points: Fraction, percent: Percent, whole: Int) -> Bool {
   points.numerator.value() * 10_000 == points.denominator.value() * percent.units * whole
 }
 
+// A+ and A- depend on the pair's other boards, so `follows_own_scores` speaks for them.
+spec fn is_awarded(points: Fraction, award: Award, top: Int) -> Bool {
+  match award {
+    :percent(percent) => is_share(points, percent, top)
+    :average(:level) => is_share(points, 50, top)
+    :average(:plus | :minus) => true
+  }
+}
+
 // A score shares out exactly the top, and an award gives each side exactly its percentage of it.
 pub spec fn ScoredEntry.adds_up(self, top: Int) -> Bool {
   match @entry.outcome {
     :played(_) => sum_is(@north_south, @east_west, top)
     :awarded(first, second) =>
-      is_share(@north_south, first, top) and is_share(@east_west, second, top)
+      is_awarded(@north_south, first, top) and is_awarded(@east_west, second, top)
   }
 }
 
@@ -78,7 +90,7 @@ spec fn scores_on(board: Board) -> List<Score> {
 spec fn Scoring.earns(self, board: Board, outcome: Outcome, side: Side, points: Fraction) -> Bool {
   match outcome {
     :awarded(first, second) =>
-      is_share(points, if side is :north_south { first } else { second }, @top)
+      is_awarded(points, if side is :north_south { first } else { second }, @top)
     :played(score) => @scales.get(scores_on(board).size) is some(board_scale)
       and board_scale.gives(side, score, scores_on(board), points)
   }
@@ -159,7 +171,23 @@ pub fn Scoring.score(self, boards: [Board]) -> List<ScoredEntry> {
     any board in boards { @credits(board, scored) }
   }
 
+  claim every pair: PairIndex {
+    follows_own_scores(pair, result.filter(scored => scored.entry.seats(pair)), @top)
+  }
+
   // Every entry is scored once, just as it was entered.
+  claim result.map(scored => scored.entry) == boards.flat_map(board => board.entries)
+
+  with_own_averages(@score_each(boards), @top)
+}
+
+// Gives A+ and A- their usual percentages, for now.
+fn Scoring.score_each(self, boards: [Board]) -> List<ScoredEntry> {
+  claim every scored in result { scored.adds_up(@top) }
+  claim every scored in result {
+    any board in boards { @credits(board, scored) }
+  }
+
   claim result.map(scored => scored.entry) == boards.flat_map(board => board.entries)
 
   boards.flat_map(board => @score_board(board))
@@ -184,8 +212,8 @@ fn Scoring.score_entry(self, board: Board, entry: Entry, scores: [Score]) -> Sco
     :awarded(first, second) => ScoredEntry {
       board: board.number,
       entry,
-      north_south: share(first, @top),
-      east_west: share(second, @top),
+      north_south: share(usual_percent(first), @top),
+      east_west: share(usual_percent(second), @top),
     }
     :played(score) => {
       board_scale = @scales.get(scores.size) else panic("the board is one of this evening's")
@@ -197,6 +225,13 @@ fn Scoring.score_entry(self, board: Board, entry: Entry, scores: [Score]) -> Sco
         east_west: board_scale.points(:east_west, score, scores),
       }
     }
+  }
+}
+
+fn usual_percent(award: Award) -> Percent {
+  match award {
+    :percent(percent) => percent
+    :average(average) => average.usual
   }
 }
 

@@ -29,3 +29,26 @@ test "one table can't be matchpointed" {
 test "a formula is checked even if no board is short" {
   expect points("scale neuburg; board 1; 1 2 50; 3 4 90") fails :unknown_name("neuburg")
 }
+
+// Pair 1 has 75% on these boards, and pair 2 has 25%. Pairs 5 to 8 have no score.
+const two_boards = "board 1; 1 2 50; 3 4 0; board 2; 1 2 50; 3 4 50"
+
+test "A+ and A- follow a pair's own percentage only past 60% and 40%" {
+  (awards, expected) = each(
+    ("A+ A-", "1.50 0.50"),
+    ("A- A+", "0.80 1.20"),
+    ("A A", "1.00 1.00"),
+    ("60% 40%", "1.20 0.80"),
+  )
+  expect points("{two_boards}; board 3; 1 2 {awards}").last() == expected
+  expect points("board 3; 1 2 {awards}; {two_boards}").first() == expected
+}
+
+test "a pair's own percentage leaves out every award and penalty" {
+  others = "board 4; 1 2 0% 100%; board 5; 2 1 A+ A-; penalty 1 100%; penalty 2 50%"
+  expect points("{two_boards}; {others}; board 3; 1 2 A+ A-").last() == "1.50 0.50"
+}
+
+test "a pair with no score gets 60% or 40%" {
+  expect points("{two_boards}; board 3; 5 6 100% 0%; board 4; 5 6 A+ A-").last() == "1.20 0.80"
+}

@@ -4,7 +4,7 @@ part first_place
 import ./arithmetic { Arithmetic, Total }
 import ./evening { Evening, PairIndex, Side, Winners }
 import ./fraction { Fraction, has_lower_average, is_less, is_percentage, is_total }
-import ./scoring { Deduction, ScoredEntry, Scoring, Sheet }
+import ./scoring { Deduction, ScoredEntry, Scoring, Sheet, follows_own_scores }
 
 pub type Card {
   pub readonly pair: PairIndex,
@@ -170,6 +170,7 @@ spec fn Card.is_from(self, night: Evening, scoring: Scoring) -> Bool {
       any board in night.boards { scoring.credits(board, scored) }
     })
     and @available == scoring.top * @boards.size
+    and follows_own_scores(@pair, @boards, scoring.top)
     and @deductions.map(deduction => deduction.penalty)
       == night.penalties.filter(penalty => penalty.pair == @pair)
     and every deduction in @deductions { deduction.is_exact(scoring.top) }
