@@ -8,6 +8,14 @@ pub const max_score = 7600
 // A table's score for North-South, which is negative if East-West scored.
 pub type Score = Int where -max_score <= it <= max_score and it % 10 == 0
 
+// A share of a table's score, with its weight as a percentage.
+pub type Weight = Int where 1 <= it <= 100
+pub data Part { weight: Weight, score: Score }
+pub type Parts = List<Part> where it.sum(each => each.weight) == 100
+
+// A plain score is one part of 100%.
+pub fn plain(score: Score) -> Parts { [Part { weight: 100, score }] }
+
 pub type Hundredths = Decimal(2)
 pub type Percent = Hundredths where 0 <= it <= 100
 pub type BoardNumber = Int where it >= 1
@@ -73,8 +81,15 @@ pub fn Entry.side_of(self, pair: PairIndex) -> Side {
   if @north_south == pair { :north_south } else { :east_west }
 }
 
-pub fn Entry.score(self) -> Score? {
+pub fn Entry.plain_score(self) -> Score? {
   if @outcome is :played(score) { score } else { none }
+}
+
+pub fn Entry.parts(self) -> Parts? {
+  match @outcome {
+    :played(score) => plain(score)
+    :awarded(_, _) => none
+  }
 }
 
 pub fn Entry.award(self, side: Side) -> Award? {
@@ -132,7 +147,7 @@ pub fn Board.correct(edit self, line: Size, score: Score) {
 }
 
 // Returns the scores that are compared with each other, which leaves out the awards.
-pub fn Board.scores(self) -> List<Score> { @entries.filter_map(entry => entry.score()) }
+pub fn Board.scores(self) -> List<Parts> { @entries.filter_map(entry => entry.parts()) }
 
 pub data Pair { label: Text, names: Text }
 

@@ -16,7 +16,7 @@ test "a passed-out deal is a score, and an award isn't" {
   var board = Board(1)
   board.add(Entry { ..entry(1, 0, 1), outcome: :played(0) })
   board.add(Entry { ..entry(2, 2, 3), outcome: :awarded(:percent(60), :average(:minus)) })
-  expect board.scores() == [0]
+  expect board.scores() == [plain(0)]
 }
 
 test "a correction replaces the score at its line, and no other" {

@@ -44,6 +44,35 @@ pub fn add_up_to(a: Fraction, b: Fraction, total: Int) -> Bool {
   numerator.compare(a.denominator.mul(b.denominator).mul_int(total)) == 0
 }
 
+// Whether `middle` is `step` of `steps` along the straight line from `low` to `high`.
+pub spec fn is_along(
+  middle: Fraction,
+  low: Fraction,
+  high: Fraction,
+  step: Int,
+  steps: Int,
+) -> Bool {
+  opaque
+  (low_part, high_part) = (
+    low.numerator.value() * high.denominator.value() * (steps - step),
+    high.numerator.value() * low.denominator.value() * step,
+  )
+  middle.numerator.value() * low.denominator.value() * high.denominator.value() * steps
+    == (low_part + high_part) * middle.denominator.value()
+}
+
+pub fn along(low: Fraction, high: Fraction, step: Int, steps: Int) -> Fraction {
+  require 0 <= step < steps
+  claim is_along(result, low, high, step, steps)
+
+  start = low.numerator.mul(high.denominator)
+  rise = high.numerator.mul(low.denominator).sub(start)
+  Fraction {
+    numerator: start.mul_int(steps).add(rise.mul_int(step)),
+    denominator: low.denominator.mul(high.denominator).mul_int(steps),
+  }
+}
+
 spec data Ratio { numerator: Int, denominator: Int }
 
 // The sum as it's taught at school, with nothing canceled.

@@ -93,10 +93,11 @@ pub fn find(night: Evening) -> List<Query> {
   var found = List<Query>()
   for board in night.boards {
     for entry in board.entries {
-      entered = entry.score() else continue
+      entered = entry.plain_score() else continue
       if entry.mark is :confirmed { continue }
 
-      others = board.entries.filter(other => other != entry).filter_map(other => other.score())
+      others =
+        board.entries.filter(other => other != entry).filter_map(other => other.plain_score())
       doubt = doubt_about(entered, board.number, others)
       if doubt is not none or entry.mark is :disputed(_) {
         found.push(Query { board: board.number, entry, entered, doubt })

@@ -1,3 +1,4 @@
+import ./evening { plain }
 import ./helpers { evening_of }
 
 const start = "pair 1 Ann\npair 2 Bob\npair 3 Cat\npair E4 Dan\nboard 1\n1 2 420\n"
@@ -18,7 +19,7 @@ test "every kind of line" {
       outcome: :awarded(:percent(62.5), :percent(40)),
     },
   ]
-  expect found.boards[1].scores() == [0, 50]
+  expect found.boards[1].scores() == [plain(0), plain(50)]
 }
 
 // Returns what's said about a line that follows `start`.
@@ -83,7 +84,7 @@ test "a pair may change direction only if there's one winner" {
 
 test "a score can be confirmed or disputed, and stays as it was entered" {
   board = read_evening("{start}board 2\n1 2 -420 confirmed\n3 E4 420 disputed 450").boards[1]
-  expect board.scores() == [-420, 420]
+  expect board.scores() == [plain(-420), plain(420)]
   expect board.entries.map(entry => entry.mark) == [:confirmed, :disputed(450)]
   expect complaint("3 E4 420 disputed +420") == "7: a dispute needs two different scores"
   expect complaint(each("3 E4 420 disputed", "3 E4 60% 40% confirmed")).starts_with("7: expected")

@@ -1,9 +1,9 @@
 // Scales the matchpoints of a board that has fewer scores than expected, by the club's formula.
 // Nothing is known about that formula or the Python that runs it, so all of its values are checked.
 import ./arithmetic { Arithmetic }
-import ./evening { Score, Side }
-import ./fraction { Fraction, add_up_to, is_less, is_whole, sum_is }
-import ./matchpoints
+import ./evening { Part, Parts, Side }
+import ./fraction { Fraction, add_up_to, is_along, is_less, is_whole, sum_is }
+import ./matchpoints { due, one_point }
 
 pub const neuberg = "(points + 1) * expected / played - 1"
 pub const proportional = "points * (expected - 1) / (played - 1)"
@@ -74,38 +74,57 @@ fn find_flaw(worth: [Fraction], points: Size, top: Int) -> Flaw? {
   none
 }
 
-// Whether `points` is what this side's matchpoints for `score` become.
-pub spec fn Scale.gives(self, side: Side, score: Score, scores: [Score], points: Fraction) -> Bool {
-  @worth.get(matchpoints.due(side, score, scores)) == points
+// Whether `points` is what `earned` ten-thousandths of a matchpoint become. Between two whole
+// numbers, that's on the straight line between their values.
+spec fn Scale.makes(self, earned: Int, points: Fraction) -> Bool {
+  (whole, rest) = (earned / one_point, earned % one_point)
+  0 <= earned <= (@worth.size - 1) * one_point
+    and if rest == 0 {
+      points == @worth[whole]
+    } else {
+      is_along(points, @worth[whole], @worth[whole + 1], rest, one_point)
+    }
 }
 
-// Returns what one side earns for `score`, which is one of the board's `scores`.
-pub fn Scale.points(self, side: Side, score: Score, scores: [Score]) -> Fraction {
-  require scores.size == @played, scores.has(score)
+// Whether `points` is what this side's matchpoints for `ours` become.
+pub spec fn Scale.gives(self, side: Side, ours: [Part], scores: [Parts], points: Fraction) -> Bool {
+  @makes(due(side, ours, scores), points)
+}
+
+// Returns what one side earns for `ours`, which is one of the board's `scores`.
+pub fn Scale.points(self, side: Side, ours: Parts, scores: [Parts]) -> Fraction {
+  require scores.size == @played, scores.has(ours)
   claim result.numerator.value() >= 0
-  claim @gives(side, score, scores, result)
+  claim @gives(side, ours, scores, result)
 
-  @worth[matchpoints.earned(side, score, scores)]
+  earned = matchpoints.earned(side, ours, scores)
+  (whole, rest) = (earned / one_point, earned % one_point)
+  if rest == 0 { return @worth[whole] }
+  fraction.along(@worth[whole], @worth[whole + 1], rest, one_point)
 }
 
-pub proof fn sides_share_the_top(scale: Scale, score: Score, scores: [Score]) {
-  require scores.size == scale.played, scores.has(score)
+pub proof fn sides_share_the_top(scale: Scale, ours: Parts, scores: [Parts]) {
+  require scores.size == scale.played, scores.has(ours)
   claim sum_is(
-    scale.points(:north_south, score, scores),
-    scale.points(:east_west, score, scores),
+    scale.points(:north_south, ours, scores),
+    scale.points(:east_west, ours, scores),
     scale.top,
   )
 
-  matchpoints.sides_share_the_top(score, scores)
+  matchpoints.sides_share_the_top(ours, scores)
 }
 
-pub proof fn better_never_earns_less(scale: Scale, low: Score, high: Score, scores: [Score]) {
-  require scores.size == scale.played, scores.has(low), scores.has(high), low < high
-  claim not is_less(
-    scale.points(:north_south, high, scores),
-    scale.points(:north_south, low, scores),
-  )
-  claim not is_less(scale.points(:east_west, low, scores), scale.points(:east_west, high, scores))
-
-  matchpoints.better_earns_more(low, high, scores)
+// More matchpoints never become fewer points.
+pub proof fn keeps_order(
+  scale: Scale,
+  side: Side,
+  low: Parts,
+  high: Parts,
+  scores: [Parts],
+  less: Fraction,
+  more: Fraction,
+) {
+  require scale.gives(side, low, scores, less), scale.gives(side, high, scores, more)
+  require due(side, low, scores) <= due(side, high, scores)
+  claim not is_less(more, less)
 }

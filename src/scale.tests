@@ -1,3 +1,5 @@
+import ./evening { plain }
+
 fn values(formula: Text?, played: Size, expected: Size) -> Text {
   Scale(formula, played, expected).worth.map(value => value.exact()).join(", ")
 }
@@ -34,5 +36,20 @@ test "an unfair formula is refused" {
     points: 1,
     flaw: :rewards_a_worse_score,
     ..,
+  }
+}
+
+test "points between two whole numbers follow a straight line, even if the formula doesn't" {
+  lead = "(points / (played - 1) - 1)"
+  cubic = Scale("(expected - 1) * (1 + {lead} * {lead} * {lead})", 3, 4)
+  expect cubic.worth.map(value => value.rounded()) == ["0.00", "2.62", "3.00", "3.38", "6.00"]
+
+  // It earns 2.5, and the others 3.25 and 0.25.
+  ours: Parts = [Part { weight: 75, score: 620 }, Part { weight: 25, score: 170 }]
+  scores = [ours, plain(620), plain(170)]
+  for at, expected in [Fraction(51, 16), Fraction(129, 32), Fraction(21, 32)] {
+    points = cubic.points(:north_south, scores[at], scores)
+    expect points.is_total_of([expected])
+    expect add_up_to(points, cubic.points(:east_west, scores[at], scores), 6)
   }
 }

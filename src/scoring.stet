@@ -3,11 +3,11 @@ part averages
 
 import ./arithmetic { Arithmetic }
 import ./evening {
-  Average, Award, Board, BoardNumber, Entry, Evening, Outcome, PairIndex, Penalty, Percent, Score,
+  Average, Award, Board, BoardNumber, Entry, Evening, PairIndex, Part, Parts, Penalty, Percent,
   Side,
 }
-import ./fraction { Fraction, is_less, is_whole, lead_over_mean, sum_is }
-import ./matchpoints
+import ./fraction { Fraction, is_less, lead_over_mean, sum_is }
+import ./matchpoints { due, is_no_worse, one_point }
 import ./scale { Scale }
 
 // How an evening's boards are scored. Changing a score leaves this as it is.
@@ -77,23 +77,27 @@ pub spec fn ScoredEntry.adds_up(self, top: Int) -> Bool {
   }
 }
 
-spec fn scores_on(board: Board) -> List<Score> {
-  board.entries.filter_map(entry => if entry.outcome is :played(score) {
-    some(score)
-  } else {
-    none
-  })
+spec fn scores_on(board: Board) -> List<Parts> {
+  board.entries.filter_map(entry => parts_in(entry))
 }
 
-// Whether `points` is what this outcome on `board` earns for this side. The director's mark has no
-// say in it, so a disputed score counts as it was entered.
-spec fn Scoring.earns(self, board: Board, outcome: Outcome, side: Side, points: Fraction) -> Bool {
-  match outcome {
-    :awarded(first, second) =>
-      is_awarded(points, if side is :north_south { first } else { second }, @top)
-    :played(score) => @scales.get(scores_on(board).size) is some(board_scale)
-      and board_scale.gives(side, score, scores_on(board), points)
+spec fn parts_in(entry: Entry) -> Parts? {
+  match entry.outcome {
+    :played(score) => some([Part { weight: 100, score }])
+    :awarded(_, _) => none
   }
+}
+
+// Whether `points` is what this entry on `board` earns for this side. The director's mark has no
+// say in it, so a disputed score counts as it was entered.
+spec fn Scoring.earns(self, board: Board, entry: Entry, side: Side, points: Fraction) -> Bool {
+  if entry.outcome is :awarded(first, second) {
+    return is_awarded(points, if side is :north_south { first } else { second }, @top)
+  }
+
+  parts_in(entry) is some(ours)
+    and @scales.get(scores_on(board).size) is some(board_scale)
+    and board_scale.gives(side, ours, scores_on(board), points)
 }
 
 // Whether `scored` is an entry of `board`, and credits each pair with the points of its own side.
@@ -101,8 +105,8 @@ pub spec fn Scoring.credits(self, board: Board, scored: ScoredEntry) -> Bool {
   entry = scored.entry
   scored.board == board.number
     and board.entries.has(entry)
-    and @earns(board, entry.outcome, :north_south, scored.points_of(entry.north_south))
-    and @earns(board, entry.outcome, :east_west, scored.points_of(entry.east_west))
+    and @earns(board, entry, :north_south, scored.points_of(entry.north_south))
+    and @earns(board, entry, :east_west, scored.points_of(entry.east_west))
 }
 
 // Of two pairs that held the same cards, the one with the better score never has fewer points.
@@ -113,30 +117,35 @@ pub proof fn better_score_never_earns_less(
   b: ScoredEntry,
 ) {
   require scoring.credits(board, a), scoring.credits(board, b)
-  claim if a.entry.outcome is :played(low) and b.entry.outcome is :played(high) and low <= high {
+  claim if parts_in(a.entry) is some(low)
+      and parts_in(b.entry) is some(high)
+      and is_no_worse(high, low) {
     not is_less(b.points_of(b.entry.north_south), a.points_of(a.entry.north_south))
       and not is_less(a.points_of(a.entry.east_west), b.points_of(b.entry.east_west))
   }
 
-  if a.entry.outcome is :played(low) and b.entry.outcome is :played(high) and low < high {
-    if scoring.scales.get(scores_on(board).size) is some(board_scale) {
-      scale.better_never_earns_less(board_scale, low, high, scores_on(board))
+  if parts_in(a.entry) is some(low) and parts_in(b.entry) is some(high) and is_no_worse(high, low) {
+    scores = scores_on(board)
+    matchpoints.better_never_earns_less(low, high, scores)
+    if scoring.scales.get(scores.size) is some(board_scale) {
+      scale.keeps_order(board_scale, :north_south, low, high, scores, a.north_south, b.north_south)
+      scale.keeps_order(board_scale, :east_west, high, low, scores, b.east_west, a.east_west)
     }
   }
 }
 
-// On a board that has all its scores, a pair gets 2 for each that it beats and 1 for each tie.
+spec fn is_due(points: Fraction, side: Side, ours: [Part], board: Board) -> Bool {
+  points.numerator.value() * one_point
+    == due(side, ours, scores_on(board)) * points.denominator.value()
+}
+
+// On a board that has all its scores, a pair gets 2 for each that it beats and 1 for each tie,
+// times both weights.
 pub proof fn full_board_is_unscaled(scoring: Scoring, board: Board, scored: ScoredEntry) {
   require scoring.credits(board, scored), scoring.top == 2 * (scores_on(board).size - 1)
-  claim if scored.entry.outcome is :played(score) {
-    is_whole(
-      scored.points_of(scored.entry.north_south),
-      matchpoints.due(:north_south, score, scores_on(board)),
-    )
-      and is_whole(
-        scored.points_of(scored.entry.east_west),
-        matchpoints.due(:east_west, score, scores_on(board)),
-      )
+  claim if parts_in(scored.entry) is some(ours) {
+    is_due(scored.points_of(scored.entry.north_south), :north_south, ours, board)
+      and is_due(scored.points_of(scored.entry.east_west), :east_west, ours, board)
   }
 }
 
@@ -202,30 +211,26 @@ fn Scoring.score_board(self, board: Board) -> List<ScoredEntry> {
   board.entries.map(entry => @score_entry(board, entry, scores))
 }
 
-fn Scoring.score_entry(self, board: Board, entry: Entry, scores: [Score]) -> ScoredEntry {
-  require if entry.outcome is :played(score) { scores.has(score) }
+fn Scoring.score_entry(self, board: Board, entry: Entry, scores: [Parts]) -> ScoredEntry {
   proved require board.entries.has(entry), scores == scores_on(board)
   claim result.adds_up(@top) and result.entry == entry
   claim @credits(board, result)
 
-  match entry.outcome {
-    :awarded(first, second) => ScoredEntry {
-      board: board.number,
-      entry,
-      north_south: share(usual_percent(first), @top),
-      east_west: share(usual_percent(second), @top),
-    }
-    :played(score) => {
-      board_scale = @scales.get(scores.size) else panic("the board is one of this evening's")
-      proof scale.sides_share_the_top(board_scale, score, scores)
-      ScoredEntry {
-        board: board.number,
-        entry,
-        north_south: board_scale.points(:north_south, score, scores),
-        east_west: board_scale.points(:east_west, score, scores),
-      }
-    }
+  (north_south, east_west) = match entry.outcome {
+    :awarded(first, second) =>
+      (share(usual_percent(first), @top), share(usual_percent(second), @top))
+    :played(score) => @share_out(evening.plain(score), scores)
   }
+
+  ScoredEntry { board: board.number, entry, north_south, east_west }
+}
+
+// Returns the points of North-South and of East-West for `ours`, which is one of a board's
+// `scores`.
+fn Scoring.share_out(self, ours: Parts, scores: [Parts]) -> (Fraction, Fraction) {
+  board_scale = @scales.get(scores.size) else panic("the board is one of this evening's")
+  proof scale.sides_share_the_top(board_scale, ours, scores)
+  (board_scale.points(:north_south, ours, scores), board_scale.points(:east_west, ours, scores))
 }
 
 fn usual_percent(award: Award) -> Percent {
