@@ -48,9 +48,14 @@ A pair earns 2 points for each score that it beats and 1 for each tie. The fulle
 ## Rulings
 
     2 4 A+ 40%                # either half of an award may be A+, A or A-
+    1 2 weighted 70% 620 30% -100
     penalty 3 25%             # pair 3 loses a quarter of a top
 
 **Averages.** `A` is 50% of the top. `A+` is 60%, or the pair's own percentage if that's higher, and `A-` is 40%, or their own if that's lower. Their own is the exact one over the boards where they have a score, with no award or penalty in it. With no such board, they get 60% or 40%. Either letter case will do.
+
+**Weighted scores.** Give two to five different scores for North-South, each after its weight. `pass` is allowed, and each must be possible as it's written on that board. Weights are whole percentages, at least 1%, that add up to 100%. It counts as one score, and can't be disputed or confirmed.
+
+Each part is compared with each part of every other table's score, for 2, 1 or 0 points times both weights. A plain score is one part of 100%, so the line above earns 0.7 against a plain 620, which earns 1.3. On a short board, points between two whole numbers are scaled along a straight line between the formula's values for those two.
 
 **Penalties.** The amount is above 0% and at most 100% of one top, with at most two decimal places. The line may come anywhere below the pair's listing, and doesn't end a board. Several add up, and a total may go below zero. Boards and "Out of" don't change, but points, percentages, places and winners all come after penalties. A penalty for a pair with no score or award is refused.
 
@@ -58,11 +63,11 @@ A pair earns 2 points for each score that it beats and 1 for each tie. The fulle
 
 A score is queried if it's disputed, if it can't be made at the board's vulnerability, or if it would fit the other tables much better on the other side. It counts as entered until the director edits the file. A disputed score that also seems to be for the wrong side has up to three corrections: the director's alternative, and each of the two scores reversed.
 
-The rule for a score that would fit better on the other side is a guess. It misses some mistakes, and queries some honest scores.
+The rule for a score that would fit better on the other side is a guess. It misses some mistakes, and queries some honest scores. A weighted score is never queried, and is left out when another is judged.
 
 An evening is refused if a dispute's alternative can't be scored as it's written on that board. The exception is a line that's wholly from the wrong side, where only the other side can make either score. That's accepted and queried.
 
-Each query shows the percentages and places that a correction would change, and whether it could change the winners, alone or with other corrections. With up to 10 corrections, every combination is tried, which for 10 takes about 3 seconds with 15 tables and 30 to 60 with 100. With more, it tries only the smaller combinations, and says so.
+Each query shows the percentages and places that a correction would change, and whether it could change the winners, alone or with other corrections. That includes what it does to a weighted score on its board, and to an `A+` or `A-` on another. With up to 10 corrections, every combination is tried, which for 10 takes about 3 seconds with 15 tables and 30 to 60 with 100. With more, it tries only the smaller combinations, and says so.
 
 A score that neither side can make has no correction to try. Until it's mended, confirmed or disputed with a possible score, no other query is said to be unable to change the winners.
 

@@ -40,6 +40,8 @@ fn boards_table(night: Evening, card: Card, queried: [Query]) -> Text {
 fn outcome_text(outcome: Outcome, side: Side) -> Text {
   match outcome {
     :played(score) => score_text(side.view_of(score))
+    :weighted(parts) =>
+      parts.map(each => "{each.weight}% {score_text(side.view_of(each.score))}").join(", ")
     :awarded(north_south, east_west) =>
       award_text(if side is :north_south { north_south } else { east_west })
   }

@@ -52,7 +52,7 @@ pub table Average | label: Str | usual: Percent {
 }
 
 pub type Award = percent(Percent) | average(Average)
-pub type Outcome = played(Score) | awarded(north_south: Award, east_west: Award)
+pub type Outcome = played(Score) | weighted(Parts) | awarded(north_south: Award, east_west: Award)
 
 // What the director says about a score. It affects the queries, but never the points.
 pub type Mark = unmarked | confirmed | disputed(claimed: Score)
@@ -88,6 +88,7 @@ pub fn Entry.plain_score(self) -> Score? {
 pub fn Entry.parts(self) -> Parts? {
   match @outcome {
     :played(score) => plain(score)
+    :weighted(parts) => parts
     :awarded(_, _) => none
   }
 }

@@ -490,6 +490,105 @@ test "scorecards with averages and penalties" with scenarios {
   })
 }
 
+test "scorecards with weighted scores" with scenarios {
+  first = "board 2;1 2 weighted 70% 620 30% -100;3 4 620;5 6 170;"
+  second = "board 3;1 3 weighted 50% 140 25% pass 25% -110;5 2 weighted 40% 110 60% 140;4 6 a+ 40%"
+  with_club(6, first + second, () => {
+    expect run_command("cards night 1 2 4").stdout == """
+      Ada & Ben (pair 1)
+      Board  Sat  Against                                     Result  Points
+          2  N-S  Cleo & Dev (pair 2)             70% +620, 30% -100    2.10
+          3  N-S  Esme & Finn (pair 3)  50% +140, 25% pass, 25% -110    1.55
+      Total: 3 13/20 out of 8, or 45.62%
+      Place: 3 of 6
+
+      Cleo & Dev (pair 2)
+      Board  Sat  Against                         Result  Points
+          2  E-W  Ada & Ben (pair 1)  70% -620, 30% +100    1.90
+          3  E-W  Ivo & Jun (pair 5)  40% -110, 60% -140    1.55
+      Total: 3 9/20 out of 8, or 43.12%
+      Place: 4 of 6
+
+      Gus & Hana (pair 4)
+      Board  Sat  Against               Result  Points
+          2  E-W  Esme & Finn (pair 3)    -620    0.70
+          3  N-S  Kit & Lena (pair 6)       A+    2.40
+      Total: 3 1/10 out of 8, or 38.75%
+      Place: 5 of 6
+
+      """
+  })
+}
+
+test "weighted scores on short boards, with a formula that isn't a straight line" with scenarios {
+  lead = "(points / (played - 1) - 1)"
+  first = "board 1;1 2 420;3 4 420;5 6 420;7 8 420;"
+  second =
+    "board 2;1 3 weighted 75% 620 25% 170;2 4 620;5 7 170;board 3;1 4 weighted 90% 400 10% -50"
+  with_club(
+    8,
+    first + second,
+    () => {
+      expect run_command("standings night").stdout == """
+        Club night
+        3 boards, with a top of 6
+
+        Place  Pair  Names        Boards  Points  Out of  Percent
+        1      7     Mo & Noor         2    8.34      12    69.53
+        2      2     Cleo & Dev        2    7.03      12    58.59
+        3      1     Ada & Ben         3    9.19      18    51.04
+        4=     6     Kit & Lena        1    3.00       6    50.00
+        4=     8     Otto & Pia        1    3.00       6    50.00
+        6      3     Esme & Finn       2    5.81      12    48.44
+        7      4     Gus & Hana        3    7.97      18    44.27
+        8      5     Ivo & Jun         2    3.66      12    30.47
+
+        """
+    },
+    scale: "(expected - 1) * (1 + {lead} * {lead} * {lead})",
+  )
+}
+
+test "a correction moves a weighted score on its board, and averages on another" with scenarios {
+  first = "board 1;1 2 420 disputed 450;3 4 weighted 50% 450 50% 420;5 6 420;"
+  second = "board 2;1 3 140;2 5 140;4 6 110;"
+  third = "board 3;1 4 A+ A-;2 6 weighted 80% -140 20% 110;3 5 140;penalty 6 50%"
+  with_club(6, first + second + third, () => {
+    expect run_command("queries night").stdout == """
+      Provisional: 1 score is queried, and counted as entered.
+
+      Line 9, board 1: +420
+      Ada & Ben (pair 1) against Cleo & Dev (pair 2)
+      It's marked as disputed.
+      If it were +450:
+      Pair  Names        Percent  Would be  Place  Would be
+      6     Kit & Lena     66.67     75.00  1      2
+      3     Esme & Finn    62.50     54.17  2      3
+      1     Ada & Ben      57.50     81.25  3      1
+      2     Cleo & Dev     50.00     33.33  4      4
+      5     Ivo & Jun      25.00     16.67  5      6
+      4     Gus & Hana     12.50     25.00  6      5
+      The winners would change to Ada & Ben (pair 1).
+
+      """
+  })
+}
+
+test "every command refuses a weighted score that can't be right" with scenarios {
+  (lines, message) = each(
+    (
+      "board 2;1 2 weighted 70% 620 20% -100;3 4 620",
+      "line 7: the weights add up to 90%, and not to 100%",
+    ),
+    (
+      "board 3;1 2 -620;3 4 weighted 60% -170 40% 620",
+      "line 8: the score 620 can't be right: on board 3, only East-West can score 620",
+    ),
+  )
+  command = each("standings", "cards", "queries")
+  with_club(4, lines, () => { expect run_command("{command} night") == refusal(1, message) })
+}
+
 test "a missing file" with scenarios {
   with_evening("", () => {
     expect run_command("standings x") == refusal(2, "\"x\": no such file or folder")
@@ -498,7 +597,7 @@ test "a missing file" with scenarios {
 
 test "a damaged file is scored or refused, and never crashes" (position: u16, new_byte: u8?)
     with scenarios {
-  whole = "{pairs}winners 1;rounds of 1;scale (points+1)*expected/played-1;{doubtful}board 2;1 3 60% 40%;2 4 pass;5 6 -620 confirmed"
+  whole = "{pairs}winners 1;rounds of 1;scale (points+1)*expected/played-1;{doubtful}board 2;1 3 60% 40%;2 4 pass;5 6 -620 confirmed;penalty 1 25%;board 3;1 6 A+ a-;2 3 weighted 70% 110 30% -50"
   var input = whole.replace(";", "\n").into_bytes()
   index = Int(position) % input.size
   if new_byte is some(byte) { input[index] = byte } else { input.truncate(index) }

@@ -46,7 +46,7 @@ spec fn Query.is_justified(self) -> Bool {
 }
 
 pub fn find(night: Evening) -> List<Query> {
-  // Only a score is queried, so a correction never replaces an award.
+  // Only a plain score is queried, so a correction never replaces an award or a weighted score.
   claim every query in result {
     query.entry.outcome == :played(query.entered) and any board in night.boards {
       board.number == query.board and board.entries.has(query.entry)

@@ -104,3 +104,9 @@ test "those like the reverse must be three times those like the score" {
 test "an award is no evidence" {
   expect doubts_420("420, 170, 50% 50%") and not doubts_420("420, 50% 50%")
 }
+
+test "a weighted score is never queried, and is no evidence" {
+  expect queried(1, "420, 420, 420, weighted 99% -420 1% -450") == []
+  expect not doubts_420("420, weighted 50% 420 50% 450")
+  expect doubts_420("420, 170, weighted 50% -420 50% -450")
+}

@@ -1,7 +1,7 @@
 // Reads the director's file, whose format is in README.md.
 import ./evening {
   Average, Award, Board, BoardNumber, Entry, Evening, Hundredths, Mark, Outcome, Pair, PairIndex,
-  Penalty, Percent, RoundSize, Score, Side,
+  Part, Parts, Penalty, Percent, RoundSize, Score, Side, Weight,
 }
 import ./laws
 import ./rounds
@@ -47,6 +47,24 @@ spec fn has_possible_alternatives(night: Evening) -> Bool {
   }
 }
 
+// A weighted score is never queried, so a mistake in one has to be caught as it's read.
+spec fn is_sound(parts: [Part], board: BoardNumber) -> Bool {
+  2 <= parts.size <= 5 and every later in 0..parts.size {
+    laws.is_possible(parts[later].score, board)
+      and every earlier in 0..later { parts[earlier].score != parts[later].score }
+  }
+}
+
+spec fn has_sound_weighted_scores(night: Evening) -> Bool {
+  every board in night.boards {
+    every entry in board.entries {
+      if entry.outcome is :weighted(parts) {
+        entry.mark is :unmarked and is_sound(parts, board.number)
+      }
+    }
+  }
+}
+
 spec fn keeps_rounds(night: Evening) -> Bool {
   if night.round_size is some(size) { rounds.keeps_opponents(night.boards, size) }
 }
@@ -62,7 +80,9 @@ pub fn read_evening(text: Str) -> Evening {
   claim if succeeds { lists_every_pair(result) and has_one_entry_per_line(result) }
   claim if succeeds { has_possible_alternatives(result) and keeps_rounds(result) }
   claim if succeeds and result.winners is :two { keeps_directions(result.entries()) }
-  claim if succeeds { fines_only_players(result) }
+  claim if succeeds {
+    has_sound_weighted_scores(result) and fines_only_players(result)
+  }
 
   var reader = Reader {}
   for index, line in text.trim_prefix("\u{feff}").lines() {
@@ -131,6 +151,7 @@ spec fn Reader.follows(self, before: Reader) -> Bool {
         and added.north_south < @so_far.pairs.size
         and added.east_west < @so_far.pairs.size))
     and (if has_possible_alternatives(before.so_far) { has_possible_alternatives(@so_far) })
+    and (if has_sound_weighted_scores(before.so_far) { has_sound_weighted_scores(@so_far) })
     and (if keeps_rounds(before.so_far) { keeps_rounds(@so_far) })
 }
 
@@ -240,9 +261,9 @@ fn Reader.read_entry(edit self, words: [Str]) {
 
   north_south = @known_pair(words[0])
   east_west = @known_pair(words[1])
-  (outcome, mark) = @marked_outcome(words[2..])
-  entry = Entry { line: @line, north_south, east_west, outcome, mark }
   board = @so_far.boards[@so_far.boards.size - 1].number
+  (outcome, mark) = @marked_outcome(words[2..], board)
+  entry = Entry { line: @line, north_south, east_west, outcome, mark }
   @check_dispute(entry, board)
 
   // A pair that's against itself has a plainer message below.
@@ -261,16 +282,20 @@ fn Reader.check_dispute(self, entry: Entry, board: BoardNumber) {
   (:played(entered), :disputed(claimed)) = (entry.outcome, entry.mark) else return
   if laws.is_possible(claimed, board) { return }
 
-  opening = "the alternative {claimed} can't be right: on board {board}"
-  if not laws.is_possible(-claimed, board) {
-    fail @mistake("{opening}, neither side can score {claimed.abs()}")
+  // If both scores are for the wrong side, the line is queried with both of them reversed.
+  if laws.is_possible(-claimed, board)
+      and not laws.is_possible(entered, board)
+      and laws.is_possible(-entered, board) {
+    return
   }
 
-  // If the score is for the wrong side too, the line is queried with both of them reversed.
-  if not laws.is_possible(entered, board) and laws.is_possible(-entered, board) { return }
+  fail @mistake("the alternative {why_impossible(claimed, board)}")
+}
 
-  other: Side = if claimed > 0 { :east_west } else { :north_south }
-  fail @mistake("{opening}, only {other.title} can score {claimed.abs()}")
+fn why_impossible(score: Score, board: BoardNumber) -> Text {
+  other: Side = if score > 0 { :east_west } else { :north_south }
+  scorer: Text = if laws.is_possible(-score, board) { "only {other.title}" } else { "neither side" }
+  "{score} can't be right: on board {board}, {scorer} can score {score.abs()}"
 }
 
 fn Reader.check_opponents(self, entry: Entry, board: BoardNumber) {
@@ -284,8 +309,9 @@ fn Reader.known_pair(self, label: Str) -> PairIndex {
   @so_far.find_pair(label) else fail @mistake("no pair {label} is listed above")
 }
 
-fn Reader.marked_outcome(self, words: [Str]) -> (Outcome, Mark) {
+fn Reader.marked_outcome(self, words: [Str], board: BoardNumber) -> (Outcome, Mark) {
   match words {
+    ["weighted", ..] => (:weighted(@weighted_score(words[1..], board)), :unmarked)
     [first, second] if looks_like_award(first) =>
       (:awarded(@award(first), @award(second)), :unmarked)
     [score] if not looks_like_award(score) => (:played(@score(score)), :unmarked)
@@ -295,9 +321,51 @@ fn Reader.marked_outcome(self, words: [Str]) -> (Outcome, Mark) {
       (:played(@score(score)), :disputed(@score(claimed)))
     }
     else => fail @mistake(
-      "expected a result like one of these: -110, -110 confirmed, 420 disputed 450, 60% 40%, A+ A-"
+      "expected a result like one of these: -110, -110 confirmed, 420 disputed 450, 60% 40%, A+ A-, weighted 70% 620 30% -100"
     )
   }
+}
+
+fn Reader.weighted_score(self, words: [Str], board: BoardNumber) -> Parts {
+  claim if succeeds { is_sound(result, board) }
+
+  if words.any(word => word is "confirmed" | "disputed") {
+    fail @mistake("a weighted score can't be confirmed or disputed")
+  }
+
+  if words.size is not 4 | 6 | 8 | 10 {
+    fail @mistake(
+      "expected two to five scores, each after its weight, as in: weighted 70% 620 30% -100"
+    )
+  }
+
+  var parts = List<Part>()
+  for at in 0..words.size / 2 {
+    weight = @weight(words[2 * at])
+    score = @score(words[2 * at + 1])
+    if parts.any(each => each.score == score) {
+      fail @mistake("a weighted score's scores must all be different")
+    }
+
+    if not laws.is_possible(score, board) {
+      fail @mistake("the score {why_impossible(score, board)}")
+    }
+
+    parts.push(Part { weight, score })
+  }
+
+  total = parts.sum(each => Int(each.weight))
+  if total != 100 {
+    fail @mistake("the weights add up to {total}%, and not to 100%")
+  }
+
+  parts
+}
+
+fn Reader.weight(self, word: Str) -> Weight {
+  parse_weight(word) else fail @mistake(
+    "{word} isn't a weight: expected a whole percentage, at least 1% and at most 100%"
+  )
 }
 
 fn Reader.score(self, word: Str) -> Score {
@@ -337,6 +405,11 @@ fn parse_average(word: Str) -> Average? {
 
 fn parse_percent(word: Str) -> Percent? {
   Percent.of(try Hundredths.read(try word.strip_suffix("%")))
+}
+
+fn parse_weight(word: Str) -> Weight? {
+  hundredths = (try parse_percent(word)).units
+  if hundredths % 100 == 0 { Weight.of(hundredths / 100) } else { none }
 }
 
 fn parse_penalty(word: Str) -> Percent? {

@@ -214,3 +214,70 @@ test "an average that's mistyped, alone or marked" {
   expect complaint("3 E4 A+ {word}").starts_with("7: {word} isn't an award")
   expect complaint("3 E4 {each("A+", "420 A-", "A A confirmed")}").starts_with("7: expected")
 }
+
+test "a weighted score keeps its parts in the order that they're written" {
+  board = evening_of(2, "board 2;1 2 weighted 1% pass 70.0% +620 29% -100 # appeal").boards[0]
+  parts: Parts = [
+    Part { weight: 1, score: 0 },
+    Part { weight: 70, score: 620 },
+    Part { weight: 29, score: -100 },
+  ]
+  expect board.entries[0].outcome == :weighted(parts) and board.scores() == [parts]
+  expect complaint("3 E4 weighted 20% 50 20% -50 20% 90 20% 110 20% 140") == "accepted"
+}
+
+test "a weighted score has two to five parts" {
+  words = each(
+    "",
+    "100% 420",
+    "50% 420 50%",
+    "50% 420 50% 450 90",
+    "50% 50 10% -50 10% 90 10% 110 10% 140 10% 170",
+  )
+  expect complaint("3 E4 weighted {words}").starts_with("7: expected two to five scores")
+}
+
+test "weights are whole percentages that add up to 100%" {
+  weight = each("0%", "-50%", "49.5%", "50", "101%", "A", "99999999999999999999%")
+  expect complaint("3 E4 weighted {weight} 420 50% 450").starts_with("7: {weight} isn't a weight")
+  last = each(49, 51)
+  expect complaint("3 E4 weighted 50% 420 {last}% 450")
+    == "7: the weights add up to {50 + last}%, and not to 100%"
+}
+
+test "a weighted score's scores are all different, however they're written" {
+  (first, last) = each(("420", "420"), ("420", "+420"), ("pass", "0"))
+  expect complaint("3 E4 weighted 50% {first} 25% 50 25% {last}")
+    == "7: a weighted score's scores must all be different"
+  expect complaint("3 E4 weighted 50% 420 50% 425").starts_with("7: 425 isn't a score")
+}
+
+test "each part of a weighted score must be possible as it's written" {
+  board = each(17..=20)
+  written = Written { points: each(Points.all), side: each(Side.all) }
+  opening = "8: the score {written.score()} can't be right: on board {board}"
+  expected: Text = match written.scorer(board) {
+    "neither" => "{opening}, neither side can score {written.points.value}"
+    side if side == "both" or side == written.side.title => "accepted"
+    side => "{opening}, only {side} can score {written.points.value}"
+  }
+
+  parts = each("50% 110 50% {written.score()}", "50% {written.score()} 50% 110")
+  expect complaint("board {board}\n1 2 weighted {parts}") == expected
+}
+
+test "a weighted score can't be confirmed or disputed" {
+  expect complaint("3 E4 weighted 50% 420 50% 450 {each("confirmed", "disputed 400")}")
+    == "7: a weighted score can't be confirmed or disputed"
+}
+
+test "pairings, directions and rounds are checked for rulings too" {
+  ruling = each("A+ A-", "weighted 50% 110 50% 140")
+  expect said_of("board 1;1 1 {ruling}") == "8: pair 1 can't play against itself"
+  expect said_of("board 1;1 2 {ruling};3 1 {ruling}")
+    == "9: pair 1 already has a result on this board, at line 8"
+  expect said_of("winners 2;board 1;1 2 {ruling};board 2;2 1 {ruling}")
+    .starts_with("11: pair 2 sat East-West at line 9")
+  expect said_of("rounds of 2;board 1;1 2 {ruling};board 2;1 3 {ruling}")
+    == "11: pair 1 already met pair 2 in this round, at line 9"
+}

@@ -71,7 +71,7 @@ spec fn is_awarded(points: Fraction, award: Award, top: Int) -> Bool {
 // A score shares out exactly the top, and an award gives each side exactly its percentage of it.
 pub spec fn ScoredEntry.adds_up(self, top: Int) -> Bool {
   match @entry.outcome {
-    :played(_) => sum_is(@north_south, @east_west, top)
+    :played(_) | :weighted(_) => sum_is(@north_south, @east_west, top)
     :awarded(first, second) =>
       is_awarded(@north_south, first, top) and is_awarded(@east_west, second, top)
   }
@@ -84,6 +84,7 @@ spec fn scores_on(board: Board) -> List<Parts> {
 spec fn parts_in(entry: Entry) -> Parts? {
   match entry.outcome {
     :played(score) => some([Part { weight: 100, score }])
+    :weighted(parts) => some(parts)
     :awarded(_, _) => none
   }
 }
@@ -220,6 +221,7 @@ fn Scoring.score_entry(self, board: Board, entry: Entry, scores: [Parts]) -> Sco
     :awarded(first, second) =>
       (share(usual_percent(first), @top), share(usual_percent(second), @top))
     :played(score) => @share_out(evening.plain(score), scores)
+    :weighted(parts) => @share_out(parts, scores)
   }
 
   ScoredEntry { board: board.number, entry, north_south, east_west }

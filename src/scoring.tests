@@ -52,3 +52,8 @@ test "a pair's own percentage leaves out every award and penalty" {
 test "a pair with no score gets 60% or 40%" {
   expect points("{two_boards}; board 3; 5 6 100% 0%; board 4; 5 6 A+ A-").last() == "1.20 0.80"
 }
+
+test "a weighted score is one score, and counts toward a pair's own percentage" {
+  expect points("board 2; 1 2 weighted 70% 620 30% -100; 3 4 620; board 3; 3 1 A+ A-; 2 4 A+ A-")
+    == ["0.70 1.30", "1.30 0.70", "1.30 0.70", "1.30 0.70"]
+}
