@@ -11,7 +11,8 @@ import ./what_if { Correction }
 const pair_count = 9
 
 // The model counts in parts of a point, which make every award and scaled score a whole number.
-const parts = 1200
+// That takes 10,000 for two weights, 120 for a formula and 60 for the mean of up to five boards.
+const parts = 10_000 * 120 * 60
 
 table Contract | score: Int {
   game         | 420
@@ -23,7 +24,13 @@ table Contract | score: Int {
 
 type Share = Int where 0 <= it <= 100
 type Seat = Int where 0 <= it < pair_count
-type Happening = scored(Contract) | disputed(Contract) | awarded(Share, Share)
+type Half = flat(Share) | plus | level | minus
+
+// These weights come after one that makes them up to 100.
+type SmallWeight = Int where 1 <= it <= 24
+type LaterWeights = List<SmallWeight> where 1 <= it.size <= 4
+data Mixture { start: Seat, weights: LaterWeights }
+type Happening = scored(Contract) | disputed(Contract) | awarded(Half, Half) | weighted(Mixture)
 data Table { first: Seat, second: Seat, happening: Happening }
 type Deal = List<Table> where it.size <= 4
 type FullerDeal = List<Table> where 2 <= it.size <= 4
@@ -33,9 +40,13 @@ table Formula  | text: Str {
   neuberg      | "neuberg"
   proportional | "proportional"
   clubs_own    | "expected - 1 + -0.9 * (played - 1 - points)"
+  cubic        | "(expected-1) * (1 + (points/(played-1)-1) * (points/(played-1)-1) * (points/(played-1)-1))"
 }
 
-data Club { formula: Formula, has_two_winners: Bool }
+type Hundredths = Int where 1 <= it <= 10_000
+data Fine { pair: Seat, amount: Hundredths }
+type Fines = List<Fine> where it.size <= 3
+data Club { formula: Formula, has_two_winners: Bool, fines: Fines }
 
 data Row {
   board: Int,
@@ -88,6 +99,12 @@ fn file_lines(club: Club, rows: [Row]) -> List<Text> {
     lines.push(result_line(row))
   }
 
+  for fine in club.fines {
+    if not rows_of(fine.pair, rows).is_empty() {
+      lines.push("penalty {fine.pair + 1} {two_places(fine.amount, 100)}%")
+    }
+  }
+
   lines
 }
 
@@ -95,14 +112,35 @@ fn result_line(row: Row) -> Text {
   "{row.north_south + 1} {row.east_west + 1} " + match row.happening {
     :scored(contract) => "{contract.score}"
     :disputed(contract) => "{contract.score} disputed {alternative(row.board + 1, contract)}"
-    :awarded(first, second) => "{first}% {second}%"
+    :awarded(first, second) => "{half_text(first)} {half_text(second)}"
+    :weighted(_) =>
+      "weighted " + scores_in(row).map(((weight, score)) => "{weight}% {score}").join(" ")
   }
 }
 
-fn score_in(row: Row) -> Int? {
+fn half_text(half: Half) -> Text {
+  match half {
+    :flat(share) => "{share}%"
+    :plus => "A+"
+    :level => "A"
+    :minus => "A-"
+  }
+}
+
+// Returns each weight and score, and nothing for an award.
+fn scores_in(row: Row) -> List<(Int, Int)> {
   match row.happening {
-    :scored(contract) | :disputed(contract) => row.corrected else contract.score
-    :awarded(_, _) => none
+    :scored(contract) | :disputed(contract) => [(100, row.corrected else contract.score)]
+    :awarded(_, _) => []
+    :weighted(mixture) => {
+      // A game is worth 200 more to a side that's vulnerable.
+      ours = if row.board + 1 is 2 | 4 | 5 | 7 { 200 } else { 0 }
+      theirs = if row.board + 1 is 3 | 4 | 6 | 7 { 200 } else { 0 }
+      possible = [420 + ours, -100, 450 + ours, -420 - theirs, 0]
+      later = mixture.weights.map(weight => Int(weight))
+      weights = [100 - later.sum()] + later
+      List.filled_by(weights.size, at => (weights[at], possible[(mixture.start + at) % 5]))
+    }
   }
 }
 
@@ -115,7 +153,17 @@ fn scaled_lead(formula: Formula, lead: Int, scores: Int, tables: Int) -> Int {
     :neuberg => lead * tables / scores
     :proportional => lead * (tables - 1) / (scores - 1)
     :clubs_own => lead * 9 / 10
+    :cubic => {
+      // Only this one bends, so only here does the line between two whole leads matter.
+      below = lead.floor_div(parts)
+      cubed = below.pow(3) * parts + ((below + 1).pow(3) - below.pow(3)) * (lead - below * parts)
+      cubed * (tables - 1) / (scores - 1).pow(3)
+    }
   }
+}
+
+fn rows_of(pair: Int, rows: [Row]) -> List<Row> {
+  rows.filter(row => row.north_south == pair or row.east_west == pair)
 }
 
 fn most_tables(rows: [Row]) -> Int {
@@ -128,19 +176,48 @@ fn model_top(rows: [Row]) -> Int { 2 * (most_tables(rows) - 1) * parts }
 fn model_points(club: Club, rows: [Row], row: Row, pair: Int) -> Int {
   sign = if row.north_south == pair { 1 } else { -1 }
   if row.happening is :awarded(first, second) {
-    return model_top(rows) * (if sign == 1 { first } else { second }) / 100
+    return model_award(club, rows, if sign == 1 { first } else { second }, pair)
   }
 
-  ours = score_in(row) else panic("it isn't an award")
-  room = rows.filter(other => other.board == row.board).filter_map(other => score_in(other))
-  lead = room.sum(other => (sign * (ours - other)).sign()) * parts
-  model_top(rows) / 2 + scaled_lead(club.formula, lead, room.size, most_tables(rows))
+  var lead = 0, scores = 1
+  for other in rows {
+    if other.board != row.board or other == row or other.happening is :awarded(_, _) { continue }
+
+    scores += 1
+    for (our_weight, ours) in scores_in(row) {
+      for (their_weight, theirs) in scores_in(other) {
+        lead += (sign * (ours - theirs)).sign() * parts * our_weight * their_weight / 10_000
+      }
+    }
+  }
+
+  model_top(rows) / 2 + scaled_lead(club.formula, lead, scores, most_tables(rows))
 }
+
+fn model_award(club: Club, rows: [Row], half: Half, pair: Int) -> Int {
+  one_percent = model_top(rows) / 100
+  scored = rows_of(pair, rows).filter(row => row.happening is not :awarded(_, _))
+  own = if scored.is_empty() {
+    50 * one_percent
+  } else {
+    scored.sum(row => model_points(club, rows, row, pair)) / scored.size
+  }
+
+  match half {
+    :flat(share) => share * one_percent
+    :plus => max(60 * one_percent, own)
+    :level => 50 * one_percent
+    :minus => min(40 * one_percent, own)
+  }
+}
+
+fn model_cost(rows: [Row], fine: Fine) -> Int { model_top(rows) * fine.amount / 10_000 }
 
 // Returns the parts that a pair earned, and those that it could have.
 fn model_total(club: Club, rows: [Row], pair: Int) -> (Int, Int) {
-  own = rows.filter(row => row.north_south == pair or row.east_west == pair)
-  (own.sum(row => model_points(club, rows, row, pair)), own.size * model_top(rows))
+  own = rows_of(pair, rows)
+  lost = club.fines.filter(fine => fine.pair == pair).sum(fine => model_cost(rows, fine))
+  (own.sum(row => model_points(club, rows, row, pair)) - lost, own.size * model_top(rows))
 }
 
 data Placing { field: Int, pair: Int, place: Int, percent: Fraction }
@@ -154,7 +231,9 @@ fn model_placings(club: Club, rows: [Row]) -> List<Placing> {
     field = club.field_of(pair)
     var place = 1
     for rival, (theirs, out_of) in totals {
-      if club.field_of(rival) == field and theirs * available > earned * out_of { place += 1 }
+      if out_of > 0 and club.field_of(rival) == field and theirs * available > earned * out_of {
+        place += 1
+      }
     }
 
     common = (100 * earned).gcd(available)
@@ -302,7 +381,19 @@ test "each verdict holds for every combination of corrections" (
   deals: CloseDeals,
   cut_short: u8?,
 ) {
-  rows = close_rows(club, deals)
+  check_verdicts(club, close_rows(club, deals), cut_short)
+}
+
+test "each verdict holds among rulings too" (
+  club: Club,
+  first: FullerDeal,
+  second: Deal,
+  third: Deal,
+) {
+  check_verdicts(club, seat(club, [first, second, third]), none)
+}
+
+fn check_verdicts(club: Club, rows: [Row], cut_short: u8?) {
   night = evening_of(pair_count, file_lines(club, rows).join(";"))
   queried = queries.find(night)
   effects = if cut_short is some(limit) {
@@ -347,7 +438,8 @@ test "each verdict holds for every combination of corrections" (
 // Returns a quotient to two places, with halves rounded to even.
 fn two_places(numerator: Int, denominator: Int) -> Text {
   hundredths = numerator.mul_div(100, denominator, :half_even) else panic("the numbers are small")
-  "{hundredths / 100}.{(hundredths % 100).zero_pad(2)}"
+  sign = if hundredths < 0 { "-" } else { "" }
+  "{sign}{hundredths.abs() / 100}.{(hundredths.abs() % 100).zero_pad(2)}"
 }
 
 fn model_place(placing: Placing, all: [Placing]) -> Text {
@@ -383,7 +475,7 @@ test "the printed standings and scorecards are the model's" (
   var standings_rows = List<Text>()
   for placing in all {
     pair = placing.pair
-    own = rows.filter(row => row.north_south == pair or row.east_west == pair)
+    own = rows_of(pair, rows)
     (earned, available) = model_total(club, rows, pair)
     place = model_place(placing, all)
     percent = model_percent(club, rows, pair)
@@ -393,6 +485,9 @@ test "the printed standings and scorecards are the model's" (
 
     card = report.cards_page(night, fields, queried, [pair])
     expect table_rows(card) == own.map(row => card_row(club, rows, row, pair))
+    penalties = club.fines.filter(fine => fine.pair == pair).map(fine => penalty_line(rows, fine))
+    expect card.count("Penalty") == penalties.size
+      and card.contains("\n{penalties.join("")}Total: ")
     expect card.contains(" out of {available / parts}, or {percent}%\n")
     expect card.contains("Place: {place} of {all.count(other => other.field == placing.field)}")
   }
@@ -400,14 +495,23 @@ test "the printed standings and scorecards are the model's" (
   expect table_rows(report.standings_page(night, scoring.top, fields, queried)) == standings_rows
 }
 
+fn penalty_line(rows: [Row], fine: Fine) -> Text {
+  amount = two_places(fine.amount, 100).without_trailing_zeros()
+  "Penalty of {amount}% of a top: {two_places(-model_cost(rows, fine), parts)}\n"
+}
+
+fn signed(score: Int) -> Text {
+  if score == 0 { "pass" } else { "{if score > 0 { "+" } else { "-" }}{score.abs()}" }
+}
+
 fn card_row(club: Club, rows: [Row], row: Row, pair: Int) -> Text {
   sign = if row.north_south == pair { 1 } else { -1 }
   opponents = row.north_south + row.east_west - pair + 1
   outcome: Text = match row.happening {
-    :awarded(first, second) => "{if sign == 1 { first } else { second }}%"
-    :scored(:passed) | :disputed(:passed) => "pass"
-    :scored(contract) | :disputed(contract) =>
-      "{if sign * contract.score > 0 { "+" } else { "-" }}{contract.score.abs()}"
+    :awarded(first, second) => half_text(if sign == 1 { first } else { second })
+    :scored(contract) | :disputed(contract) => signed(sign * contract.score)
+    :weighted(_) =>
+      scores_in(row).map(((weight, score)) => "{weight}% {signed(sign * score)}").join(", ")
   }
 
   seats = "{if sign == 1 { "N-S" } else { "E-W" }} Pair {opponents} (pair {opponents})"
