@@ -34,30 +34,75 @@ spec fn is_settled(points: Fraction, award: Award, own: [Fraction], top: Int) ->
 pub spec fn follows_own_scores(pair: PairIndex, boards: [ScoredEntry], top: Int) -> Bool {
   opaque
   every scored in boards {
-    if scored.entry.outcome is :awarded(first, second) {
-      if scored.entry.north_south == pair {
-        is_settled(scored.north_south, first, points_for_scores(pair, boards), top)
-      } else {
-        is_settled(scored.east_west, second, points_for_scores(pair, boards), top)
-      }
+    scored.is_settled_for(pair, points_for_scores(pair, boards), top)
+  }
+}
+
+spec fn ScoredEntry.is_settled_for(self, pair: PairIndex, own: [Fraction], top: Int) -> Bool {
+  if @entry.outcome is :awarded(first, second) {
+    if @entry.north_south == pair {
+      is_settled(@north_south, first, own, top)
+    } else {
+      is_settled(@east_west, second, own, top)
     }
   }
+}
+
+spec fn is_mean(mean: Fraction?, own: [Fraction]) -> Bool {
+  opaque
+  if mean is some(exact) { own.size > 0 and lead_over_mean(exact, own) == 0 } else { own.size == 0 }
 }
 
 // What each pair averages on its scores, which is none if it has only awards.
 type OwnMeans = Map<PairIndex, Fraction?>
 
 fn with_own_averages(entries: [ScoredEntry], top: Int) -> List<ScoredEntry> {
+  claim result.size == entries.size and every at, scored in result { scored.is_from(entries[at]) }
+  claim every pair: PairIndex {
+    follows_own_scores(pair, result.filter(scored => scored.entry.seats(pair)), top)
+  }
+
   means = own_means(entries)
-  entries.map(scored => ScoredEntry {
-    ..scored,
-    north_south: settled(scored, :north_south, means, top),
-    east_west: settled(scored, :east_west, means, top),
-  })
+  found = entries.map(scored => settled(scored, means, top))
+  prove every pair: PairIndex {
+    follows_own_scores(pair, found.filter(scored => scored.entry.seats(pair)), top)
+  } by {
+    keeps_own_scores(pair, entries, found)
+    prove every at, scored in found {
+      if scored.entry.seats(pair) { scored.is_settled_for(pair, own_scores(pair, entries), top) }
+    }
+  }
+
+  found
+}
+
+// Whether this is `before`, apart from the points of any A+ or A-.
+spec fn ScoredEntry.is_from(self, before: ScoredEntry) -> Bool {
+  @board == before.board
+    and @entry == before.entry
+    and (@entry.award(:north_south) is some(:average(:plus | :minus))
+      or @north_south == before.north_south)
+    and (@entry.award(:east_west) is some(:average(:plus | :minus))
+      or @east_west == before.east_west)
+}
+
+spec fn own_scores(pair: PairIndex, entries: [ScoredEntry]) -> List<Fraction> {
+  points_for_scores(pair, entries.filter(scored => scored.entry.seats(pair)))
+}
+
+proof fn keeps_own_scores(pair: PairIndex, before: [ScoredEntry], after: [ScoredEntry]) {
+  require after.size == before.size, every at, scored in after { scored.is_from(before[at]) }
+  claim identical(own_scores(pair, after), own_scores(pair, before))
+
+  if after.size > 0 {
+    keeps_own_scores(pair, before[..before.size - 1], after[..after.size - 1])
+  }
 }
 
 // Covers just the pairs that have an A+ or an A-.
 fn own_means(entries: [ScoredEntry]) -> OwnMeans {
+  claim every pair, mean in result { is_mean(mean, own_scores(pair, entries)) }
+
   var means = Map<PairIndex, Fraction?>()
   for scored in entries {
     for side in Side.all {
@@ -72,28 +117,60 @@ fn own_means(entries: [ScoredEntry]) -> OwnMeans {
 }
 
 fn own_mean(pair: PairIndex, entries: [ScoredEntry]) -> Fraction? {
-  scores = entries.filter(
-    scored => scored.entry.seats(pair) and scored.entry.outcome is not :awarded(_, _)
-  )
-  fraction.mean_of(scores.map(scored => scored.points_of(pair)))
+  claim is_mean(result, own_scores(pair, entries))
+
+  points = entries
+    .filter(scored => scored.entry.seats(pair))
+    .filter(scored => scored.entry.outcome is not :awarded(_, _))
+    .map(scored => scored.points_of(pair))
+  prove identical(points, own_scores(pair, entries))
+  fraction.mean_of(points)
 }
 
-fn settled(scored: ScoredEntry, side: Side, means: OwnMeans, top: Int) -> Fraction {
-  pair = scored.entry.pair(side)
-  match scored.entry.award(side) {
-    some(:average(average)) if average is not :level => worth_of(average, means[pair], top)
-    else => scored.points_of(pair)
+fn settled(scored: ScoredEntry, means: OwnMeans, top: Int) -> ScoredEntry {
+  claim result.is_from(scored)
+  claim every pair: PairIndex {
+    every own: List<Fraction> {
+      if scored.entry.seats(pair) and (if means.get(pair) is some(mean) { is_mean(mean, own) }) {
+        result.is_settled_for(pair, own, top)
+      }
+    }
   }
+
+  entry = scored.entry
+  var changed = scored
+  if entry.award(:north_south) is some(:average(average)) and average is not :level {
+    changed.north_south = worth_of(average, means[entry.north_south], top)
+  }
+
+  if entry.award(:east_west) is some(:average(average)) and average is not :level {
+    changed.east_west = worth_of(average, means[entry.east_west], top)
+  }
+
+  changed
 }
 
 fn worth_of(average: Average, mean: Fraction?, top: Int) -> Fraction {
-  usual = share(average.usual, top)
-  own = mean else return usual
-  takes_own = match average {
-    :plus => usual.is_below(own)
-    :level => false
-    :minus => own.is_below(usual)
+  claim every own: List<Fraction> {
+    if is_mean(mean, own) { is_settled(result, :average(average), own, top) }
   }
 
-  if takes_own { own } else { usual }
+  usual = share(average.usual, top)
+  exact = mean else return usual
+  prove every own: List<Fraction> {
+    if is_mean(mean, own) {
+      is_less(usual, exact) == (lead_over_mean(usual, own) < 0)
+        and is_less(exact, usual) == (lead_over_mean(usual, own) > 0)
+    }
+  } by {
+    fraction.compares_with_mean(usual, exact, own)
+  }
+
+  takes_own = match average {
+    :plus => usual.is_below(exact)
+    :level => false
+    :minus => exact.is_below(usual)
+  }
+
+  if takes_own { exact } else { usual }
 }

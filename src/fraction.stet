@@ -1,4 +1,6 @@
 // An exact number. Python does the sums, and this module checks, compares and prints them.
+part straight_line
+
 import big { Integer }
 
 // The parts are big because a total's denominator can be the common multiple of every board's.
@@ -44,36 +46,11 @@ pub fn add_up_to(a: Fraction, b: Fraction, total: Int) -> Bool {
   numerator.compare(a.denominator.mul(b.denominator).mul_int(total)) == 0
 }
 
-// Whether `middle` is `step` of `steps` along the straight line from `low` to `high`.
-pub spec fn is_along(
-  middle: Fraction,
-  low: Fraction,
-  high: Fraction,
-  step: Int,
-  steps: Int,
-) -> Bool {
-  opaque
-  (low_part, high_part) = (
-    low.numerator.value() * high.denominator.value() * (steps - step),
-    high.numerator.value() * low.denominator.value() * step,
-  )
-  middle.numerator.value() * low.denominator.value() * high.denominator.value() * steps
-    == (low_part + high_part) * middle.denominator.value()
-}
-
-pub fn along(low: Fraction, high: Fraction, step: Int, steps: Int) -> Fraction {
-  require 0 <= step < steps
-  claim is_along(result, low, high, step, steps)
-
-  start = low.numerator.mul(high.denominator)
-  rise = high.numerator.mul(low.denominator).sub(start)
-  Fraction {
-    numerator: start.mul_int(steps).add(rise.mul_int(step)),
-    denominator: low.denominator.mul(high.denominator).mul_int(steps),
-  }
-}
-
 spec data Ratio { numerator: Int, denominator: Int }
+
+spec fn Fraction.ratio(self) -> Ratio {
+  Ratio { numerator: @numerator.value(), denominator: @denominator.value() }
+}
 
 // The sum as it's taught at school, with nothing canceled.
 spec fn exact_sum(terms: [Fraction]) -> Ratio {
@@ -138,6 +115,11 @@ pub proof fn compares_with_mean(a: Fraction, mean: Fraction, terms: [Fraction]) 
   require terms.size > 0, lead_over_mean(mean, terms) == 0
   claim is_less(a, mean) == (lead_over_mean(a, terms) < 0)
   claim is_less(mean, a) == (lead_over_mean(a, terms) > 0)
+
+  sum = exact_sum(terms)
+  exact = Ratio { numerator: sum.numerator, denominator: sum.denominator * terms.size }
+  equal_ratios_compare_alike(a.ratio(), a.ratio(), mean.ratio(), exact)
+  equal_ratios_compare_alike(mean.ratio(), exact, a.ratio(), a.ratio())
 }
 
 // A check on `exact_sum` itself. If the terms are whole numbers of thirds, or of any other part,

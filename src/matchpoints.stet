@@ -1,6 +1,6 @@
 // Matchpoints before any scaling: 2 for each score that a pair beats, and 1 for each that it ties.
 // Two parts of scores count for that times both their weights.
-import ./evening { Part, Parts, Score, Side, plain }
+import ./evening { Part, Parts, Score, Side }
 
 // Weights are percentages, so this module counts in ten-thousandths of a point.
 pub const one_point = 100 * 100
@@ -11,11 +11,11 @@ pub spec fn due(side: Side, ours: [Part], scores: [Parts]) -> Int {
 }
 
 spec fn due_from(side: Side, ours: [Part], theirs: [Part]) -> Int {
-  ours.sum(
-    one => theirs.sum(
-      other => one.weight * other.weight * due_against(side, one.score, other.score)
-    )
-  )
+  ours.sum(one => one.weight * part_due_from(side, one.score, theirs))
+}
+
+spec fn part_due_from(side: Side, score: Score, theirs: [Part]) -> Int {
+  theirs.sum(other => other.weight * due_against(side, score, other.score))
 }
 
 spec fn due_against(side: Side, score: Score, other: Score) -> Int {
@@ -28,13 +28,16 @@ pub fn earned(side: Side, ours: Parts, scores: [Parts]) -> Int {
   require scores.has(ours)
   claim result == due(side, ours, scores)
 
-  // Any score ties with itself, for one point.
-  ours.sum(one => one.weight * scores.sum(theirs => earned_from(side, one.score, theirs)))
+  // Its own table is taken off at the end.
+  proof ties_with_itself(side, ours)
+  scores.sum(theirs => ours.sum(one => one.weight * earned_from(side, one.score, theirs)))
     - one_point
 }
 
 // Returns the hundredths of a point that a plain score would earn from one table.
 fn earned_from(side: Side, score: Score, theirs: [Part]) -> Int {
+  claim result == part_due_from(side, score, theirs)
+
   theirs.sum(other => other.weight * (1 + (side.view_of(score) - side.view_of(other.score)).sign()))
 }
 
@@ -44,6 +47,14 @@ pub proof fn sides_share_the_top(ours: Parts, scores: [Parts]) {
   claim due(:north_south, ours, scores) + due(:east_west, ours, scores)
     == 2 * (scores.size - 1) * one_point
   claim due(:north_south, ours, scores) >= 0 and due(:east_west, ours, scores) >= 0
+
+  prove every theirs in scores {
+    due_from(:north_south, ours, theirs) + due_from(:east_west, ours, theirs) == 2 * one_point
+      and due_from(:north_south, ours, theirs) >= 0
+      and due_from(:east_west, ours, theirs) >= 0
+  } by {
+    sides_share_two_points(ours, theirs)
+  }
 }
 
 // Whether `high` is at least as good as `low` for North-South, whichever parts are compared.
@@ -57,10 +68,157 @@ pub proof fn better_never_earns_less(low: Parts, high: Parts, scores: [Parts]) {
   require scores.has(low), scores.has(high), is_no_worse(high, low)
   claim due(:north_south, low, scores) <= due(:north_south, high, scores)
   claim due(:east_west, low, scores) >= due(:east_west, high, scores)
+
+  prove every theirs in scores {
+    due_from(:north_south, low, theirs) <= due_from(:north_south, high, theirs)
+      and due_from(:east_west, high, theirs) <= due_from(:east_west, low, theirs)
+  } by {
+    better_parts_earn_no_less(:north_south, low, high, theirs)
+    better_parts_earn_no_less(:east_west, high, low, theirs)
+  }
+
+  ties_with_itself(:north_south, low)
+  ties_with_itself(:north_south, high)
+  ties_with_itself(:east_west, low)
+  ties_with_itself(:east_west, high)
 }
 
-pub proof fn better_earns_more(low: Score, high: Score, scores: [Parts]) {
-  require scores.has(plain(low)), scores.has(plain(high)), low < high
-  claim earned(:north_south, plain(low), scores) < earned(:north_south, plain(high), scores)
-  claim earned(:east_west, plain(low), scores) > earned(:east_west, plain(high), scores)
+// Of two plain scores, the better earns strictly more.
+pub proof fn better_earns_more(low: Parts, high: Parts, scores: [Parts]) {
+  require scores.has(low),
+    scores.has(high),
+    low.size == 1,
+    high.size == 1,
+    low[0].score < high[0].score
+  claim due(:north_south, low, scores) < due(:north_south, high, scores)
+  claim due(:east_west, low, scores) > due(:east_west, high, scores)
+
+  prove every theirs in scores {
+    due_from(:north_south, low, theirs) <= due_from(:north_south, high, theirs)
+      and due_from(:east_west, high, theirs) <= due_from(:east_west, low, theirs)
+  } by {
+    better_parts_earn_no_less(:north_south, low, high, theirs)
+    better_parts_earn_no_less(:east_west, high, low, theirs)
+  }
+
+  ties_with_itself(:north_south, low)
+  ties_with_itself(:north_south, high)
+  ties_with_itself(:east_west, low)
+  ties_with_itself(:east_west, high)
+  prove due_from(:north_south, low, high) == 0 and due_from(:east_west, high, low) == 0
+}
+
+proof fn sides_share_two_points(ours: Parts, theirs: Parts) {
+  claim due_from(:north_south, ours, theirs) + due_from(:east_west, ours, theirs) == 2 * one_point
+  claim due_from(:north_south, ours, theirs) >= 0 and due_from(:east_west, ours, theirs) >= 0
+
+  prove every one in ours {
+    part_due_from(:north_south, one.score, theirs) + part_due_from(:east_west, one.score, theirs)
+        == 200
+      and part_due_from(:north_south, one.score, theirs) >= 0
+      and part_due_from(:east_west, one.score, theirs) >= 0
+  } by {
+    sides_share_a_part(one.score, theirs)
+  }
+
+  sides_share_each_part(ours, theirs)
+}
+
+proof fn sides_share_each_part(ours: [Part], theirs: Parts) {
+  claim due_from(:north_south, ours, theirs) + due_from(:east_west, ours, theirs)
+    == 200 * ours.sum(each => each.weight)
+
+  if ours.last() is some(last) {
+    sides_share_each_part(ours[..ours.size - 1], theirs)
+    sides_share_a_part(last.score, theirs)
+  }
+}
+
+proof fn sides_share_a_part(score: Score, theirs: [Part]) {
+  claim part_due_from(:north_south, score, theirs) + part_due_from(:east_west, score, theirs)
+    == 2 * theirs.sum(each => each.weight)
+  claim part_due_from(:north_south, score, theirs) >= 0
+    and part_due_from(:east_west, score, theirs) >= 0
+}
+
+proof fn ties_with_itself(side: Side, ours: Parts) {
+  claim due_from(side, ours, ours) == one_point
+
+  sides_share_two_points(ours, ours)
+  sides_mirror(ours, ours)
+}
+
+// What North-South take from another table is what its East-West take from this one.
+proof fn sides_mirror(ours: [Part], theirs: [Part]) {
+  claim due_from(:north_south, ours, theirs) == due_from(:east_west, theirs, ours)
+
+  prove every one in ours {
+    one.weight * part_due_from(:north_south, one.score, theirs) == theirs.sum(
+      other => one.weight * other.weight * due_against(:north_south, one.score, other.score)
+    )
+  } by {
+    sum_scaled(
+      theirs,
+      one.weight,
+      other => other.weight * due_against(:north_south, one.score, other.score),
+      other => one.weight * other.weight * due_against(:north_south, one.score, other.score),
+    )
+  }
+
+  prove every other in theirs {
+    other.weight * part_due_from(:east_west, other.score, ours) == ours.sum(
+      one => one.weight * other.weight * due_against(:north_south, one.score, other.score)
+    )
+  } by {
+    sum_scaled(
+      ours,
+      other.weight,
+      one => one.weight * due_against(:east_west, other.score, one.score),
+      one => one.weight * other.weight * due_against(:north_south, one.score, other.score),
+    )
+  }
+
+  sum_by_rows_or_columns(
+    ours,
+    theirs,
+    (one, other) => one.weight * other.weight * due_against(:north_south, one.score, other.score),
+    one => one.weight * part_due_from(:north_south, one.score, theirs),
+    other => other.weight * part_due_from(:east_west, other.score, ours),
+  )
+}
+
+proof fn better_parts_earn_no_less(side: Side, worse: Parts, better: Parts, theirs: [Part]) {
+  require every one in better {
+    every other in worse { due_against(side, one.score, other.score) > 0 }
+  }
+
+  claim due_from(side, worse, theirs) <= due_from(side, better, theirs)
+
+  prove every one in better {
+    due_from(side, worse, theirs) <= 100 * part_due_from(side, one.score, theirs)
+  } by {
+    at_most_the_best(side, worse, one.score, theirs)
+  }
+
+  at_least_the_worst(side, better, theirs, due_from(side, worse, theirs))
+}
+
+proof fn at_most_the_best(side: Side, ours: [Part], best: Score, theirs: [Part]) {
+  require every one in ours { due_against(side, best, one.score) > 0 }
+  claim due_from(side, ours, theirs)
+    <= ours.sum(each => each.weight) * part_due_from(side, best, theirs)
+
+  if ours.last() is some(last) {
+    at_most_the_best(side, ours[..ours.size - 1], best, theirs)
+    prove part_due_from(side, last.score, theirs) <= part_due_from(side, best, theirs)
+  }
+}
+
+proof fn at_least_the_worst(side: Side, ours: [Part], theirs: [Part], worst: Int) {
+  require every one in ours { worst <= 100 * part_due_from(side, one.score, theirs) }
+  claim ours.sum(each => each.weight) * worst <= 100 * due_from(side, ours, theirs)
+
+  if ours.size > 0 {
+    at_least_the_worst(side, ours[..ours.size - 1], theirs, worst)
+  }
 }

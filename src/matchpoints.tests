@@ -1,3 +1,5 @@
+import ./evening { plain }
+
 fn all_earned(side: Side, scores: [Parts]) -> List<Int> {
   scores.map(ours => earned(side, ours, scores))
 }

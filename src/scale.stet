@@ -103,15 +103,44 @@ pub fn Scale.points(self, side: Side, ours: Parts, scores: [Parts]) -> Fraction 
   fraction.along(@worth[whole], @worth[whole + 1], rest, one_point)
 }
 
-pub proof fn sides_share_the_top(scale: Scale, ours: Parts, scores: [Parts]) {
+pub proof fn sides_share_the_top(
+  scale: Scale,
+  ours: Parts,
+  scores: [Parts],
+  north_south: Fraction,
+  east_west: Fraction,
+) {
   require scores.size == scale.played, scores.has(ours)
-  claim sum_is(
-    scale.points(:north_south, ours, scores),
-    scale.points(:east_west, ours, scores),
-    scale.top,
-  )
+  require scale.gives(:north_south, ours, scores, north_south),
+    scale.gives(:east_west, ours, scores, east_west)
+  claim sum_is(north_south, east_west, scale.top)
 
   matchpoints.sides_share_the_top(ours, scores)
+  opposites_add_up(scale, due(:north_south, ours, scores), north_south, east_west)
+}
+
+proof fn opposites_add_up(scale: Scale, earned: Int, ours: Fraction, theirs: Fraction) {
+  require scale.makes(earned, ours),
+    scale.makes((scale.worth.size - 1) * one_point - earned, theirs)
+  claim sum_is(ours, theirs, scale.top)
+
+  (worth, whole, rest) = (scale.worth, earned / one_point, earned % one_point)
+  prove is_fair(worth, whole, scale.top)
+  if rest > 0 {
+    opposite = worth.size - 2 - whole
+    prove is_fair(worth, whole + 1, scale.top)
+    fraction.along_keeps_sums(
+      ours,
+      worth[whole],
+      worth[whole + 1],
+      theirs,
+      worth[opposite],
+      worth[opposite + 1],
+      rest,
+      one_point,
+      scale.top,
+    )
+  }
 }
 
 // More matchpoints never become fewer points.
@@ -127,4 +156,58 @@ pub proof fn keeps_order(
   require scale.gives(side, low, scores, less), scale.gives(side, high, scores, more)
   require due(side, low, scores) <= due(side, high, scores)
   claim not is_less(more, less)
+
+  (fewer, further) = (due(side, low, scores), due(side, high, scores))
+  (worth, first, last) = (scale.worth, fewer / one_point, further / one_point)
+  lies_between_wholes(scale, fewer, less)
+  lies_between_wholes(scale, further, more)
+  if fewer % one_point == 0 {
+    prove is_fair(worth, last, scale.top)
+    fraction.order_is_transitive(worth[last], more, less)
+  } else if first == last {
+    prove is_fair(worth, first + 1, scale.top)
+    fraction.along_keeps_order(
+      less,
+      fewer % one_point,
+      more,
+      further % one_point,
+      worth[first],
+      worth[first + 1],
+      one_point,
+    )
+  } else {
+    prove is_fair(worth, last, scale.top)
+    prove not is_less(worth[last], worth[first + 1])
+    fraction.order_is_transitive(worth[last], more, less)
+    fraction.order_is_transitive(worth[first + 1], worth[last], less)
+  }
+}
+
+proof fn lies_between_wholes(scale: Scale, earned: Int, points: Fraction) {
+  require scale.makes(earned, points)
+  claim not is_less(points, scale.worth[earned / one_point])
+  claim if earned % one_point > 0 { not is_less(scale.worth[earned / one_point + 1], points) }
+
+  (worth, whole, rest) = (scale.worth, earned / one_point, earned % one_point)
+  if rest > 0 {
+    prove is_fair(worth, whole + 1, scale.top)
+    fraction.along_stays_between(points, worth[whole], worth[whole + 1], rest, one_point)
+  }
+}
+
+pub proof fn leaves_full_board_alone(
+  scale: Scale,
+  side: Side,
+  ours: Parts,
+  scores: [Parts],
+  points: Fraction,
+) {
+  require scale.top == 2 * (scale.played - 1), scale.gives(side, ours, scores, points)
+  claim points.numerator.value() * one_point == due(side, ours, scores) * points.denominator.value()
+
+  earned = due(side, ours, scores)
+  (worth, whole, rest) = (scale.worth, earned / one_point, earned % one_point)
+  if rest > 0 {
+    fraction.along_whole_numbers(points, worth[whole], worth[whole + 1], whole, rest, one_point)
+  }
 }

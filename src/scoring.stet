@@ -148,6 +148,12 @@ pub proof fn full_board_is_unscaled(scoring: Scoring, board: Board, scored: Scor
     is_due(scored.points_of(scored.entry.north_south), :north_south, ours, board)
       and is_due(scored.points_of(scored.entry.east_west), :east_west, ours, board)
   }
+
+  scores = scores_on(board)
+  if parts_in(scored.entry) is some(ours) and scoring.scales.get(scores.size) is some(board_scale) {
+    scale.leaves_full_board_alone(board_scale, :north_south, ours, scores, scored.north_south)
+    scale.leaves_full_board_alone(board_scale, :east_west, ours, scores, scored.east_west)
+  }
 }
 
 // What a penalty adds to its pair's total, which is less than zero.
@@ -230,9 +236,13 @@ fn Scoring.score_entry(self, board: Board, entry: Entry, scores: [Parts]) -> Sco
 // Returns the points of North-South and of East-West for `ours`, which is one of a board's
 // `scores`.
 fn Scoring.share_out(self, ours: Parts, scores: [Parts]) -> (Fraction, Fraction) {
+  require scores.has(ours)
+
   board_scale = @scales.get(scores.size) else panic("the board is one of this evening's")
-  proof scale.sides_share_the_top(board_scale, ours, scores)
-  (board_scale.points(:north_south, ours, scores), board_scale.points(:east_west, ours, scores))
+  north_south = board_scale.points(:north_south, ours, scores)
+  east_west = board_scale.points(:east_west, ours, scores)
+  proof scale.sides_share_the_top(board_scale, ours, scores, north_south, east_west)
+  (north_south, east_west)
 }
 
 fn usual_percent(award: Award) -> Percent {
