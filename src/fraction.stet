@@ -135,6 +135,92 @@ pub proof fn total_counts_parts(total: Fraction, terms: [Fraction], counts: [Int
   sum_counts_parts(terms, counts, parts)
 }
 
+// Whether `after` is `before`, plus `count` over `parts`.
+pub spec fn differs_by(after: Fraction, before: Fraction, count: Int, parts: Int) -> Bool {
+  opaque
+  after.numerator.value() * before.denominator.value() * parts
+    == (before.numerator.value() * parts + count * before.denominator.value())
+      * after.denominator.value()
+}
+
+// More terms move a total by just their own sum.
+pub proof fn total_moves_by_parts(
+  before: Fraction,
+  terms: [Fraction],
+  after: Fraction,
+  more: [Fraction],
+  counts: [Int],
+  parts: Int,
+) {
+  require is_total(before, terms), is_total(after, terms + more), counts.size == more.size
+  require every at, term in more { is_parts(term, counts[at], parts) }
+  claim differs_by(after, before, counts.sum(), parts)
+
+  sum_counts_parts(more, counts, parts)
+  sums_join(terms, more)
+  equal_ratios_add_alike(
+    before.ratio(),
+    exact_sum(terms),
+    after.ratio(),
+    exact_sum(more),
+    counts.sum(),
+    parts,
+  )
+}
+
+proof fn sums_join(first: [Fraction], second: [Fraction]) {
+  spec a = exact_sum(first)
+  spec b = exact_sum(second)
+  claim exact_sum(first + second).numerator
+    == a.numerator * b.denominator + b.numerator * a.denominator
+  claim exact_sum(first + second).denominator == a.denominator * b.denominator
+
+  if second.size > 0 {
+    sums_join(first, second[..second.size - 1])
+    prove identical(
+      (first + second)[..first.size + second.size - 1],
+      first + second[..second.size - 1],
+    )
+  }
+}
+
+proof fn equal_ratios_add_alike(
+  before: Ratio,
+  a: Ratio,
+  after: Ratio,
+  b: Ratio,
+  count: Int,
+  parts: Int,
+) {
+  require a.denominator > 0, b.denominator > 0, b.numerator * parts == count * b.denominator
+  require before.numerator * a.denominator == a.numerator * before.denominator
+
+  spec joined = a.numerator * b.denominator + b.numerator * a.denominator
+
+  require after.numerator * a.denominator * b.denominator == joined * after.denominator
+
+  spec left = after.numerator * before.denominator * parts
+  spec right = (before.numerator * parts + count * before.denominator) * after.denominator
+  claim left == right
+
+  scales(
+    after.numerator * a.denominator * b.denominator,
+    joined * after.denominator,
+    before.denominator * parts,
+  )
+  scales(
+    before.numerator * a.denominator,
+    a.numerator * before.denominator,
+    b.denominator * after.denominator * parts,
+  )
+  scales(
+    b.numerator * parts,
+    count * b.denominator,
+    a.denominator * after.denominator * before.denominator,
+  )
+  scales(left, right, a.denominator * b.denominator)
+}
+
 proof fn sum_counts_parts(terms: [Fraction], counts: [Int], parts: Int) {
   require counts.size == terms.size
   require every at, term in terms {

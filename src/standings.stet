@@ -176,6 +176,43 @@ spec fn Card.is_from(self, night: Evening, scoring: Scoring) -> Bool {
     and every deduction in @deductions { deduction.is_exact(scoring.top) }
 }
 
+// A pair's total is what its boards come to, less exactly its own penalties and nobody else's.
+pub proof fn penalties_cost_their_amounts(
+  card: Card,
+  night: Evening,
+  scoring: Scoring,
+  from_boards: Fraction,
+) {
+  require card.is_from(night, scoring), is_total(from_boards, own_points(card.pair, card.boards))
+
+  spec ours = night.penalties.filter(penalty => penalty.pair == card.pair)
+  claim fraction.differs_by(
+    card.total.points,
+    from_boards,
+    ours.sum(penalty => -scoring.top * penalty.amount.units),
+    10_000,
+  )
+
+  costs = ours.map(penalty => -scoring.top * penalty.amount.units)
+  taken = card.deductions.map(deduction => deduction.points)
+  prove every at, term in taken {
+    term.numerator.value() * 10_000 == costs[at] * term.denominator.value()
+  } by {
+    prove card.deductions[at].is_exact(scoring.top)
+    prove card.deductions.map(deduction => deduction.penalty)[at] == ours[at]
+    prove card.deductions[at].penalty.amount.units == ours[at].amount.units
+  }
+
+  fraction.total_moves_by_parts(
+    from_boards,
+    own_points(card.pair, card.boards),
+    card.total.points,
+    taken,
+    costs,
+    10_000,
+  )
+}
+
 spec fn has_played(night: Evening, pair: Int) -> Bool {
   opaque
   any entry in night.entries() { entry.north_south == pair or entry.east_west == pair }
