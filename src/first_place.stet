@@ -93,8 +93,10 @@ pub proof fn sitting_out_costs_nothing(a: Card, b: Card, top: Int) {
   require a.available == top * a.boards.size, b.available == top * b.boards.size
   claim a.is_behind(b) == has_lower_average(a.terms(), a.boards.size, b.terms(), b.boards.size)
 
-  // Each percentage is an average.
+  // Our percentage is an average.
   fraction.percentage_is_average(a.total.percent, a.total.points, a.terms(), a.boards.size, top)
+
+  // So is theirs.
   fraction.percentage_is_average(b.total.percent, b.total.points, b.terms(), b.boards.size, top)
   fraction.percentages_follow_averages(
     a.total.percent,

@@ -77,6 +77,7 @@ fn sum_of(terms: [Fraction]) -> Fraction {
 
   var numerator = Integer.from_int(0), denominator = Integer.from_int(1)
   for at, term in terms {
+    // Both parts follow the school sum.
     invariant numerator.value() == exact_sum(terms[..at]).numerator
     invariant denominator.value() == exact_sum(terms[..at]).denominator
 
@@ -202,23 +203,6 @@ proof fn equal_ratios_add_alike(
   spec left = after.numerator * before.denominator * parts
   spec right = (before.numerator * parts + count * before.denominator) * after.denominator
   claim left == right
-
-  scales(
-    after.numerator * a.denominator * b.denominator,
-    joined * after.denominator,
-    before.denominator * parts,
-  )
-  scales(
-    before.numerator * a.denominator,
-    a.numerator * before.denominator,
-    b.denominator * after.denominator * parts,
-  )
-  scales(
-    b.numerator * parts,
-    count * b.denominator,
-    a.denominator * after.denominator * before.denominator,
-  )
-  scales(left, right, a.denominator * b.denominator)
 }
 
 proof fn sum_counts_parts(terms: [Fraction], counts: [Int], parts: Int) {

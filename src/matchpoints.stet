@@ -74,13 +74,10 @@ pub proof fn better_never_earns_less(low: Parts, high: Parts, scores: [Parts]) {
       and due_from(:east_west, high, theirs) <= due_from(:east_west, low, theirs)
   } by {
     better_parts_earn_no_less(:north_south, low, high, theirs)
-    better_parts_earn_no_less(:east_west, high, low, theirs)
+    better_parts_earn_no_less(:east_west, high, low, theirs)  // It's the other way for them.
   }
 
   ties_with_itself(:north_south, low)
-  ties_with_itself(:north_south, high)
-  ties_with_itself(:east_west, low)
-  ties_with_itself(:east_west, high)
 }
 
 // Of two plain scores, the better earns strictly more.

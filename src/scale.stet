@@ -125,10 +125,8 @@ proof fn opposites_add_up(scale: Scale, earned: Int, ours: Fraction, theirs: Fra
   claim sum_is(ours, theirs, scale.top)
 
   (worth, whole, rest) = (scale.worth, earned / one_point, earned % one_point)
-  prove is_fair(worth, whole, scale.top)
   if rest > 0 {
     opposite = worth.size - 2 - whole
-    prove is_fair(worth, whole + 1, scale.top)
     fraction.along_keeps_sums(
       ours,
       worth[whole],
@@ -163,9 +161,7 @@ pub proof fn keeps_order(
   lies_between_wholes(scale, further, more)
   if fewer % one_point == 0 {
     prove is_fair(worth, last, scale.top)
-    fraction.order_is_transitive(worth[last], more, less)
   } else if first == last {
-    prove is_fair(worth, first + 1, scale.top)
     fraction.along_keeps_order(
       less,
       fewer % one_point,
@@ -176,10 +172,8 @@ pub proof fn keeps_order(
       one_point,
     )
   } else {
-    prove is_fair(worth, last, scale.top)
+    // A whole number's value lies between the two.
     prove not is_less(worth[last], worth[first + 1])
-    fraction.order_is_transitive(worth[last], more, less)
-    fraction.order_is_transitive(worth[first + 1], worth[last], less)
   }
 }
 
@@ -190,7 +184,6 @@ proof fn lies_between_wholes(scale: Scale, earned: Int, points: Fraction) {
 
   (worth, whole, rest) = (scale.worth, earned / one_point, earned % one_point)
   if rest > 0 {
-    prove is_fair(worth, whole + 1, scale.top)
     fraction.along_stays_between(points, worth[whole], worth[whole + 1], rest, one_point)
   }
 }

@@ -152,6 +152,8 @@ pub proof fn full_board_is_unscaled(scoring: Scoring, board: Board, scored: Scor
   scores = scores_on(board)
   if parts_in(scored.entry) is some(ours) and scoring.scales.get(scores.size) is some(board_scale) {
     scale.leaves_full_board_alone(board_scale, :north_south, ours, scores, scored.north_south)
+
+    // The same goes for the other side.
     scale.leaves_full_board_alone(board_scale, :east_west, ours, scores, scored.east_west)
   }
 }

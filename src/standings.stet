@@ -199,7 +199,6 @@ pub proof fn penalties_cost_their_amounts(
     term.numerator.value() * 10_000 == costs[at] * term.denominator.value()
   } by {
     prove card.deductions[at].is_exact(scoring.top)
-    prove card.deductions.map(deduction => deduction.penalty)[at] == ours[at]
     prove card.deductions[at].penalty.amount.units == ours[at].amount.units
   }
 

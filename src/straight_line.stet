@@ -107,7 +107,7 @@ pub proof fn along_keeps_sums(
   start = a_low.numerator.value() * a_high.denominator.value()
   end = a_high.numerator.value() * a_low.denominator.value()
   sum_has_the_rest(a_low, b_high, start, parts, total)
-  sum_has_the_rest(a_high, b_low, end, parts, total)
+  sum_has_the_rest(a_high, b_low, end, parts, total)  // So for the other two ends.
   along_counts_parts(a, a_low, start, a_high, end, parts, step, steps)
   along_counts_parts(
     b,
@@ -119,7 +119,6 @@ pub proof fn along_keeps_sums(
     steps - step,
     steps,
   )
-  sum_has_the_rest(a, b, start * (steps - step) + end * step, parts * steps, total)
 }
 
 // Whether `a` is `count` over `parts`.
@@ -152,21 +151,11 @@ proof fn along_counts_parts(
       * middle_by,
     parts,
   )
-  scales(
-    middle.numerator.value() * parts * steps,
-    (start * (steps - step) + end * step) * middle_by,
-    low_by * high_by,
-  )
 }
 
 proof fn sum_has_the_rest(a: Fraction, b: Fraction, count: Int, parts: Int, total: Int) {
   require parts > 0, is_parts(a, count, parts)
   claim sum_is(a, b, total) == is_parts(b, total * parts - count, parts)
-
-  (a_by, b_by) = (a.denominator.value(), b.denominator.value())
-  scales(a.numerator.value() * parts, count * a_by, b_by)
-  scales(a.numerator.value() * b_by + b.numerator.value() * a_by, a_by * b_by * total, parts)
-  scales(b.numerator.value() * parts, (total * parts - count) * b_by, a_by)
 }
 
 proof fn scales(left: Int, right: Int, factor: Int) {
