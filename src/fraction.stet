@@ -1,5 +1,5 @@
 // An exact number. Python does the sums, and this module checks, compares and prints them.
-part straight_line
+part straight_line, proofs/fraction
 
 import big { Integer }
 
@@ -167,42 +167,6 @@ pub proof fn total_moves_by_parts(
     counts.sum(),
     parts,
   )
-}
-
-proof fn sums_join(first: [Fraction], second: [Fraction]) {
-  spec a = exact_sum(first)
-  spec b = exact_sum(second)
-  claim exact_sum(first + second).numerator
-    == a.numerator * b.denominator + b.numerator * a.denominator
-  claim exact_sum(first + second).denominator == a.denominator * b.denominator
-
-  if second.size > 0 {
-    sums_join(first, second[..second.size - 1])
-    prove identical(
-      (first + second)[..first.size + second.size - 1],
-      first + second[..second.size - 1],
-    )
-  }
-}
-
-proof fn equal_ratios_add_alike(
-  before: Ratio,
-  a: Ratio,
-  after: Ratio,
-  b: Ratio,
-  count: Int,
-  parts: Int,
-) {
-  require a.denominator > 0, b.denominator > 0, b.numerator * parts == count * b.denominator
-  require before.numerator * a.denominator == a.numerator * before.denominator
-
-  spec joined = a.numerator * b.denominator + b.numerator * a.denominator
-
-  require after.numerator * a.denominator * b.denominator == joined * after.denominator
-
-  spec left = after.numerator * before.denominator * parts
-  spec right = (before.numerator * parts + count * before.denominator) * after.denominator
-  claim left == right
 }
 
 proof fn sum_counts_parts(terms: [Fraction], counts: [Int], parts: Int) {

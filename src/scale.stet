@@ -1,5 +1,7 @@
 // Scales the matchpoints of a board that has fewer scores than expected, by the club's formula.
 // Nothing is known about that formula or the Python that runs it, so all of its values are checked.
+part proofs/scale
+
 import ./arithmetic { Arithmetic }
 import ./evening { Part, Parts, Side }
 import ./fraction { Fraction, add_up_to, is_along, is_less, is_whole, sum_is }
@@ -119,28 +121,6 @@ pub proof fn sides_share_the_top(
   opposites_add_up(scale, due(:north_south, ours, scores), north_south, east_west)
 }
 
-proof fn opposites_add_up(scale: Scale, earned: Int, ours: Fraction, theirs: Fraction) {
-  require scale.makes(earned, ours),
-    scale.makes((scale.worth.size - 1) * one_point - earned, theirs)
-  claim sum_is(ours, theirs, scale.top)
-
-  (worth, whole, rest) = (scale.worth, earned / one_point, earned % one_point)
-  if rest > 0 {
-    opposite = worth.size - 2 - whole
-    fraction.along_keeps_sums(
-      ours,
-      worth[whole],
-      worth[whole + 1],
-      theirs,
-      worth[opposite],
-      worth[opposite + 1],
-      rest,
-      one_point,
-      scale.top,
-    )
-  }
-}
-
 // More matchpoints never become fewer points.
 pub proof fn keeps_order(
   scale: Scale,
@@ -174,17 +154,6 @@ pub proof fn keeps_order(
   } else {
     // A whole number's value lies between the two.
     prove not is_less(worth[last], worth[first + 1])
-  }
-}
-
-proof fn lies_between_wholes(scale: Scale, earned: Int, points: Fraction) {
-  require scale.makes(earned, points)
-  claim not is_less(points, scale.worth[earned / one_point])
-  claim if earned % one_point > 0 { not is_less(scale.worth[earned / one_point + 1], points) }
-
-  (worth, whole, rest) = (scale.worth, earned / one_point, earned % one_point)
-  if rest > 0 {
-    fraction.along_stays_between(points, worth[whole], worth[whole + 1], rest, one_point)
   }
 }
 

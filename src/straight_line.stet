@@ -120,44 +120,3 @@ pub proof fn along_keeps_sums(
     steps,
   )
 }
-
-// Whether `a` is `count` over `parts`.
-spec fn is_parts(a: Fraction, count: Int, parts: Int) -> Bool {
-  a.numerator.value() * parts == count * a.denominator.value()
-}
-
-proof fn along_counts_parts(
-  middle: Fraction,
-  low: Fraction,
-  start: Int,
-  high: Fraction,
-  end: Int,
-  parts: Int,
-  step: Int,
-  steps: Int,
-) {
-  require is_parts(low, start, parts),
-    is_parts(high, end, parts),
-    is_along(middle, low, high, step, steps)
-  claim is_parts(middle, start * (steps - step) + end * step, parts * steps)
-
-  (low_by, high_by, middle_by) =
-    (low.denominator.value(), high.denominator.value(), middle.denominator.value())
-  scales(low.numerator.value() * parts, start * low_by, high_by * (steps - step) * middle_by)
-  scales(high.numerator.value() * parts, end * high_by, low_by * step * middle_by)
-  scales(
-    middle.numerator.value() * low_by * high_by * steps,
-    (low.numerator.value() * high_by * (steps - step) + high.numerator.value() * low_by * step)
-      * middle_by,
-    parts,
-  )
-}
-
-proof fn sum_has_the_rest(a: Fraction, b: Fraction, count: Int, parts: Int, total: Int) {
-  require parts > 0, is_parts(a, count, parts)
-  claim sum_is(a, b, total) == is_parts(b, total * parts - count, parts)
-}
-
-proof fn scales(left: Int, right: Int, factor: Int) {
-  claim (left * factor == right * factor) == (left == right or factor == 0)
-}
