@@ -47,15 +47,19 @@ A pair earns 2 points for each score that it beats and 1 for each tie. The fulle
 
 ## Rulings
 
-    2 4 A+ 40%                # either half of an award may be A+, A or A-
+    board 4
     1 2 weighted 70% 620 30% -100
+    3 4 A+ 40%                # either half of an award may be A+, A or A-
+
+    board 5
+    1 3 A A-
     penalty 3 25%             # pair 3 loses a quarter of a top
 
 **Averages.** `A` is 50% of the top. `A+` is 60%, or the pair's own percentage if that's higher, and `A-` is 40%, or their own if that's lower. Their own is the exact one over the boards where they have a score, with no award or penalty in it. With no such board, they get 60% or 40%. Either letter case will do.
 
 **Weighted scores.** Give two to five different scores for North-South, each after its weight. `pass` is allowed, and each must be possible as it's written on that board. Weights are whole percentages, at least 1%, that add up to 100%. It counts as one score, and can't be disputed or confirmed.
 
-Each part is compared with each part of every other table's score, for 2, 1 or 0 points times both weights. A plain score is one part of 100%, so the line above earns 0.7 against a plain 620, which earns 1.3. On a short board, points between two whole numbers are scaled along a straight line between the formula's values for those two.
+Each part is compared with each part of every other table's score, for 2, 1 or 0 points times both weights. A plain score is one part of 100%, so the weighted score above earns 0.7 against a plain 620, which earns 1.3. On a short board, points between two whole numbers are scaled along a straight line between the formula's values for those two.
 
 **Penalties.** The amount is above 0% and at most 100% of one top, with at most two decimal places. The line may come anywhere below the pair's listing, and doesn't end a board. Several add up, and a total may go below zero. Boards and "Out of" don't change, but points, percentages, places and winners all come after penalties. A penalty for a pair with no score or award is refused.
 
@@ -67,7 +71,7 @@ The rule for a score that would fit better on the other side is a guess. It miss
 
 An evening is refused if a dispute's alternative can't be scored as it's written on that board. The exception is a line that's wholly from the wrong side, where only the other side can make either score. That's accepted and queried.
 
-Each query shows the percentages and places that a correction would change, and whether it could change the winners, alone or with other corrections. That includes what it does to a weighted score on its board, and to an `A+` or `A-` on another. With up to 10 corrections, every combination is tried, which for 10 takes about 3 seconds with 15 tables and 30 to 60 with 100. With more, it tries only the smaller combinations, and says so.
+Each query shows the percentages and places that a correction would change, and whether it could change the winners, alone or with other corrections. That includes what it does to a weighted score on its board, and to an `A+` or `A-` on another. With up to 10 corrections, every combination is tried, which for 10 takes about 3 seconds with 15 tables and 30 to 60 with 100. If nearly every result is a ruling, it takes about four times as long. With more, it tries only the smaller combinations, and says so.
 
 A score that neither side can make has no correction to try. Until it's mended, confirmed or disputed with a possible score, no other query is said to be unable to change the winners.
 
@@ -78,22 +82,24 @@ These hold for every run that finishes. Nothing proves that a run does finish.
 **Pairings**
 - No board has a pair twice, or against itself.
 - In an evening that's been accepted, every result is for listed pairs and has a line to itself. With two winners, no pair changes direction. With `rounds of`, no pair meets two different opponents within one set of boards.
+- In such an evening, a weighted score has two to five different scores, all in the program's table of possible scores for its board, and is neither disputed nor confirmed. Every penalty is for a pair that played.
 
 **Points**
 - The fullest board sets the top. Each entry is scored once, as it was entered, even if it's queried, and each pair is credited with its own side's points.
-- On a board that has all its scores, a pair gets 2 for each score that it beats and 1 for each tie. An award is exactly its percentage of the top.
-- The two sides' points for a score add up to exactly the top, and a better score never earns fewer points, or any score less than zero. On a short board this rests on a check of the formula (below).
+- On a board that has all its scores, a pair gets 2 for each score that it beats and 1 for each tie, part by part and times both weights. On a short board, points between two whole numbers are on the straight line between those two's values.
+- A written percentage is exactly that share of the top, and `A` is half. `A+` is exactly the higher of 60% and the pair's own percentage on its plain and weighted scores, and `A-` the lower of 40% and that. With no score, they're 60% and 40%.
+- The two sides' points for a score, plain or weighted, add up to exactly the top, and no score earns less than zero. A better score never earns fewer points, where a weighted one is better if none of its parts is worse than any of the other's. On a short board this rests on a check of the formula (below).
 
 **Places**
 - A scorecard has just the boards where that pair has an entry, and is out of one top for each. So sitting out isn't a zero.
-- Its total is the exact sum of its points, and its percentage is exactly that over what was available. This rests on a check of Python's answers (below).
+- Its total is the exact sum of its points, less exactly the amount of each of that pair's penalties and of no other's, and its percentage is exactly that over what was available. This rests on a check of Python's answers (below).
 - Each pair that played is ranked once, in its own direction if there are two winners, and no other pair is ranked. The list is best first. The smallest lead earns a better place, and only an exact tie shares one.
-- The winners are just the pairs that have or share the best average per board played, overall or in their direction.
+- The winners are just the pairs that have or share the best average per board played, after penalties, overall or in their direction.
 
 **Queries**
-- Every disputed score is queried, with the director's alternative as a correction. An award or a confirmed score never is. Any other correction is the reverse of a score on that line, and is in the program's table of possible scores for that board.
+- Every disputed score is queried, with the director's alternative as a correction. An award, a weighted score or a confirmed score never is. Any other correction is the reverse of a score on that line, and is in the program's table of possible scores for that board.
 - In an evening that's been accepted, every dispute's alternative is in that table, or else the line is wholly from the wrong side, and the alternative is tried reversed too.
-- Unless it's confirmed, a score that isn't in that table is queried. If the other side can make it, it's tried on that side, even if it's disputed.
+- Unless it's confirmed, a plain score that isn't in that table is queried. If the other side can make it, it's tried on that side, even if it's disputed.
 - "It can't change the winners" is never said while a queried line has no possible score, as entered or as a correction.
 - Trying a correction changes the score on its line, in a copy of the evening, and nothing else. The standings that it's said to give are that copy's, by all the rules above.
 - "It can't change the winners" holds for every combination of the listed corrections, one to a line, and "nor does it with up to N of the others" for every one that small. If a correction is said to change the winners, by itself or after others, it does, and to the pairs named. It doesn't after any fewer others.
@@ -113,8 +119,8 @@ Nothing is proved about the Python code, so Stet checks its answers, and what's 
 - That the evening is what the file says, and which files are refused.
 - Which earlier result a second opponent's refusal names, and that `rounds of` changes no points or places.
 - That a short board's values are the ones that the club's formula gives, and not those of some other fair formula.
-- The table of possible scores, and which scores would fit the other tables better on the other side.
+- The table of possible scores, and which scores would fit the other tables better on the other side, including that weighted scores have no say in it.
 - That the corrected copy is the evening that you'd get by editing the file, and that 10 corrections are always tried in full.
 - Rounding and printing, including the rest of each verdict's words and that they add no correction of their own, and that the command passes the right evening from each step to the next.
 
-Generated evenings, with one winner or two and with each kind of scale, are compared with a plain model: their standings, the printed tables and scorecards, and each verdict against every combination of corrections that it speaks of.
+Generated evenings, with one winner or two, each kind of scale and each kind of ruling, are compared with a plain model: their standings, the printed tables and scorecards, and each verdict against every combination of corrections that it speaks of.
