@@ -56,13 +56,16 @@ spec fn is_mean(mean: Fraction?, own: [Fraction]) -> Bool {
 // What each pair averages on its scores, which is none if it has only awards.
 type OwnMeans = Map<PairIndex, Fraction?>
 
-fn with_own_averages(entries: [ScoredEntry], top: Int) -> List<ScoredEntry> {
-  claim result.size == entries.size and every at, scored in result { scored.is_from(entries[at]) }
+fn with_own_averages(take entries: List<ScoredEntry>, top: Int) -> List<ScoredEntry> {
+  claim result.size == (old entries).size
+    and every at, scored in result { scored.is_from((old entries)[at]) }
   claim every pair: PairIndex {
     follows_own_scores(pair, result.filter(scored => scored.entry.seats(pair)), top)
   }
 
   means = own_means(entries)
+  if means.is_empty() { return entries }
+
   found = entries.map(scored => settled(scored, means, top))
   prove every pair: PairIndex {
     follows_own_scores(pair, found.filter(scored => scored.entry.seats(pair)), top)
@@ -102,6 +105,13 @@ proof fn keeps_own_scores(pair: PairIndex, before: [ScoredEntry], after: [Scored
 // Covers just the pairs that have an A+ or an A-.
 fn own_means(entries: [ScoredEntry]) -> OwnMeans {
   claim every pair, mean in result { is_mean(mean, own_scores(pair, entries)) }
+  claim if result.is_empty() {
+    every scored in entries {
+      every side in Side.all {
+        scored.entry.award(side) is not some(:average(:plus | :minus))
+      }
+    }
+  }
 
   var means = Map<PairIndex, Fraction?>()
   for scored in entries {

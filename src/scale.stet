@@ -93,32 +93,29 @@ pub spec fn Scale.gives(self, side: Side, ours: [Part], scores: [Parts], points:
   @makes(due(side, ours, scores), points)
 }
 
-// Returns what one side earns for `ours`, which is one of the board's `scores`.
-pub fn Scale.points(self, side: Side, ours: Parts, scores: [Parts]) -> Fraction {
+// Returns what North-South and East-West earn for `ours`, which is one of the board's `scores`.
+pub fn Scale.points(self, ours: Parts, scores: [Parts]) -> (Fraction, Fraction) {
   require scores.size == @played, scores.has(ours)
-  claim result.numerator.value() >= 0
-  claim @gives(side, ours, scores, result)
+  claim result.0.numerator.value() >= 0 and result.1.numerator.value() >= 0
+  claim @gives(:north_south, ours, scores, result.0) and @gives(:east_west, ours, scores, result.1)
+  claim sum_is(result.0, result.1, @top)
 
-  earned = matchpoints.earned(side, ours, scores)
+  // East-West earn the rest, which saves comparing every table again.
+  proof matchpoints.sides_share_the_top(ours, scores)
+  earned = matchpoints.earned(:north_south, ours, scores)
+  north_south = @value_of(earned)
+  east_west = @value_of(2 * (@played - 1) * one_point - earned)
+  proof opposites_add_up(self, earned, north_south, east_west)
+  (north_south, east_west)
+}
+
+fn Scale.value_of(self, earned: Int) -> Fraction {
+  require 0 <= earned <= (@worth.size - 1) * one_point
+  claim result.numerator.value() >= 0 and @makes(earned, result)
+
   (whole, rest) = (earned / one_point, earned % one_point)
   if rest == 0 { return @worth[whole] }
   fraction.along(@worth[whole], @worth[whole + 1], rest, one_point)
-}
-
-pub proof fn sides_share_the_top(
-  scale: Scale,
-  ours: Parts,
-  scores: [Parts],
-  north_south: Fraction,
-  east_west: Fraction,
-) {
-  require scores.size == scale.played, scores.has(ours)
-  require scale.gives(:north_south, ours, scores, north_south),
-    scale.gives(:east_west, ours, scores, east_west)
-  claim sum_is(north_south, east_west, scale.top)
-
-  matchpoints.sides_share_the_top(ours, scores)
-  opposites_add_up(scale, due(:north_south, ours, scores), north_south, east_west)
 }
 
 // More matchpoints never become fewer points.

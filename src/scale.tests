@@ -48,8 +48,8 @@ test "points between two whole numbers follow a straight line, even if the formu
   ours: Parts = [Part { weight: 75, score: 620 }, Part { weight: 25, score: 170 }]
   scores = [ours, plain(620), plain(170)]
   for at, expected in [Fraction(51, 16), Fraction(129, 32), Fraction(21, 32)] {
-    points = cubic.points(:north_south, scores[at], scores)
+    (points, opponents) = cubic.points(scores[at], scores)
     expect points.is_total_of([expected])
-    expect add_up_to(points, cubic.points(:east_west, scores[at], scores), 6)
+    expect add_up_to(points, opponents, 6)
   }
 }

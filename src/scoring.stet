@@ -238,13 +238,8 @@ fn Scoring.score_entry(self, board: Board, entry: Entry, scores: [Parts]) -> Sco
 // Returns the points of North-South and of East-West for `ours`, which is one of a board's
 // `scores`.
 fn Scoring.share_out(self, ours: Parts, scores: [Parts]) -> (Fraction, Fraction) {
-  require scores.has(ours)
-
   board_scale = @scales.get(scores.size) else panic("the board is one of this evening's")
-  north_south = board_scale.points(:north_south, ours, scores)
-  east_west = board_scale.points(:east_west, ours, scores)
-  proof scale.sides_share_the_top(board_scale, ours, scores, north_south, east_west)
-  (north_south, east_west)
+  board_scale.points(ours, scores)
 }
 
 fn usual_percent(award: Award) -> Percent {
