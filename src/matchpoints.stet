@@ -75,8 +75,8 @@ pub proof fn better_never_earns_less(low: Parts, high: Parts, scores: [Parts]) {
     due_from(:north_south, low, theirs) <= due_from(:north_south, high, theirs)
       and due_from(:east_west, high, theirs) <= due_from(:east_west, low, theirs)
   } by {
-    better_parts_earn_no_less(:north_south, low, high, theirs)
-    better_parts_earn_no_less(:east_west, high, low, theirs)  // It's the other way for them.
+    better_parts_earn_no_less(:north_south, low, high, theirs)  // North-South prefer `high`.
+    better_parts_earn_no_less(:east_west, high, low, theirs)    // East-West prefer `low`.
   }
 
   ties_with_itself(:north_south, low)

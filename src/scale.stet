@@ -137,6 +137,7 @@ pub proof fn keeps_order(
   lies_between_wholes(scale, fewer, less)
   lies_between_wholes(scale, further, more)
   if fewer % one_point == 0 {
+    // The formula's own values are in order.
     prove is_fair(worth, last, scale.top)
   } else if first == last {
     fraction.along_keeps_order(

@@ -197,9 +197,6 @@ pub proof fn penalties_cost_their_amounts(
   taken = card.deductions.map(deduction => deduction.points)
   prove every at, term in taken {
     term.numerator.value() * 10_000 == costs[at] * term.denominator.value()
-  } by {
-    prove card.deductions[at].is_exact(scoring.top)
-    prove card.deductions[at].penalty.amount.units == ours[at].amount.units
   }
 
   fraction.total_moves_by_parts(
