@@ -1,7 +1,7 @@
 # Notes
 
 ## Open questions
-None.
+- Should the short list be shorter, at the price of a weaker last line? It was asked for as just the scores with a correction that would change the winners, but it says that all the others "can't change the winners". Rule 8 forbids saying that of a score that hasn't been cleared, so those are listed too. With more than 10 corrections, or an impossible score that has no possible correction, nothing is left out.
 
 ## Rules that must always hold
 1. On an ordinarily scored deal, our points and our opponents' add up to exactly the top, however few times it was played. So do a score's two sides on a board with weighted scores.
@@ -10,7 +10,7 @@ None.
 4. Places come from exact fractions. We share a place only if we're exactly level.
 5. A suspicious result counts as it was entered until the director changes it, and is queried until then, unless it's confirmed. A weighted score is the director's own ruling, and is never queried.
 6. No pair is scored twice on one board, or against itself.
-7. What a query says a correction would change is what happens when the director makes it.
+7. What `queries` or the short list says a correction would change, including the winners that it names, is what happens when the director edits the file.
 8. A correction is said to be unable to change the winners only if that's so for every combination of the listed corrections, and no impossible score is waiting for one.
 9. We're credited with our own side's points, and our total and percentage are exactly what our scorecard adds up to, after its penalties.
 10. If we played, we're ranked once, and we win just if nobody that we compete with is ahead of us.
@@ -19,6 +19,7 @@ None.
 13. `rounds of` never changes the points or places of an evening that's accepted.
 14. `A+` is never worth less than 60%, nor than our own percentage. `A-` is never worth more than 40%, nor than our own. Our own is the exact one over our plain and weighted scores, with no award or penalty in it.
 15. A penalty costs us exactly its amount, and changes nobody else's points.
+16. Every queried score is either on the short list or counted as left out, and never both.
 
 ## Other rules
 - Reading stops at the first mistake, and nothing is scored. A pair has to be listed above its results, and a board can be given only once.
@@ -40,3 +41,4 @@ None.
 - A wrong side reverses the score, never the pairs. A reversed score is never proposed if it's impossible.
 - If a correction would change the winners after any of several sets of others, its verdict names one of the smallest.
 - A disputed score is checked like any other. If it has several corrections, they're never made together, but each counts toward the 10 that are tried in full.
+- A score is left off the short list only if rule 8 clears it. So it's listed if it changes the winners only after other corrections, if there were too many combinations to try, or while any impossible score, itself included, has no possible correction.
