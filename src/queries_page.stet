@@ -6,18 +6,22 @@ pub fn queries_page(night: Evening, fields: [Field], queried: [Query], effects: 
 
   var paragraphs: List<Text> = [provisional(queried)]
   for query in queried {
-    var paragraph = query_heading(night, query)
-    if query.entry.mark is :disputed(_) { paragraph += line("It's marked as disputed.") }
-    if query.doubt is some(doubt) { paragraph += line(doubt_text(query, doubt)) }
-    for effect in effects {
-      if effect.correction.line != query.entry.line { continue }
-      paragraph += changes(night, fields, effect) + line(verdict(night, effect.influence))
-    }
-
-    paragraphs.push(paragraph)
+    paragraphs.push(query_paragraph(night, fields, query, effects))
   }
 
   paragraphs.join("\n")
+}
+
+fn query_paragraph(night: Evening, fields: [Field], query: Query, effects: [Effect]) -> Text {
+  var paragraph = query_heading(night, query)
+  if query.entry.mark is :disputed(_) { paragraph += line("It's marked as disputed.") }
+  if query.doubt is some(doubt) { paragraph += line(doubt_text(query, doubt)) }
+  for effect in effects {
+    if effect.correction.line != query.entry.line { continue }
+    paragraph += changes(night, fields, effect) + line(verdict(night, effect.influence))
+  }
+
+  paragraph
 }
 
 fn query_heading(night: Evening, query: Query) -> Text {
