@@ -6,6 +6,7 @@ Scores an evening of duplicate bridge in exact fractions, prints each pair's sco
     tmp/matchpoints standings examples/tuesday.txt
     tmp/matchpoints cards examples/tuesday.txt 5 7    # or everyone's, with no numbers
     tmp/matchpoints queries examples/tuesday.txt
+    tmp/matchpoints shortlist examples/tuesday.txt    # just the queries that matter to the winners
 
 Building needs Python 3.11 or later and a C compiler. Keep the folder matchpoints.foreign beside the program. It exits with 1 for a mistake in the evening, 2 for a wrong argument or a file that it can't read as UTF-8, and 3 if output was lost.
 
@@ -74,6 +75,14 @@ An evening is refused if a dispute's alternative can't be scored as it's written
 Each query shows the percentages and places that a correction would change, and whether it could change the winners, alone or with other corrections. That includes what it does to a weighted score on its board, and to an `A+` or `A-` on another. With up to 10 corrections, every combination is tried, which for 10 takes about 3 seconds with 15 tables and 30 to 60 with 100. If nearly every result is a ruling, it can take a few times as long. With more, it tries only the smaller combinations, and says so.
 
 A score that neither side can make has no correction to try. Until it's mended, confirmed or disputed with a possible score, no other query is said to be unable to change the winners.
+
+## The short list
+
+`shortlist` shows which tables to speak to before announcing the winners. It prints the paragraphs of `queries` for the scores that could change them, with every correction and verdict, but without the tables of percentages and places. Making or breaking a tie for first place is a change, and with two winners, so is a change in either direction. A last line counts any other queried scores:
+
+    Left out: 2 queried scores, which can't change the winners.
+
+A score is left out only if that's known to be true. So one that changes the winners only after other corrections is listed. And every queried score is listed if there are more than 10 corrections, or while a score that neither side can make has no correction to try. Settle some of them in the file and run it again for a shorter list.
 
 ## What's proved
 

@@ -19,6 +19,7 @@ type Command =
   | standings(file: cli.File)  // rank the pairs
   | cards(file: cli.File, pairs: List<Text>)  // print these pairs' scorecards, or everyone's
   | queries(file: cli.File)  // list doubtful scores, and what correcting them would change
+  | shortlist(file: cli.File)  // list just the doubtful scores that could change the winners
 
 Options is cli.Cli { command as "COMMAND" }
 
@@ -69,7 +70,7 @@ fn chosen_pairs(night: Evening, labels: [Text]) -> List<PairIndex> {
 
 fn page(command: Command) -> Text {
   night = match command {
-    :standings(file) | :cards(file, _) | :queries(file) => load(file)
+    :standings(file) | :cards(file, _) | :queries(file) | :shortlist(file) => load(file)
   }
 
   rules = scoring_for(night)
@@ -80,6 +81,8 @@ fn page(command: Command) -> Text {
     :cards(_, labels) => report.cards_page(night, fields, queried, chosen_pairs(night, labels))
     :queries(_) =>
       report.queries_page(night, fields, queried, what_if.effects(night, rules, queried))
+    :shortlist(_) =>
+      report.shortlist_page(night, fields, queried, what_if.effects(night, rules, queried))
   }
 }
 

@@ -192,7 +192,7 @@ test "a disputed score is still queried for the wrong side" with scenarios {
 }
 
 test "every command refuses a dispute whose alternative is missing its minus" with scenarios {
-  command = each("standings", "cards", "queries")
+  command = each("standings", "cards", "queries", "shortlist")
   with_evening("board 3;1 2 -170 disputed 620;3 4 -600", () => {
     expect run_command("{command} night") == refusal(
       1,
@@ -365,7 +365,7 @@ test "every command refuses the number of a pair that sat out" with scenarios {
       "line 17: pair 4 already met pair 3 in this round, at line 11",
     ),
   )
-  command = each("standings", "cards", "queries")
+  command = each("standings", "cards", "queries", "shortlist")
   with_evening("scale neuberg;rounds of 2;{boards}", () => {
     expect run_command("{command} night") == refusal(1, message)
   })
@@ -420,7 +420,7 @@ test "a scorecard's penalties come just above its total" with scenarios {
 }
 
 test "every command refuses a penalty for a pair that never played" with scenarios {
-  command = each("standings", "cards", "queries")
+  command = each("standings", "cards", "queries", "shortlist")
   with_evening("scale neuberg;penalty 5 25%;board 1;1 2 420;3 4 450", () => {
     expect run_command("{command} night")
       == refusal(1, "line 8: pair 5 has no score or award to take a penalty from")
@@ -585,13 +585,137 @@ test "every command refuses a weighted score that can't be right" with scenarios
       "line 8: the score 620 can't be right: on board 3, only East-West can score 620",
     ),
   )
-  command = each("standings", "cards", "queries")
+  command = each("standings", "cards", "queries", "shortlist")
   with_club(4, lines, () => { expect run_command("{command} night") == refusal(1, message) })
 }
 
+fn shortlist() -> Text {
+  outcome = run_command("shortlist night")
+  expect outcome.exit_code == 0 and outcome.stderr == ""
+  outcome.stdout
+}
+
+test "the short list leaves out the scores that can't change the winners" with scenarios {
+  first = "winners 1;board 1;1 2 450;3 4 420;5 6 170 disputed 140;"
+  second = "board 2;1 4 650;3 6 620;2 5 -140 disputed -110;board 3;1 3 620;2 6 -170;4 5 -170"
+  with_club(6, first + second, () => {
+    expect shortlist() == """
+      Provisional: 3 scores are queried, and counted as entered.
+
+      Line 18, board 3: +620
+      Ada & Ben (pair 1) against Esme & Finn (pair 3)
+      Wrong side? At this vulnerability, only East-West can score 620.
+      If it were -620:
+      The winners would change to Ada & Ben (pair 1) and Esme & Finn (pair 3).
+
+      Left out: 2 queried scores, which can't change the winners.
+
+      """
+  })
+}
+
+test "breaking a tie for first place is listed, and nothing is left out" with scenarios {
+  first = "winners 1;board 1;1 2 450;3 4 420;5 6 -420;"
+  second = "board 2;1 3 170;2 5 140;4 6 110"
+  with_club(6, first + second, () => {
+    expect shortlist() == """
+      Provisional: 1 score is queried, and counted as entered.
+
+      Line 12, board 1: -420
+      Ivo & Jun (pair 5) against Kit & Lena (pair 6)
+      Wrong side? The other tables have +420, +450.
+      If it were +420:
+      The winners would change to Ada & Ben (pair 1).
+
+      """
+  })
+}
+
+test "a short list with nothing queried" with scenarios {
+  first = "winners 1;board 1;1 2 450;3 4 420;5 6 -420 confirmed;"
+  second = "board 2;1 3 170;2 5 140;4 6 110"
+  with_club(6, first + second, () => { expect shortlist() == "No scores are queried.\n" })
+}
+
+test "a short list with every score left out" with scenarios {
+  first = "winners 2;board 1;1 4 450;2 5 420 disputed 400;3 6 400;"
+  second = "board 2;1 5 170;2 6 140;3 4 110;board 3;1 6 430;2 4 400;3 5 400"
+  with_club(6, first + second, () => {
+    expect shortlist() == """
+      Provisional: 1 score is queried, and counted as entered.
+
+      Left out: 1 queried score, which can't change the winners.
+
+      """
+  })
+}
+
+test "with two winners, making a tie in one direction is listed" with scenarios {
+  first = "winners 2;board 1;1 4 450;2 5 420 disputed 170;3 6 400;"
+  second = "board 2;1 5 170;2 6 140;3 4 110;board 3;1 6 430;2 4 400;3 5 400"
+  with_club(6, first + second, () => {
+    expect shortlist() == """
+      Provisional: 1 score is queried, and counted as entered.
+
+      Line 11, board 1: +420
+      Cleo & Dev (pair 2) against Ivo & Jun (pair 5)
+      It's marked as disputed.
+      If it were +170:
+      The winners would change to Ada & Ben (pair 1) and Gus & Hana (pair 4) and Ivo & Jun (pair 5).
+
+      """
+  })
+}
+
+test "a listed score keeps all of its corrections" with scenarios {
+  with_club(4, "winners 1;board 2;1 2 -620 disputed -1370;3 4 630", () => {
+    expect shortlist() == """
+      Provisional: 1 score is queried, and counted as entered.
+
+      Line 8, board 2: -620
+      Ada & Ben (pair 1) against Cleo & Dev (pair 2)
+      It's marked as disputed.
+      Wrong side? At this vulnerability, only North-South can score 620.
+      If it were -1370, nobody's points would change.
+      It can't change the winners, whichever other corrections here are made.
+      If it were +620, nobody's points would change.
+      It can't change the winners, whichever other corrections here are made.
+      If it were +1370:
+      The winners would change to Ada & Ben (pair 1) and Gus & Hana (pair 4).
+
+      """
+  })
+}
+
+test "the short list follows rulings, and keeps the file's order" with scenarios {
+  first = "winners 1;board 3;1 4 A+ A-;2 6 weighted 80% -140 20% 110;3 5 140 disputed 170;"
+  second = "board 2;1 3 140 disputed 170;2 5 140;4 6 110;board 1;1 2 420 disputed 450;3 4 weighted 50% 450 50% 420;5 6 420;penalty 6 50%"
+  with_club(6, first + second, () => {
+    expect shortlist() == """
+      Provisional: 3 scores are queried, and counted as entered.
+
+      Line 14, board 2: +140
+      Ada & Ben (pair 1) against Esme & Finn (pair 3)
+      It's marked as disputed.
+      If it were +170:
+      The winners would change to Ada & Ben (pair 1).
+
+      Line 18, board 1: +420
+      Ada & Ben (pair 1) against Cleo & Dev (pair 2)
+      It's marked as disputed.
+      If it were +450:
+      The winners would change to Ada & Ben (pair 1).
+
+      Left out: 1 queried score, which can't change the winners.
+
+      """
+  })
+}
+
 test "a missing file" with scenarios {
+  command = each("standings", "shortlist")
   with_evening("", () => {
-    expect run_command("standings x") == refusal(2, "\"x\": no such file or folder")
+    expect run_command("{command} x") == refusal(2, "\"x\": no such file or folder")
   })
 }
 
@@ -603,7 +727,7 @@ test "a damaged file is scored or refused, and never crashes" (position: u16, ne
   if new_byte is some(byte) { input[index] = byte } else { input.truncate(index) }
   with_evening("", () => {
     write_file("night", input)
-    for command in ["standings", "cards", "queries"] {
+    for command in ["standings", "cards", "queries", "shortlist"] {
       outcome = run_command("{command} night")
       refusal_code = if input.utf8() is none { 2 } else { 1 }
       expect outcome.exit_code == if outcome.stdout.is_empty() { refusal_code } else { 0 }

@@ -1,24 +1,57 @@
 // The queried scores, and what correcting each would change.
 part of report
 
+// Whether each correction gets its table of percentages and places.
+type Detail = with_tables | without_tables
+
+const nothing_queried = "No scores are queried."
+
 pub fn queries_page(night: Evening, fields: [Field], queried: [Query], effects: [Effect]) -> Text {
-  if queried.is_empty() { return line("No scores are queried.") }
+  if queried.is_empty() { return line(nothing_queried) }
 
   var paragraphs: List<Text> = [provisional(queried)]
   for query in queried {
-    paragraphs.push(query_paragraph(night, fields, query, effects))
+    paragraphs.push(query_paragraph(night, fields, query, effects, :with_tables))
   }
 
   paragraphs.join("\n")
 }
 
-fn query_paragraph(night: Evening, fields: [Field], query: Query, effects: [Effect]) -> Text {
+pub fn shortlist_page(
+  night: Evening,
+  fields: [Field],
+  queried: [Query],
+  effects: [Effect],
+) -> Text {
+  if queried.is_empty() { return line(nothing_queried) }
+
+  shortlist = what_if.shortlist(queried, effects)
+  var paragraphs: List<Text> = [provisional(queried)]
+  for query in shortlist.listed {
+    paragraphs.push(query_paragraph(night, fields, query, effects, :without_tables))
+  }
+
+  if shortlist.left_out > 0 {
+    scores = shortlist.left_out.with_noun("queried score", "queried scores")
+    paragraphs.push(line("Left out: {scores}, which can't change the winners."))
+  }
+
+  paragraphs.join("\n")
+}
+
+fn query_paragraph(
+  night: Evening,
+  fields: [Field],
+  query: Query,
+  effects: [Effect],
+  detail: Detail,
+) -> Text {
   var paragraph = query_heading(night, query)
   if query.entry.mark is :disputed(_) { paragraph += line("It's marked as disputed.") }
   if query.doubt is some(doubt) { paragraph += line(doubt_text(query, doubt)) }
   for effect in effects {
     if effect.correction.line != query.entry.line { continue }
-    paragraph += changes(night, fields, effect) + line(verdict(night, effect.influence))
+    paragraph += changes(night, fields, effect, detail) + line(verdict(night, effect.influence))
   }
 
   paragraph
@@ -51,7 +84,7 @@ fn tally(sorted_scores: [Score]) -> Text {
     .join(", ")
 }
 
-fn changes(night: Evening, fields: [Field], effect: Effect) -> Text {
+fn changes(night: Evening, fields: [Field], effect: Effect, detail: Detail) -> Text {
   var rows: List<List<Text>> = [["Pair", "Names", "Percent", "Would be", "Place", "Would be"]]
   for index, field in fields {
     corrected = effect.fields[index]
@@ -75,7 +108,10 @@ fn changes(night: Evening, fields: [Field], effect: Effect) -> Text {
 
   opening = "If it were {score_text(effect.correction.score)}"
   if rows.size == 1 { return line("{opening}, nobody's points would change.") }
-  line("{opening}:") + unicode.format_table(rows, [:left, :left, :right, :right])
+  match detail {
+    :with_tables => line("{opening}:") + unicode.format_table(rows, [:left, :left, :right, :right])
+    :without_tables => line("{opening}:")
+  }
 }
 
 fn winners_text(night: Evening, winners: [PairIndex]) -> Text {

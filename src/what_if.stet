@@ -1,5 +1,5 @@
 // Works out what corrections would change, by scoring a corrected copy of the evening.
-part verdicts
+part shortlist, verdicts
 
 import ./combinations { Combination, has_every_combination, is_combination, is_smallest_first }
 import ./evening { Board, Entry, Evening, PairIndex, Score }

@@ -45,3 +45,4 @@ expect_exit 2 "$PROGRAM" prizes night
 
 expect_exit 0 "$PROGRAM" --help
 expect_text out usage
+expect_text out 'shortlist FILE'
