@@ -712,6 +712,78 @@ test "the short list follows rulings, and keeps the file's order" with scenarios
   })
 }
 
+test "scores that change the winners only together are listed" with scenarios {
+  first = "board 1;1 2 420;3 4 400 disputed 430;board 8;1 2 420;3 4 400 disputed 460;"
+  with_evening(first + "board 11;1 2 420 disputed 450;3 4 400", () => {
+    expect shortlist() == """
+      Provisional: 3 scores are queried, and counted as entered.
+
+      Line 9, board 1: +400
+      Cat (pair 3) against Dan (pair 4)
+      It's marked as disputed.
+      If it were +430:
+      {not_alone} With line 12 corrected to +460 first, it changes them to Bob (pair 2) and Cat (pair 3).
+
+      Line 12, board 8: +400
+      Cat (pair 3) against Dan (pair 4)
+      It's marked as disputed.
+      If it were +460:
+      {not_alone} With line 9 corrected to +430 first, it changes them to Bob (pair 2) and Cat (pair 3).
+
+      Left out: 1 queried score, which can't change the winners.
+
+      """
+  })
+}
+
+test "a score with three harmless corrections is left out once" with scenarios {
+  with_evening("board 2;1 2 -620 disputed -1370;3 4 1430", () => {
+    expect verdicts().size == 3
+    expect shortlist() == """
+      Provisional: 1 score is queried, and counted as entered.
+
+      Left out: 1 queried score, which can't change the winners.
+
+      """
+  })
+}
+
+test "an impossible score is listed, and so is a dispute that waits for it" with scenarios {
+  with_evening("board 1;1 2 420 disputed 450;3 4 4300", () => {
+    expect shortlist() == """
+      Provisional: 2 scores are queried, and counted as entered.
+
+      Line 8, board 1: +420
+      Ann (pair 1) against Bob (pair 2)
+      It's marked as disputed.
+      If it were +450, nobody's points would change.
+      It may yet change the winners, once line 9 is mended. With just the corrections here, it doesn't.
+
+      Line 9, board 1: +4300
+      Cat (pair 3) against Dan (pair 4)
+      Neither side can score that at this vulnerability, so there's no correction to try.
+
+      """
+  })
+}
+
+test "an impossible score with a harmless alternative is left out" with scenarios {
+  with_evening("board 1;1 2 420 disputed 450;3 4 4300 disputed 480", () => {
+    expect shortlist().ends_with("Left out: 2 queried scores, which can't change the winners.\n")
+  })
+}
+
+test "no score is left out unless every combination was tried" with scenarios {
+  (count, listed, ending) = each(
+    (10, 0, "Left out: 10 queried scores, which can't change the winners.\n"),
+    (11, 11, "Nor does it with up to 4 of the others. More at once weren't tried.\n"),
+  )
+  with_evening(harmless_disputes(count), () => {
+    printed = shortlist()
+    expect printed.count("\nLine ") == listed and printed.ends_with(ending)
+  })
+}
+
 test "a missing file" with scenarios {
   command = each("standings", "shortlist")
   with_evening("", () => {
