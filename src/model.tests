@@ -548,6 +548,91 @@ test "a query lists just the pairs that its correction would move" (
   expect table_rows(page) == moves
 }
 
+test "the short list has just the scores that can change the winners" (
+  club: Club,
+  deals: CloseDeals,
+) {
+  check_shortlist(club, close_rows(club, deals))
+}
+
+test "the short list is right among rulings too" (
+  club: Club,
+  first: FullerDeal,
+  second: Deal,
+  third: Deal,
+) {
+  check_shortlist(club, seat(club, [first, second, third]))
+}
+
+fn check_shortlist(club: Club, rows: [Row]) {
+  lines = file_lines(club, rows)
+  night = evening_of(pair_count, lines.join(";"))
+  scoring = Scoring(night)
+  fields = standings.rank(night, scoring)
+  queried = queries.find(night)
+  effects = what_if.effects(night, scoring, queried)
+
+  page = report.shortlist_page(night, fields, queried, effects)
+  wanted = lines_that_matter(club, rows, effects.map(effect => effect.correction))
+  expect page == shortened(report.queries_page(night, fields, queried, effects), wanted)
+  check_named_winners(page, lines)
+}
+
+// Returns the lines that have a correction which changes the winners, alone or after others. With
+// more than 10 corrections, the program can't rule that out for any.
+fn lines_that_matter(club: Club, rows: [Row], corrections: [Correction]) -> List<Size> {
+  if corrections.size > 10 { return corrections.map(correction => correction.line) }
+
+  winners = winners_by_set(club, rows, corrections, corrections.size)
+  var found = List<Size>()
+  for index, correction in corrections {
+    if winners.any((set, pairs) => is_made(set, index) and pairs != winners[set - 2.pow(index)]) {
+      found.push(correction.line)
+    }
+  }
+
+  found
+}
+
+// Cuts a queries page down to the paragraphs for the `wanted` lines, and takes out their tables.
+fn shortened(page: Str, wanted: [Size]) -> Text {
+  paragraphs = page.lines()
+    .filter(line => not line.starts_with("Pair  Names") and table_rows(line).is_empty())
+    .join("\n")
+    .split_text("\n\n")
+    .map(paragraph => "{paragraph}\n")
+  kept = paragraphs.filter(each => wanted.any(line => each.starts_with("Line {line},")))
+  ending: List<Text> = match paragraphs.size - 1 - kept.size {
+    0 => []
+    1 => ["Left out: 1 queried score, which can't change the winners.\n"]
+    count => ["Left out: {count} queried scores, which can't change the winners.\n"]
+  }
+
+  ([paragraphs[0]] + kept + ending).join("\n")
+}
+
+// Edits the file as the page's own words say, and expects the winners that they name.
+fn check_named_winners(page: Str, lines: [Text]) {
+  var line = 0, score = 0
+  for text in page.lines() {
+    if numbers_after("Line ", text) is [number] { line = number }
+    if numbers_after("If it were ", text) is [number] { score = number }
+    if not text.contains("would change to") and not text.contains("changes them to") { continue }
+
+    made_lines = numbers_after("line ", text) + [line]
+    scores = numbers_after("corrected to ", text) + [score]
+    made = List.filled_by(scores.size, at => Correction { line: made_lines[at], score: scores[at] })
+    expect numbers_after("(pair ", text) == winners_in(edited(lines, made)).map(pair => pair + 1)
+  }
+}
+
+fn numbers_after(words: Str, text: Str) -> List<Int> {
+  text.split_text(words).list()[1..].map(rest => {
+    word = rest.cut(' ').0.trim_chars(ascii_set(",:)."))
+    if word == "pass" { 0 } else { word.to_int() else panic("a number follows") }
+  })
+}
+
 type SmallNumber = Int where 1 <= it <= 7
 type NumberedDeals = List<(SmallNumber, FullerDeal)> where it.size <= 7
 
