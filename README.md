@@ -114,6 +114,11 @@ These hold for every run that finishes. Nothing proves that a run does finish.
 - "It can't change the winners" holds for every combination of the listed corrections, one to a line, and "nor does it with up to N of the others" for every one that small. If a correction is said to change the winners, by itself or after others, it does, and to the pairs named. It doesn't after any fewer others.
 - A verdict begins "The winners would change" just if the correction changes them by itself. If it needs others first, the verdict's words include the line and score of each, however many there are.
 
+**The short list**
+- Every queried score is either chosen for the list, in the order of `queries`, or counted as left out, and never both. It's left out just if it has a correction, and the verdict on each one is that it can't change the winners.
+- No correction of a score that's left out changes the winners, alone or with any of the others, one to a line. Nothing is left out while a queried line has no possible score.
+- The page has a paragraph for each chosen score, and ends with the line for those left out, if there are any. Their words are only tested. The verdicts are worked out as for `queries`, so what's proved of them above holds here too.
+
 The program can't write any file, and only the module that tries out corrections may call the function that changes a score.
 
 ## What's checked on every run
@@ -130,6 +135,7 @@ Nothing is proved about the Python code, so Stet checks its answers, and what's 
 - That a short board's values are the ones that the club's formula gives, and not those of some other fair formula.
 - The table of possible scores, and which scores would fit the other tables better on the other side, including that weighted scores have no say in it.
 - That the corrected copy is the evening that you'd get by editing the file, and that 10 corrections are always tried in full.
+- That the short list prints the paragraphs of `queries` without their tables, in order, and none for a score that's left out.
 - Rounding and printing, including the rest of each verdict's words and that they add no correction of their own, and that the command passes the right evening from each step to the next.
 
-Generated evenings, with one winner or two, each kind of scale and each kind of ruling, are compared with a plain model: their standings, the printed tables and scorecards, and each verdict against every combination of corrections that it speaks of.
+Generated evenings, with one winner or two, each kind of scale and each kind of ruling, are compared with a plain model: their standings, the printed tables and scorecards, each verdict against every combination of corrections that it speaks of, and which scores make the short list. The winners that the short list prints are compared with those of the edited file.

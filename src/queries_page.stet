@@ -23,20 +23,26 @@ pub fn shortlist_page(
   queried: [Query],
   effects: [Effect],
 ) -> Text {
+  // Each listed score is printed, and the last line counts any others.
+  spec chosen = what_if.shortlist(queried, effects)
+  claim every query in chosen.listed {
+    result.contains(query_paragraph(night, fields, query, effects, :without_tables))
+  }
+
+  claim if chosen.left_out > 0 { result.ends_with(left_out_line(chosen.left_out)) }
+
   if queried.is_empty() { return line(nothing_queried) }
 
   shortlist = what_if.shortlist(queried, effects)
   var paragraphs: List<Text> = [provisional(queried)]
-  for query in shortlist.listed {
-    paragraphs.push(query_paragraph(night, fields, query, effects, :without_tables))
-  }
-
-  if shortlist.left_out > 0 {
-    scores = shortlist.left_out.with_noun("queried score", "queried scores")
-    paragraphs.push(line("Left out: {scores}, which can't change the winners."))
-  }
-
+    + shortlist.listed.map(query => query_paragraph(night, fields, query, effects, :without_tables))
+  if shortlist.left_out > 0 { paragraphs.push(left_out_line(shortlist.left_out)) }
+  proof joining_loses_nothing(paragraphs)
   paragraphs.join("\n")
+}
+
+fn left_out_line(count: Size) -> Text {
+  line("Left out: {count.with_noun("queried score")}, which can't change the winners.")
 }
 
 fn query_paragraph(

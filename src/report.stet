@@ -1,5 +1,5 @@
 // The pages that the command prints.
-part cards_page, queries_page
+part cards_page, proofs/report, queries_page
 
 import printf
 import unicode

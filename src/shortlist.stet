@@ -4,6 +4,18 @@ part of what_if
 pub data Shortlist { listed: List<Query>, left_out: Size }
 
 pub fn shortlist(queried: [Query], found: [Effect]) -> Shortlist {
+  // Every queried score is either listed, in its order, or counted as left out, and never both.
+  claim result.listed == queried.filter(query => result.listed.has(query))
+  claim result.left_out == queried.count(query => not result.listed.has(query))
+
+  // A score is listed just if it has no correction to try, or has one that isn't cleared.
+  claim every query in queried {
+    result.listed.has(query)
+      == (query.proposed().is_empty() or any effect in found {
+        effect.correction.line == query.entry.line and effect.influence is not :cannot_decide
+      })
+  }
+
   listed = queried.filter(query => not is_cleared(query, found))
   Shortlist { left_out: queried.size - listed.size, listed }
 }
@@ -11,8 +23,29 @@ pub fn shortlist(queried: [Query], found: [Effect]) -> Shortlist {
 // A score that's left out is said to be unable to change the winners, so it isn't enough that no
 // change was found. An impossible score may have no correction to try, and so no verdict at all.
 fn is_cleared(query: Query, found: [Effect]) -> Bool {
-  query.has_a_possible_score()
+  not query.proposed().is_empty()
     and found.all(
       effect => effect.correction.line != query.entry.line or effect.influence is :cannot_decide
     )
+}
+
+// Whether no correction for `line` changes the winners, whichever others are made, and no line
+// still needs a possible score.
+spec fn Trial.can_ignore(self, line: Size) -> Bool {
+  @unmended.is_empty() and every index, correction in @corrections {
+    if correction.line == line { @never_needs(index) }
+  }
+}
+
+proof fn left_out_scores_can_wait(trial: Trial, queried: [Query], found: [Effect], query: Query) {
+  require queried.has(query), trial.corrections == corrections_for(queried)
+  require found.size == trial.corrections.size,
+    every index, effect in found { trial.has_effect(index, effect) }
+  claim shortlist(queried, found).listed.has(query) or trial.can_ignore(query.entry.line)
+
+  if query.proposed().first() is some(score) {
+    prove trial.corrections.has(Correction { line: query.entry.line, score })
+  }
+
+  prove every index, correction in trial.corrections { found[index].correction == correction }
 }

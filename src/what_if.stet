@@ -29,16 +29,16 @@ pub fn effects(
   queried: [Query],
   limit: Size = max_combinations,
 ) -> List<Effect> {
+  spec trial = Trial {
+    night,
+    scoring,
+    corrections: corrections_for(queried),
+    unmended: unmended_lines(queried),
+  }
+
   // Each query's corrections are tried, and judged against all the others.
   claim result.size == corrections_for(queried).size
-  claim every index, effect in result {
-    Trial {
-      night,
-      scoring,
-      corrections: corrections_for(queried),
-      unmended: unmended_lines(queried),
-    }.has_effect(index, effect)
-  }
+  claim every index, effect in result { trial.has_effect(index, effect) }
 
   // Nothing is cleared unless every queried line was tried with a score that it could really have.
   claim if result.any(effect => effect.influence is :cannot_decide) {
@@ -46,6 +46,13 @@ pub fn effects(
       laws.is_possible(query.entered, query.board)
         or any score in query.proposed() { laws.is_possible(score, query.board) }
     }
+  }
+
+  // The winners can be announced without settling a score that's left off the short list.
+  claim every query in queried {
+    shortlist(queried, result).listed.has(query) or trial.can_ignore(query.entry.line)
+  } by {
+    left_out_scores_can_wait(trial, queried, result, query)
   }
 
   Trial {
