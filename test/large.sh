@@ -25,6 +25,13 @@ grep -Eq '^Total: [0-9]+ [0-9]+/[0-9]{21,} out of 7128' cards
 "$PROGRAM" queries night > queries
 test "$(grep -cF 'The winners would change to Players (pair 3).' queries)" = 2
 
+# A third dispute, over a score that's top either way, is left off the short list.
+sed '/^board 3$/,/^board 4$/s/^1 2 170/& disputed 200/' night > one_more
+"$PROGRAM" shortlist one_more > shortlist
+test "$(grep -cF 'The winners would change to Players (pair 3).' shortlist)" = 2
+test "$(wc -l < shortlist)" -eq 15
+grep -qxF "Left out: 1 queried score, which can't change the winners." shortlist
+
 # The whole evening is one round, which gives each result the most others to be checked against.
 { echo 'rounds of 36'; cat night; } > one_round
 "$PROGRAM" standings one_round | cmp - standings
