@@ -82,7 +82,7 @@ A score that neither side can make has no correction to try. Until it's mended, 
 
     Left out: 2 queried scores, which can't change the winners.
 
-A score is left out only if that's known to be true. So one that changes the winners only after other corrections is listed. And every queried score is listed if there are more than 10 corrections, or while a score that neither side can make has no correction to try. Settle some of them in the file and run it again for a shorter list.
+A score is left out only if that's known to be true. So one that changes the winners only after other corrections is listed. And every queried score is listed if there are more than 10 corrections, or while one of them is a score that neither side can make, with no correction to try. Settle some of them in the file and run it again for a shorter list.
 
 ## What's proved
 
