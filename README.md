@@ -82,7 +82,9 @@ A score that neither side can make has no correction to try. Until it's mended, 
 
     Left out: 2 queried scores, which can't change the winners.
 
-A score is left out only if that's known to be true. So one that changes the winners only after other corrections is listed. And every queried score is listed if there are more than 10 corrections, or while one of them is a score that neither side can make, with no correction to try. Settle some of them in the file and run it again for a shorter list.
+A score is left out only if none of its corrections changes the winners, alone or with others. So one that changes them only after other corrections is listed. And every queried score is listed if there are more than 10 corrections, or while one of them is a score that neither side can make, with no correction to try. Settle some of them in the file and run it again for a shorter list.
+
+"Can't change the winners" covers just the corrections that `queries` lists. A score that's left out may still change them if its true value is something else, such as a 620 that should be 420. To have that value tried, write `620 disputed 420`. Settling one score can also get another queried for the first time.
 
 ## What's proved
 
@@ -109,15 +111,18 @@ These hold for every run that finishes. Nothing proves that a run does finish.
 - Every disputed score is queried, with the director's alternative as a correction. An award, a weighted score or a confirmed score never is. Any other correction is the reverse of a score on that line, and is in the program's table of possible scores for that board.
 - In an evening that's been accepted, every dispute's alternative is in that table, or else the line is wholly from the wrong side, and the alternative is tried reversed too.
 - Unless it's confirmed, a plain score that isn't in that table is queried. If the other side can make it, it's tried on that side, even if it's disputed.
-- "It can't change the winners" is never said while a queried line has no possible score, as entered or as a correction.
-- Trying a correction changes the score on its line, in a copy of the evening, and nothing else. The standings that it's said to give are that copy's, by all the rules above.
-- "It can't change the winners" holds for every combination of the listed corrections, one to a line, and "nor does it with up to N of the others" for every one that small. If a correction is said to change the winners, by itself or after others, it does, and to the pairs named. It doesn't after any fewer others.
-- A verdict begins "The winners would change" just if the correction changes them by itself. If it needs others first, the verdict's words include the line and score of each, however many there are.
+- Trying a correction changes the score on its line, in a copy of the evening, and nothing else. The standings worked out for it are that copy's, by all the rules above.
 
-**The short list**
-- Every queried score is either chosen for the list, in the order of `queries`, or counted as left out, and never both. It's left out just if it has a correction, and the verdict on each one is that it can't change the winners.
-- No correction of a score that's left out changes the winners, alone or with any of the others, one to a line. Nothing is left out while a queried line has no possible score.
-- The page has a paragraph for each chosen score, and ends with the line for those left out, if there are any. Their words are only tested. The verdicts are worked out as for `queries`, so what's proved of them above holds here too.
+**Verdicts and the short list**
+
+These cover just the corrections that `queries` lists, with at most one made on each line. Most are about what the program decides. That each decision is printed under the right score, in the right words and with the right names, is only tested.
+
+- A correction that's *cleared* ("It can't change the winners") doesn't change them, alone or with any of the others. One that's tried with only "up to N of the others" doesn't with that many or fewer.
+- Nothing is cleared, or left off the short list, while a queried line has no possible score, as entered or as a correction.
+- If a correction is found to change the winners, by itself or after certain others, it does, and to the pairs found. It doesn't after any fewer others.
+- A verdict begins "The winners would change" just if the correction changes them by itself. If it needs others first, the verdict gives the line and score of each.
+- Every queried score is either on the short list, in the order of `queries`, or counted as left out, and never both. It's left out just if it has at least one correction, and all of them are cleared.
+- The short list's page has a paragraph for each listed score, and ends with a line for those left out, if there are any.
 
 The program can't write any file, and only the module that tries out corrections may call the function that changes a score.
 
@@ -134,8 +139,9 @@ Nothing is proved about the Python code, so Stet checks its answers, and what's 
 - Which earlier result a second opponent's refusal names, and that `rounds of` changes no points or places.
 - That a short board's values are the ones that the club's formula gives, and not those of some other fair formula.
 - The table of possible scores, and which scores would fit the other tables better on the other side, including that weighted scores have no say in it.
-- That the corrected copy is the evening that you'd get by editing the file, and that 10 corrections are always tried in full.
+- That the corrected copy is the evening that you'd get by editing the file, and that up to 10 corrections are always tried in full, so that a harmless one does get cleared.
 - That the short list prints the paragraphs of `queries` without their tables, in order, and none for a score that's left out.
-- Rounding and printing, including the rest of each verdict's words and that they add no correction of their own, and that the command passes the right evening from each step to the next.
+- Rounding and printing, including that a verdict names no correction that it doesn't need.
+- That the command passes the right evening from each step to the next.
 
 Generated evenings, with one winner or two, each kind of scale and each kind of ruling, are compared with a plain model: their standings, the printed tables and scorecards, each verdict against every combination of corrections that it speaks of, and which scores make the short list. The winners that the short list prints are compared with those of the edited file.
