@@ -34,3 +34,34 @@ Each example has pairs 1 to 6 listed first, and `/` is a new line.
 5. **Should a formula that gives every score the same points be accepted?** With `scale expected - 1`, +1430 and +110 on a short board both get half the top, with no warning.
 
 I also saw two gaps that the owner has already accepted. A forgotten result goes unnoticed even with `rounds of`, and a pair can win on one board, even on a single `A+`.
+
+## 2027-01-08, at b5677dd
+
+**No bug found.** This review looked where the one above didn't. That one's five questions are still open.
+
+### What I tried
+- 160 full evenings, Mitchell movements of 5 to 13 tables, against a new Python model. They had sit-outs, arrow switches, rulings, and one winner or two, and 85 had more than 10 corrections. The standings agreed, as did the table and verdict for each of 2,066 corrections. I edited the file as each change of winners said, after up to five other corrections, and got the winners that it named.
+- 600 evenings with `rounds of`, shuffled boards and planted clashes. Each clash named the right pair and lines, and each accepted evening had the same standings without that line.
+- Every score from -7600 to 7600 on each board of the 16-board cycle, against a scoring table written for this review. Just the impossible ones were queried.
+- The Python side: a linked program, an empty or hostile environment, a `fractions.py` in the current folder, 12 runs at once, and huge, nested or hostile formulas. A run that was suspended for 70 s, while its file was replaced, gave the same page. With matchpoints.foreign missing or Python killed, it stopped with a message.
+- Near misses in typing results, wrong arguments, and names that look like keywords or aren't in Latin letters.
+- `shortlist` took 10 s and 300 MB with 100 tables and every minus sign forgotten. `standings` took about a second with 500 tables, and less with 3,000 boards.
+
+### For the owner to decide
+None breaks a ticket or NOTES.md. Each example has pairs 1 to 6 listed first, and `/` is a new line.
+
+1. **Should a scorecard say that it's provisional?**
+
+       board 1 / 1 2 420 / 3 4 400 disputed 450 / 5 6 170
+
+   `cards FILE 1` ends with "Place: 1= of 6" and has no warning, though `shortlist` says that the dispute would take pair 1's win away. A card marks only its own queried scores, and never has the "Provisional" line of the other three pages.
+
+2. **Should a score that's far from all the others be queried?** Both of these give "No scores are queried", and announce the wrong winner.
+   - `board 1 / 1 2 1100 / 3 4 140 / 5 6 140` has one zero too many. Pair 1 wins, but with 110 it's pair 2. The program looks only for a wrong side or an impossible score.
+   - `board 1 / 1 2 -980 / 3 4 480 / 5 6 480` has the only slam on the wrong side. Pair 2 wins, but with 980 it's pair 1. No other table has a score like 980, so this is one of the misses that README.md warns of.
+
+3. **With two winners, should a verdict say who wins which direction?**
+
+       winners 2 / board 1 / 1 2 420 / 3 4 400 disputed 420 / 5 6 170
+
+   It names pairs 1, 3 and 6, joined by "and". With `disputed 170` it names 1, 4 and 6 in the same way. The first is a tie North-South and the second a tie East-West, but the short list shows neither that nor who is winning now.
