@@ -607,6 +607,7 @@ test "the short list leaves out the scores that can't change the winners" with s
       Wrong side? At this vulnerability, only East-West can score 620.
       If it were -620:
       The winners would change to Ada & Ben (pair 1) and Esme & Finn (pair 3).
+      {none_other_tried}
 
       Left out: 2 queried scores, which can't change the winners.
 
@@ -770,6 +771,48 @@ test "an impossible score is listed, and so is a dispute that waits for it" with
 test "an impossible score with a harmless alternative is left out" with scenarios {
   with_evening("board 1;1 2 420 disputed 450;3 4 4300 disputed 480", () => {
     expect shortlist().ends_with("Left out: 2 queried scores, which can't change the winners.\n")
+  })
+}
+
+const none_other_tried = "No other score was tried, and another might change the winners."
+
+test "a score that only the other side can make is listed, though its reverse is harmless"
+    with scenarios {
+  first = "winners 1;board 3;1 2 400;3 4 450;5 6 620;"
+  second = "board 8;3 6 110;4 1 170;5 2 110;board 11;2 5 140;4 3 170;6 1 110"
+  with_club(6, first + second, () => {
+    expect shortlist() == """
+      Provisional: 1 score is queried, and counted as entered.
+
+      Line 12, board 3: +620
+      Ivo & Jun (pair 5) against Kit & Lena (pair 6)
+      Wrong side? At this vulnerability, only East-West can score 620.
+      If it were -620:
+      It can't change the winners, whichever other corrections here are made.
+      {none_other_tried}
+
+      """
+    expect run_command("queries night").stdout.ends_with("are made.\n{none_other_tried}\n")
+  })
+}
+
+test "a score that only the other side can make keeps no other on the short list" with scenarios {
+  first = "winners 1;board 1;1 2 450;3 4 420;5 6 170;board 2;1 4 650;3 6 620;2 5 420 disputed 170;"
+  second = "board 8;1 6 170;3 2 140;5 4 110;board 3;1 3 450;2 6 -170;4 5 -420"
+  with_club(6, first + second, () => {
+    expect shortlist() == """
+      Provisional: 3 scores are queried, and counted as entered.
+
+      Line 24, board 3: -420
+      Gus & Hana (pair 4) against Ivo & Jun (pair 5)
+      Wrong side? At this vulnerability, only North-South can score 420.
+      If it were +420:
+      It can't change the winners, whichever other corrections here are made.
+      {none_other_tried}
+
+      Left out: 2 queried scores, which can't change the winners.
+
+      """
   })
 }
 
