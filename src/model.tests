@@ -573,9 +573,33 @@ fn check_shortlist(club: Club, rows: [Row]) {
   effects = what_if.effects(night, scoring, queried)
 
   page = report.shortlist_page(night, fields, queried, effects)
-  wanted = lines_that_matter(club, rows, effects.map(effect => effect.correction))
-  expect page == shortened(report.queries_page(night, fields, queried, effects), wanted)
+  whole_page = report.queries_page(night, fields, queried, effects)
+  mistaken = lines_for_the_other_side(lines)
+  wanted = mistaken + lines_that_matter(club, rows, effects.map(effect => effect.correction))
+  expect page == shortened(whole_page, wanted)
   check_named_winners(page, lines)
+
+  for paragraph in whole_page.split_text("\n\n") {
+    expect paragraph.trim_end()
+        .ends_with("\nNo other score was tried, and another might change the winners.")
+      == mistaken.any(line => paragraph.starts_with("Line {line},"))
+  }
+}
+
+// Returns the lines with an undisputed score that only the other side can make. On boards 1 to 3,
+// that's 420 for a side that's vulnerable.
+fn lines_for_the_other_side(lines: [Text]) -> List<Size> {
+  var found = List<Size>(), board = ""
+  for at, line in lines {
+    words = line.words().list()
+    if words is ["board", number] { board = number }
+    if words is [_, _, score]
+        and ((board == "2" and score == "420") or (board == "3" and score == "-420")) {
+      found.push(pair_count + at + 1)
+    }
+  }
+
+  found
 }
 
 // Returns the lines that have a correction which changes the winners, alone or after others. With

@@ -29,6 +29,20 @@ fn is_cleared(query: Query, found: [Effect]) -> Bool {
     )
 }
 
+// A score that can't be made is on the short list, whatever is found about its corrections, until
+// the director confirms or disputes it.
+pub proof fn impossible_scores_are_listed(night: Evening, found: [Effect]) {
+  claim every board in night.boards {
+    every entry in board.entries {
+      if entry.outcome is :played(score)
+          and entry.mark is :unmarked
+          and not laws.is_possible(score, board.number) {
+        any query in shortlist(queries.find(night), found).listed { query.entry == entry }
+      }
+    }
+  }
+}
+
 // Whether no correction for `line` changes the winners, whichever others are made, and no line
 // still needs a possible score.
 spec fn Trial.can_ignore(self, line: Size) -> Bool {
