@@ -1,8 +1,5 @@
 # Notes
 
-## Open questions
-- Should the short list be shorter, at the price of a weaker last line? It was asked for as just the scores with a correction that would change the winners, but it says that all the others "can't change the winners". Rule 8 forbids saying that of a score that hasn't been cleared, so those are listed too. With more than 10 corrections, or a queried score that has no correction to try, nothing is left out.
-
 ## Rules that must always hold
 1. On an ordinarily scored deal, our points and our opponents' add up to exactly the top, however few times it was played. So do a score's two sides on a board with weighted scores.
 2. A better score on a deal never earns us fewer points.
@@ -20,6 +17,7 @@
 14. `A+` is never worth less than 60%, nor than our own percentage. `A-` is never worth more than 40%, nor than our own. Our own is the exact one over our plain and weighted scores, with no award or penalty in it.
 15. A penalty costs us exactly its amount, and changes nobody else's points.
 16. Every queried score is either on the short list or counted as left out, and never both.
+17. A score that can't be made is never left off the short list, unless the director has confirmed or disputed it.
 
 ## Other rules
 - Reading stops at the first mistake, and nothing is scored. A pair has to be listed above its results, and a board can be given only once.
@@ -41,4 +39,4 @@
 - A wrong side reverses the score, never the pairs. A reversed score is never proposed if it's impossible.
 - If a correction would change the winners after any of several sets of others, its verdict names one of the smallest.
 - A disputed score is checked like any other. If it has several corrections, they're never made together, but each counts toward the 10 that are tried in full.
-- A score is left off the short list only if rule 8 clears it. So it's listed if it changes the winners only after other corrections, if there were too many combinations to try, or while any impossible score, itself included, is unconfirmed and has no possible correction.
+- A score is left off the short list only if rule 8 clears it and rule 17 allows it. So it's listed if it changes the winners only after other corrections, if there were too many combinations to try, or while any impossible score, itself included, is unconfirmed and has no possible correction.

@@ -76,15 +76,19 @@ Each query shows the percentages and places that a correction would change, and 
 
 A score that neither side can make has no correction to try. Until it's mended, confirmed or disputed with a possible score, no other query is said to be unable to change the winners.
 
+A score that only the other side can make is tried on that side, but it may instead be the right contract at the wrong vulnerability, such as 620 for 420. To have that value tried, write `620 disputed 420`. Until it's disputed, its paragraph ends with this line, which has no effect on any verdict:
+
+    No other score was tried, and another might change the winners.
+
 ## The short list
 
 `shortlist` shows which tables to speak to before announcing the winners. It prints the paragraphs of `queries` for the scores that could change them, with every correction and verdict, but without the tables of percentages and places. Making or breaking a tie for first place is a change, and with two winners, so is a change in either direction. A last line counts any other queried scores:
 
     Left out: 2 queried scores, which can't change the winners.
 
-A score is left out only if none of its corrections changes the winners, alone or with others. So one that changes them only after other corrections is listed. And every queried score is listed if there are more than 10 corrections, or while one of them is a score that neither side can make, with no correction to try. Settle some of them in the file and run it again for a shorter list.
+A score is left out only if none of its corrections changes the winners, alone or with others. So one that changes them only after other corrections is listed. A score that can't be made is always listed, unless it's confirmed or disputed. And every queried score is listed if there are more than 10 corrections, or while one of them is a score that neither side can make, with no correction to try. Settle some of them in the file and run it again for a shorter list.
 
-"Can't change the winners" covers just the corrections that `queries` lists. A score that's left out may still change them if its true value is something else, such as a 620 that should be 420. To have that value tried, write `620 disputed 420`. Settling one score can also get another queried for the first time.
+"Can't change the winners" covers just the corrections that `queries` lists. A score that's left out may still change them if its true value is something else. Settling one score can also get another queried for the first time.
 
 ## What's proved
 
@@ -121,7 +125,8 @@ These cover just the corrections that `queries` lists, with at most one made on 
 - Nothing is cleared, or left off the short list, while a queried line has no possible score, as entered or as a correction.
 - If a correction is found to change the winners, by itself or after certain others, it does, and to the pairs found. It doesn't after any fewer others.
 - A verdict begins "The winners would change" just if the correction changes them by itself. If it needs others first, the verdict gives the line and score of each.
-- Every queried score is either on the short list, in the order of `queries`, or counted as left out, and never both. It's left out just if it has at least one correction, and all of them are cleared.
+- Every queried score is either on the short list, in the order of `queries`, or counted as left out, and never both. It's left out just if it's possible or disputed, has at least one correction, and all of them are cleared.
+- A plain score that isn't in the program's table of possible scores is on the short list, unless it's confirmed or disputed.
 - The short list's page has a paragraph for each listed score, and ends with a line for those left out, if there are any.
 
 The program can't write any file, and only the module that tries out corrections may call the function that changes a score.
@@ -141,7 +146,7 @@ Nothing is proved about the Python code, so Stet checks its answers, and what's 
 - The table of possible scores, and which scores would fit the other tables better on the other side, including that weighted scores have no say in it.
 - That the corrected copy is the evening that you'd get by editing the file, and that up to 10 corrections are always tried in full, so that a harmless one does get cleared.
 - That the short list prints the paragraphs of `queries` without their tables, in order, and none for a score that's left out.
-- Rounding and printing, including that a verdict names no correction that it doesn't need.
+- Rounding and printing, including that a verdict names no correction that it doesn't need, and which paragraphs end with "No other score was tried".
 - That the command passes the right evening from each step to the next.
 
 Generated evenings, with one winner or two, each kind of scale and each kind of ruling, are compared with a plain model: their standings, the printed tables and scorecards, each verdict against every combination of corrections that it speaks of, and which scores make the short list. The winners that the short list prints are compared with those of the edited file.

@@ -548,7 +548,7 @@ test "a query lists just the pairs that its correction would move" (
   expect table_rows(page) == moves
 }
 
-test "the short list has just the scores that can change the winners" (
+test "the short list has just the scores that can change the winners, or can't be made" (
   club: Club,
   deals: CloseDeals,
 ) {

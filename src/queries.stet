@@ -35,6 +35,12 @@ pub fn Query.has_a_possible_score(self) -> Bool {
   laws.is_possible(@entered, @board) or @proposed().any(score => laws.is_possible(score, @board))
 }
 
+// Whether the score can't be right, and the director hasn't said what it might be. Its reverse is
+// only a guess, since the same contract may have been scored at the wrong vulnerability.
+pub fn Query.is_unexplained(self) -> Bool {
+  not laws.is_possible(@entered, @board) and @entry.mark is not :disputed(_)
+}
+
 // A confirmed score isn't queried. A correction is the director's alternative, or else the reverse
 // of a score on that line, if that can be scored.
 spec fn Query.is_justified(self) -> Bool {

@@ -60,6 +60,10 @@ fn query_paragraph(
     paragraph += changes(night, fields, effect, detail) + line(verdict(night, effect.influence))
   }
 
+  if query.is_unexplained() and query.doubt is some(:wrong_vulnerability) {
+    paragraph += line("No other score was tried, and another might change the winners.")
+  }
+
   paragraph
 }
 

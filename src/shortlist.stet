@@ -8,10 +8,11 @@ pub fn shortlist(queried: [Query], found: [Effect]) -> Shortlist {
   claim result.listed == queried.filter(query => result.listed.has(query))
   claim result.left_out == queried.count(query => not result.listed.has(query))
 
-  // A score is listed just if it has no correction to try, or has one that isn't cleared.
+  // A score is listed just if it can't be made and isn't disputed, has no correction to try, or has
+  // one that isn't cleared.
   claim every query in queried {
     result.listed.has(query)
-      == (query.proposed().is_empty() or any effect in found {
+      == (query.is_unexplained() or query.proposed().is_empty() or any effect in found {
         effect.correction.line == query.entry.line and effect.influence is not :cannot_decide
       })
   }
@@ -23,7 +24,8 @@ pub fn shortlist(queried: [Query], found: [Effect]) -> Shortlist {
 // A score that's left out is said to be unable to change the winners, so it isn't enough that no
 // change was found. An impossible score may have no correction to try, and so no verdict at all.
 fn is_cleared(query: Query, found: [Effect]) -> Bool {
-  not query.proposed().is_empty()
+  not query.is_unexplained()
+    and not query.proposed().is_empty()
     and found.all(
       effect => effect.correction.line != query.entry.line or effect.influence is :cannot_decide
     )
