@@ -520,6 +520,29 @@ test "scorecards with weighted scores" with scenarios {
   })
 }
 
+test "a card is provisional even if the queried score is another table's" with scenarios {
+  with_club(7, "winners 1;board 1;1 2 420;3 4 400 disputed 450;5 6 170", () => {
+    expect run_command("cards night 1 7 3").stdout == """
+      Ada & Ben (pair 1)
+      Board  Sat  Against              Result  Points
+          1  N-S  Cleo & Dev (pair 2)    +420    4.00
+      Total: 4 out of 4, or 100.00%
+      Place: 1= of 6
+      Provisional: 1 score is queried, and counted as entered.
+
+      No boards played, so no place: Mo & Noor (pair 7)
+
+      Esme & Finn (pair 3)
+      Board  Sat  Against              Result  Points
+          1  N-S  Gus & Hana (pair 4)    +400    2.00  queried
+      Total: 2 out of 4, or 50.00%
+      Place: 3= of 6
+      Provisional: 1 score is queried, and counted as entered.
+
+      """
+  })
+}
+
 test "weighted scores on short boards, with a formula that isn't a straight line" with scenarios {
   lead = "(points / (played - 1) - 1)"
   first = "board 1;1 2 420;3 4 420;5 6 420;7 8 420;"
