@@ -6,6 +6,11 @@ pub fn cards_page(night: Evening, fields: [Field], queried: [Query], pairs: [Pai
 }
 
 fn scorecard(night: Evening, fields: [Field], queried: [Query], pair: PairIndex) -> Text {
+  // Cards are handed out singly, so each one that gives a place has to carry its own warning.
+  claim if not queried.is_empty() {
+    result == absence(night, pair) or result.ends_with(provisional(queried))
+  }
+
   for field in fields {
     if field.find(pair) is some(standing) {
       return line(pair_text(night, pair))

@@ -495,6 +495,32 @@ test "the printed standings and scorecards are the model's" (
   expect table_rows(report.standings_page(night, scoring.top, fields, queried)) == standings_rows
 }
 
+test "a card's place is followed by the standings' warning, if they have one" (
+  club: Club,
+  first: FullerDeal,
+  more: MoreDeals,
+) {
+  rows = seat(club, more + [first])
+  night = evening_of(pair_count, file_lines(club, rows).join(";"))
+  scoring = Scoring(night)
+  fields = standings.rank(night, scoring)
+  queried = queries.find(night)
+
+  page = report.standings_page(night, scoring.top, fields, queried)
+  warnings = page.lines().filter(line => line.starts_with("Provisional: "))
+  expect warnings.size == min(queried.size, 1)
+
+  for pair in 0..pair_count {
+    card = report.cards_page(night, fields, queried, [pair])
+    lines = card.lines()
+    if lines.find_where(line => line.starts_with("Place: ")) is some(at) {
+      expect lines[at + 1..] == warnings
+    } else {
+      expect lines.size == 1 and rows_of(pair, rows).is_empty()
+    }
+  }
+}
+
 fn penalty_line(rows: [Row], fine: Fine) -> Text {
   amount = two_places(fine.amount, 100).without_trailing_zeros()
   "Penalty of {amount}% of a top: {two_places(-model_cost(rows, fine), parts)}\n"
