@@ -18,6 +18,7 @@
 15. A penalty costs us exactly its amount, and changes nobody else's points.
 16. Every queried score is either on the short list or counted as left out, and never both.
 17. A score that can't be made is never left off the short list, unless the director has confirmed or disputed it.
+18. While any score is queried, no scorecard gives a place without saying that it's provisional.
 
 ## Other rules
 - Reading stops at the first mistake, and nothing is scored. A pair has to be listed above its results, and a board can be given only once.

@@ -66,7 +66,7 @@ Each part is compared with each part of every other table's score, for 2, 1 or 0
 
 ## Queries
 
-A score is queried if it's disputed, if it can't be made at the board's vulnerability, or if it would fit the other tables much better on the other side. It counts as entered until the director edits the file. A disputed score that also seems to be for the wrong side has up to three corrections: the director's alternative, and each of the two scores reversed.
+A score is queried if it's disputed, if it can't be made at the board's vulnerability, or if it would fit the other tables much better on the other side. It counts as entered until the director edits the file, and meanwhile the standings and every scorecard with a place say that they're provisional. A disputed score that also seems to be for the wrong side has up to three corrections: the director's alternative, and each of the two scores reversed.
 
 The rule for a score that would fit better on the other side is a guess. It misses some mistakes, and queries some honest scores. A weighted score is never queried, and is left out when another is judged.
 
@@ -116,6 +116,7 @@ These hold for every run that finishes. Nothing proves that a run does finish.
 - In an evening that's been accepted, every dispute's alternative is in that table, or else the line is wholly from the wrong side, and the alternative is tried reversed too.
 - Unless it's confirmed, a plain score that isn't in that table is queried. If the other side can make it, it's tried on that side, even if it's disputed.
 - Trying a correction changes the score on its line, in a copy of the evening, and nothing else. The standings worked out for it are that copy's, by all the rules above.
+- While any score is queried, every scorecard ends with the "Provisional" line, unless it's just the one line that says that the pair has no place.
 
 **Verdicts and the short list**
 

@@ -18,6 +18,7 @@ fn scorecard(night: Evening, fields: [Field], queried: [Query], pair: PairIndex)
         + boards_missed(night, pair)
         + penalty_lines(standing.card)
         + summary(standing, field)
+        + if queried.is_empty() { "" } else { provisional(queried) }
     }
   }
 
