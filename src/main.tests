@@ -685,9 +685,36 @@ test "with two winners, making a tie in one direction is listed" with scenarios 
       Cleo & Dev (pair 2) against Ivo & Jun (pair 5)
       It's marked as disputed.
       If it were +170:
-      The winners would change to Ada & Ben (pair 1) and Gus & Hana (pair 4) and Ivo & Jun (pair 5).
+      The winners would change to Ada & Ben (pair 1) for North-South, and Gus & Hana (pair 4) and Ivo & Jun (pair 5) for East-West.
 
       """
+  })
+}
+
+test "with two winners, a verdict says who would win each direction" with scenarios {
+  with_club(6, "winners 2;board 1;1 2 420;3 4 400 disputed 420;5 6 170", () => {
+    expect shortlist() == """
+      Provisional: 1 score is queried, and counted as entered.
+
+      Line 11, board 1: +400
+      Esme & Finn (pair 3) against Gus & Hana (pair 4)
+      It's marked as disputed.
+      If it were +420:
+      The winners would change to Ada & Ben (pair 1) and Esme & Finn (pair 3) for North-South, and Kit & Lena (pair 6) for East-West.
+
+      """
+  })
+}
+
+test "a verdict that needs another correction first names both directions too" with scenarios {
+  first = "winners 2;board 1;1 4 140;2 5 140 disputed 110;3 6 140;"
+  second = "board 2;1 5 140;2 6 140;3 4 170;board 3;1 6 110;2 4 140;3 5 170 disputed 140"
+  outcome = "it changes them to Esme & Finn (pair 3) for North-South, and Ivo & Jun (pair 5) and Kit & Lena (pair 6) for East-West."
+  with_club(6, first + second, () => {
+    expect verdicts() == [
+      "{not_alone} With line 20 corrected to +140 first, {outcome}",
+      "{not_alone} With line 11 corrected to +110 first, {outcome}",
+    ]
   })
 }
 
