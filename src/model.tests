@@ -603,7 +603,7 @@ fn check_shortlist(club: Club, rows: [Row]) {
   mistaken = lines_for_the_other_side(lines)
   wanted = mistaken + lines_that_matter(club, rows, effects.map(effect => effect.correction))
   expect page == shortened(whole_page, wanted)
-  check_named_winners(page, lines)
+  check_named_winners(club, page, lines)
 
   for paragraph in whole_page.split_text("\n\n") {
     expect paragraph.trim_end()
@@ -661,8 +661,9 @@ fn shortened(page: Str, wanted: [Size]) -> Text {
   ([paragraphs[0]] + kept + ending).join("\n")
 }
 
-// Edits the file as the page's own words say, and expects the winners that they name.
-fn check_named_winners(page: Str, lines: [Text]) {
+// Edits the file as the page's own words say, and expects the winners that they name, each in
+// the direction that they name.
+fn check_named_winners(club: Club, page: Str, lines: [Text]) {
   var line = 0, score = 0
   for text in page.lines() {
     if numbers_after("Line ", text) is [number] { line = number }
@@ -672,7 +673,24 @@ fn check_named_winners(page: Str, lines: [Text]) {
     made_lines = numbers_after("line ", text) + [line]
     scores = numbers_after("corrected to ", text) + [score]
     made = List.filled_by(scores.size, at => Correction { line: made_lines[at], score: scores[at] })
-    expect numbers_after("(pair ", text) == winners_in(edited(lines, made)).map(pair => pair + 1)
+    winners = winners_in(edited(lines, made))
+    expect numbers_after("(pair ", text) == winners.map(pair => pair + 1)
+    expect text.ends_with(" to {announcement(club, winners)}.")
+  }
+}
+
+fn announcement(club: Club, winners: [Int]) -> Text {
+  named = List.filled_by(
+    2,
+    field => winners
+      .filter(pair => club.field_of(pair) == field)
+      .map(pair => "Pair {pair + 1} (pair {pair + 1})")
+      .join(" and "),
+  )
+  if club.has_two_winners {
+    "{named[0]} for North-South, and {named[1]} for East-West"
+  } else {
+    named[0]
   }
 }
 
