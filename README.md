@@ -72,7 +72,7 @@ The rule for a score that would fit better on the other side is a guess. It miss
 
 An evening is refused if a dispute's alternative can't be scored as it's written on that board. The exception is a line that's wholly from the wrong side, where only the other side can make either score. That's accepted and queried.
 
-Each query shows the percentages and places that a correction would change, and whether it could change the winners, alone or with other corrections. That includes what it does to a weighted score on its board, and to an `A+` or `A-` on another. With up to 10 corrections, every combination is tried, which for 10 takes about 3 seconds with 15 tables and 30 to 60 with 100. If nearly every result is a ruling, it can take a few times as long. With more, it tries only the smaller combinations, and says so.
+Each query shows the percentages and places that a correction would change, and whether it could change the winners, alone or with other corrections. That includes what it does to a weighted score on its board, and to an `A+` or `A-` on another. With two winners, it names those of both directions. With up to 10 corrections, every combination is tried, which for 10 takes about 3 seconds with 15 tables and 30 to 60 with 100. If nearly every result is a ruling, it can take a few times as long. With more, it tries only the smaller combinations, and says so.
 
 A score that neither side can make has no correction to try. Until it's mended, confirmed or disputed with a possible score, no other query is said to be unable to change the winners.
 
@@ -150,4 +150,4 @@ Nothing is proved about the Python code, so Stet checks its answers, and what's 
 - Rounding and printing, including that a verdict names no correction that it doesn't need, and which paragraphs end with "No other score was tried".
 - That the command passes the right evening from each step to the next.
 
-Generated evenings, with one winner or two, each kind of scale and each kind of ruling, are compared with a plain model: their standings, the printed tables and scorecards, each verdict against every combination of corrections that it speaks of, and which scores make the short list. The winners that the short list prints are compared with those of the edited file.
+Generated evenings, with one winner or two, each kind of scale and each kind of ruling, are compared with a plain model: their standings, the printed tables and scorecards, each verdict against every combination of corrections that it speaks of, and which scores make the short list. The winners that the short list prints are compared with those of the edited file, direction by direction.

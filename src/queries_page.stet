@@ -57,7 +57,8 @@ fn query_paragraph(
   if query.doubt is some(doubt) { paragraph += line(doubt_text(query, doubt)) }
   for effect in effects {
     if effect.correction.line != query.entry.line { continue }
-    paragraph += changes(night, fields, effect, detail) + line(verdict(night, effect.influence))
+    paragraph += changes(night, fields, effect, detail)
+      + line(verdict(night, fields, effect.influence))
   }
 
   if query.is_unexplained() and query.doubt is some(:wrong_vulnerability) {
@@ -124,11 +125,18 @@ fn changes(night: Evening, fields: [Field], effect: Effect, detail: Detail) -> T
   }
 }
 
-fn winners_text(night: Evening, winners: [PairIndex]) -> Text {
-  winners.map(pair => pair_text(night, pair)).join(" and ")
+// A correction moves no pair from its field, so `fields` may be from before it.
+fn winners_text(night: Evening, fields: [Field], winners: [PairIndex]) -> Text {
+  by_field = fields.map(field => {
+    leaders = winners.filter(pair => field.find(pair) is not none)
+    named = leaders.map(pair => pair_text(night, pair)).join(" and ")
+    if field.side is some(side) { "{named} for {side.title}" } else { named }
+  })
+
+  by_field.join(", and ")
 }
 
-fn verdict(night: Evening, influence: Influence) -> Text {
+fn verdict(night: Evening, fields: [Field], influence: Influence) -> Text {
   // A change of winners is announced outright only if it needs no other correction. Otherwise each
   // one that it needs is named.
   claim result.starts_with("The winners would change") == (influence is :decides([], _))
@@ -140,11 +148,11 @@ fn verdict(night: Evening, influence: Influence) -> Text {
 
   not_alone = "By itself, it doesn't change the winners."
   match influence {
-    :decides([], winners) => "The winners would change to {winners_text(night, winners)}."
+    :decides([], winners) => "The winners would change to {winners_text(night, fields, winners)}."
     :decides(after, winners) => {
       made =
         after.map(each => "line {each.line} corrected to {score_text(each.score)}").join(" and ")
-      "{not_alone} With {made} first, it changes them to {winners_text(night, winners)}."
+      "{not_alone} With {made} first, it changes them to {winners_text(night, fields, winners)}."
     }
     :cannot_decide => "It can't change the winners, whichever other corrections here are made."
     :waits_for(lines) => {
