@@ -877,6 +877,63 @@ test "no score is left out unless every combination was tried" with scenarios {
   })
 }
 
+// Returns boards where only East-West are vulnerable, and each of these results stays bottom
+// however it's corrected.
+fn harmless_bottoms(results: [Str]) -> Text {
+  var lines = ""
+  for at, entry in results {
+    lines.add("board {[3, 6, 9, 16, 19, 22][at]};1 2 800;3 4 500;5 6 {entry};")
+  }
+
+  lines
+}
+
+const one_correction = "110 disputed 140"
+const two_corrections = "-420 disputed pass"
+const three_corrections = "-420 disputed -450"
+
+test "four or five scores with three harmless corrections each are left out" with scenarios {
+  count = each(4, 5)
+  with_club(6, "winners 1;" + harmless_bottoms(List.filled(count, three_corrections)), () => {
+    expect shortlist() == """
+      Provisional: {count} scores are queried, and counted as entered.
+
+      Left out: {count} queried scores, which can't change the winners.
+
+      """
+  })
+}
+
+// No evening has a number of combinations between 1,024 and this.
+test "with 1,152 combinations, only the smaller ones are tried" with scenarios {
+  results = List.filled(3, three_corrections) + [two_corrections, two_corrections, one_correction]
+  with_evening(harmless_bottoms(results), () => {
+    expect verdicts() == List.filled(
+      14,
+      "{not_alone} Nor does it with up to 2 of the others. More at once weren't tried.",
+    )
+  })
+}
+
+test "with 12 corrections in 1,024 combinations, a change that takes six is found" with scenarios {
+  // Ann and Dan win 11 boards, and lose the evening only if all six disputed ones are turned.
+  var lines = ""
+  for at in 0..11 {
+    lines.add("board {33 + at};1 2 200{if at < 6 { " disputed 110" } else { "" }};3 4 180;")
+  }
+
+  for board in [3, 6] { lines.add("board {board};5 6 {three_corrections};") }
+  with_evening(lines, () => {
+    said = verdicts()
+    expect said.size == 12
+    expect said[..6].all(
+      each => each.count(" corrected to +110") == 5
+        and each.ends_with("it changes them to Bob (pair 2) and Cat (pair 3).")
+    )
+    expect said[6..].all(each => each.starts_with("It can't change the winners"))
+  })
+}
+
 test "a missing file" with scenarios {
   command = each("standings", "shortlist")
   with_evening("", () => {
