@@ -350,6 +350,16 @@ fn corrected_rows(club: Club, rows: [Row], corrections: [Correction]) -> List<Ro
   corrected
 }
 
+// Each line is left as it is, or gets one of its corrections.
+fn combination_count(corrections: [Correction]) -> Int {
+  var count = 1
+  for line in Set.of(corrections.map(correction => correction.line)) {
+    count *= 1 + corrections.count(correction => correction.line == line)
+  }
+
+  count
+}
+
 // Returns the model's winners for each set of up to `most` corrections, all for different lines.
 fn winners_by_set(
   club: Club,
@@ -428,7 +438,7 @@ fn check_verdicts(club: Club, rows: [Row], cut_short: u8?) {
         expect winners[set + bit] == then.map(pair => Int(pair))
       }
       :unknown(others_tried) => {
-        expect (cut_short.map(limit => Int(limit)) else 1024) < 2.pow(corrections.size)
+        expect (cut_short.map(limit => Int(limit)) else 1024) < combination_count(corrections)
         expect deciding.all(set => u64(set).count_ones() > others_tried)
       }
     }
@@ -629,9 +639,9 @@ fn lines_for_the_other_side(lines: [Text]) -> List<Size> {
 }
 
 // Returns the lines that have a correction which changes the winners, alone or after others. With
-// more than 10 corrections, the program can't rule that out for any.
+// more than 1,024 combinations, the program can't rule that out for any.
 fn lines_that_matter(club: Club, rows: [Row], corrections: [Correction]) -> List<Size> {
-  if corrections.size > 10 { return corrections.map(correction => correction.line) }
+  if combination_count(corrections) > 1024 { return corrections.map(correction => correction.line) }
 
   winners = winners_by_set(club, rows, corrections, corrections.size)
   var found = List<Size>()
