@@ -39,5 +39,5 @@
 - Two scores are alike if they're for the same side and at most 30 apart, but 50 and 100 are each alike only to the very same score. A score fits better reversed if there are at least two others, all for the other side, and one is like its reverse. Otherwise those like its reverse must be at least two, a third of the others, and three times as many as are like the score itself.
 - A wrong side reverses the score, never the pairs. A reversed score is never proposed if it's impossible.
 - If a correction would change the winners after any of several sets of others, its verdict names one of the smallest.
-- A disputed score is checked like any other. If it has several corrections, they're never made together, but each counts toward the 10 that are tried in full.
+- A disputed score is checked like any other. If it has several corrections, they're never made together.
 - A score is left off the short list only if rule 8 clears it and rule 17 allows it. So it's listed if it changes the winners only after other corrections, if there were too many combinations to try, or while any impossible score, itself included, is unconfirmed and has no possible correction.

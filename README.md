@@ -72,7 +72,9 @@ The rule for a score that would fit better on the other side is a guess. It miss
 
 An evening is refused if a dispute's alternative can't be scored as it's written on that board. The exception is a line that's wholly from the wrong side, where only the other side can make either score. That's accepted and queried.
 
-Each query shows the percentages and places that a correction would change, and whether it could change the winners, alone or with other corrections. That includes what it does to a weighted score on its board, and to an `A+` or `A-` on another. With two winners, it names those of both directions. With up to 10 corrections, every combination is tried, which for 10 takes about 3 seconds with 15 tables and 30 to 60 with 100. If nearly every result is a ruling, it can take a few times as long. With more, it tries only the smaller combinations, and says so.
+Each query shows the percentages and places that a correction would change, and whether it could change the winners, alone or with other corrections. That includes what it does to a weighted score on its board, and to an `A+` or `A-` on another. With two winners, it names those of both directions.
+
+Every combination of corrections is tried if there are at most 1,024. To count them, add one to each queried score's number of corrections, and multiply. So ten scores with one correction each make 1,024, as do five with three each. That many take about 3 seconds with 15 tables and 30 to 60 with 100. If nearly every result is a ruling, it can take a few times as long. With more, it tries only the smaller combinations, and says so.
 
 A score that neither side can make has no correction to try. Until it's mended, confirmed or disputed with a possible score, no other query is said to be unable to change the winners.
 
@@ -86,7 +88,7 @@ A score that only the other side can make is tried on that side, but it may inst
 
     Left out: 2 queried scores, which can't change the winners.
 
-A score is left out only if none of its corrections changes the winners, alone or with others. So one that changes them only after other corrections is listed. A score that can't be made is always listed, unless it's confirmed or disputed. And every queried score is listed if there are more than 10 corrections, or while one of them is a score that neither side can make, with no correction to try. Settle some of them in the file and run it again for a shorter list.
+A score is left out only if none of its corrections changes the winners, alone or with others. So one that changes them only after other corrections is listed. A score that can't be made is always listed, unless it's confirmed or disputed. And every queried score is listed if there are more than 1,024 combinations, or while one of them is a score that neither side can make, with no correction to try. Settle some of them in the file and run it again for a shorter list.
 
 "Can't change the winners" covers just the corrections that `queries` lists. A score that's left out may still change them if its true value is something else. Settling one score can also get another queried for the first time.
 
@@ -145,7 +147,7 @@ Nothing is proved about the Python code, so Stet checks its answers, and what's 
 - Which earlier result a second opponent's refusal names, and that `rounds of` changes no points or places.
 - That a short board's values are the ones that the club's formula gives, and not those of some other fair formula.
 - The table of possible scores, and which scores would fit the other tables better on the other side, including that weighted scores have no say in it.
-- That the corrected copy is the evening that you'd get by editing the file, and that up to 10 corrections are always tried in full, so that a harmless one does get cleared.
+- That the corrected copy is the evening that you'd get by editing the file, and that up to 1,024 combinations are always tried in full, so that a harmless one does get cleared.
 - That the short list prints the paragraphs of `queries` without their tables, in order, and none for a score that's left out.
 - Rounding and printing, including that a verdict names no correction that it doesn't need, and which paragraphs end with "No other score was tried".
 - That the command passes the right evening from each step to the next.

@@ -28,8 +28,8 @@ pub spec fn is_smallest_first(found: [Combination]) -> Bool {
 }
 
 // Returns every combination of 0 or 1 of `count` things, then of 2, and so on until the next size
-// would take their number over `limit`.
-pub fn smallest_first(count: Size, limit: Size) -> List<Combination> {
+// would take their number over `limit`, if there is one.
+pub fn smallest_first(count: Size, limit: Size?) -> List<Combination> {
   claim result.size > 0 and has_every_combination(result, count, 0, result[result.size - 1].size)
   claim every each in result { is_combination(each, count) }
   claim is_smallest_first(result)
@@ -43,7 +43,7 @@ pub fn smallest_first(count: Size, limit: Size) -> List<Combination> {
     invariant has_every_combination(latest, count, size - 1, size - 1)
 
     of_this_size = latest.size * (count - size + 1) / size
-    if size > 1 and all.size + of_this_size > limit { break }
+    if size > 1 and limit is some(most) and all.size + of_this_size > most { break }
 
     latest = with_one_more(latest, count, size)
     all.extend(latest)

@@ -295,7 +295,7 @@ test "a correction that needs two others first names them both" with scenarios {
   })
 }
 
-// No verdict can depend on more than nine others, since eleven are never tried together.
+// No verdict can depend on more than nine others, since eleven lines are never tried together.
 test "a verdict names all the others that it needs, however many there are" with scenarios {
   alternatives = ["+170", "-110", "pass", "+90", "-140", "+120", "-90", "+140", "-170", "+110"]
   needed = alternatives[..each(2..=10)]

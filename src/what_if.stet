@@ -1,14 +1,14 @@
 // Works out what corrections would change, by scoring a corrected copy of the evening.
 part shortlist, verdicts
 
-import ./combinations { Combination, has_every_combination, is_combination, is_smallest_first }
+import ./combinations { Combination, is_combination, is_smallest_first }
 import ./evening { Board, Entry, Evening, PairIndex, Score }
 import ./laws
 import ./queries { Query }
 import ./scoring { Scoring }
 import ./standings { Field }
 
-// Each correction doubles the number of combinations. This is enough for all those of 10.
+// If there are more combinations of corrections than this, only the smaller ones are tried.
 const max_combinations = 1024
 
 pub data Correction { line: Size, score: Score }
@@ -60,7 +60,18 @@ pub fn effects(
     scoring,
     corrections: corrections_for(queried),
     unmended: unmended_lines(queried),
-  }.effects(limit)
+  }.effects(if has_too_many_combinations(queried, limit) { limit } else { none })
+}
+
+// Each queried score is either left as it is, or gets one of its corrections.
+fn has_too_many_combinations(queried: [Query], limit: Size) -> Bool {
+  var count = 1
+  for query in queried {
+    count *= 1 + query.proposed().size
+    if count > limit { return true }
+  }
+
+  false
 }
 
 fn corrections_for(queried: [Query]) -> List<Correction> {
@@ -103,13 +114,13 @@ fn Trial.can_make(self, chosen: [Size]) -> Bool {
   )
 }
 
-fn Trial.effects(self, limit: Size) -> List<Effect> {
+fn Trial.effects(self, limit: Size?) -> List<Effect> {
   claim result.size == @corrections.size
     and every index, effect in result { @has_effect(index, effect) }
 
-  tried = combinations.smallest_first(@corrections.size, limit)
-  largest = tried[tried.size - 1].size
-  winners = @try_each(tried)
+  candidates = combinations.smallest_first(@corrections.size, limit)
+  largest = candidates[candidates.size - 1].size
+  winners = @try_each(candidates)
 
   var found = List<Effect>()
   for index, correction in @corrections {
@@ -138,33 +149,39 @@ fn Trial.rank(self, chosen: [Size]) -> List<Field> {
 
 type WinnersByCombination = Map<Combination, List<PairIndex>>
 
-fn Trial.try_each(self, tried: [Combination]) -> WinnersByCombination {
-  proved require is_smallest_first(tried)
+fn Trial.try_each(self, candidates: [Combination]) -> WinnersByCombination {
+  proved require is_smallest_first(candidates)
+  proved require every chosen in candidates { is_combination(chosen, @corrections.size) }
   claim is_smallest_first(result.keys())
-  claim every chosen: Combination { result.has(chosen) == tried.has(chosen) }
+  claim every chosen: Combination {
+    result.has(chosen) == (candidates.has(chosen) and @is_choice(chosen))
+  }
+
   claim every chosen, pairs in result { @is_won_by(chosen, pairs) }
 
   var winners = Map<Combination, List<PairIndex>>()
-  for chosen in tried { winners[chosen] = standings.winners(@rank(chosen)) }
+  for chosen in candidates {
+    if @can_make(chosen) { winners[chosen] = standings.winners(@rank(chosen)) }
+  }
+
   winners
 }
 
-// `winners` has every combination of up to `largest` corrections.
+// `winners` has every combination of up to `largest` corrections that can be made together.
 fn Trial.influence(self, index: Size, winners: WinnersByCombination, largest: Size) -> Influence {
   proved require every chosen, pairs in winners { @is_won_by(chosen, pairs) }
-  proved require every chosen, _ in winners { is_combination(chosen, @corrections.size) }
-  proved require has_every_combination(winners.keys(), @corrections.size, 0, largest)
+  proved require every chosen, _ in winners { @is_choice(chosen) }
+  proved require every chosen: Combination {
+    if @is_choice(chosen) and chosen.size <= largest { winners.has(chosen) }
+  }
+
   proved require is_smallest_first(winners.keys())
   proved require every chosen, _ in winners { chosen.size <= largest }
   claim @bears_out(index, result)
 
   // The smallest combinations come first, so a verdict names as few others as it can.
   for chosen, with_it in winners {
-    invariant every done, _ in winners {
-      _rest.has(done) or not @is_choice(done) or @can_do_without(done, index)
-    }
-
-    if not @can_make(chosen) { continue }
+    invariant every done, _ in winners { _rest.has(done) or @can_do_without(done, index) }
 
     others = chosen.filter(other => other != index)
     without_it = winners.get(others) else panic("every smaller combination was tried")
