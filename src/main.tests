@@ -340,17 +340,40 @@ test "an evening with nothing to query" with scenarios {
 table Wrong  | lines: Str             | message: Str {
   pairing    | "1 5 90"               | "line 14: pair 1 already has a result on this board, at line 12"
   no_scale   | ""                     | "a board has only 2 of 3 scores, so give the club's formula, as in: scale neuberg"
-  wrong_name | "scale top"            | "the scale can use points, played and expected, but not top"
-  zero       | "scale 1 / points"     | "the scale divides by zero"
-  unfair     | "scale points"         | "the scale is unfair: with points = 0, played = 2 and expected = 3 it gives 0, and the opponents get 2, but the top is 4"
-  negative   | "scale 3 * points - 1" | "the scale is unfair: with points = 0, played = 2 and expected = 3 it gives -1, which is below zero"
-  backward   | "scale 3 - points"     | "the scale is unfair: with points = 1, played = 2 and expected = 3 it gives 2, which is less than a worse score gets"
+  wrong_name | "scale top"            | "line 14: the scale can use points, played and expected, but not top"
+  zero       | "scale 1 / points"     | "line 14: the scale divides by zero"
+  unfair     | "scale points"         | "line 14: the scale is unfair: with points = 0, played = 2 and expected = 3 it gives 0, and the opponents get 2, but the top is 4"
+  negative   | "scale 3 * points - 1" | "line 14: the scale is unfair: with points = 0, played = 2 and expected = 3 it gives -1, which is below zero"
+  backward   | "scale 3 - points"     | "line 14: the scale is unfair: with points = 1, played = 2 and expected = 3 it gives 2, which is less than a worse score gets"
+  flat | "scale expected - 1" | "line 14: the scale is unfair: with points = 1, played = 2 and expected = 3 it gives 2, which is the same as a worse score gets"
 }
 
 test "an evening with a mistake gets no standings" with scenarios {
   wrong = each(Wrong.all)
   with_evening(short_board + wrong.lines, () => {
     expect run_command("standings night") == refusal(1, wrong.message)
+  })
+}
+
+test "every command refuses a formula by its line" with scenarios {
+  (opening, message) = each(
+    ("scale expected - 1;winners 1", "line 2: the scale is unfair: "),
+    ("winners 1;scale nueberg", "line 3: the scale can use "),
+    (";# ours;scale points +", "line 4: the scale must be "),
+  )
+  command = each("standings", "cards", "queries", "shortlist")
+  boards = "board 1;1 2 420;3 4 450;5 6 400;board 2;1 3 1430;2 4 110"
+  with_evening("", () => {
+    write_file("night", "title Friday Pairs;{opening};{pairs}{boards}".replace(";", "\n"))
+    outcome = run_command("{command} night")
+    expect outcome.exit_code == 1 and outcome.stdout == ""
+    expect outcome.stderr.starts_with("matchpoints: {message}")
+  })
+}
+
+test "a formula that ignores the scores is let be if it scales no board" with scenarios {
+  with_evening("scale expected - 1;board 1;1 2 420;3 4 450;5 6 400;board 2;1 3 1430", () => {
+    expect run_command("cards night 1").stdout.contains("+1430    2.00\nTotal: 4 out of 8")
   })
 }
 
