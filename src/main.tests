@@ -345,7 +345,7 @@ table Wrong  | lines: Str             | message: Str {
   unfair     | "scale points"         | "line 14: the scale is unfair: with points = 0, played = 2 and expected = 3 it gives 0, and the opponents get 2, but the top is 4"
   negative   | "scale 3 * points - 1" | "line 14: the scale is unfair: with points = 0, played = 2 and expected = 3 it gives -1, which is below zero"
   backward   | "scale 3 - points"     | "line 14: the scale is unfair: with points = 1, played = 2 and expected = 3 it gives 2, which is less than a worse score gets"
-  flat | "scale expected - 1" | "line 14: the scale is unfair: with points = 1, played = 2 and expected = 3 it gives 2, which is the same as a worse score gets"
+  flat       | "scale expected - 1"   | "line 14: the scale is unfair: with points = 1, played = 2 and expected = 3 it gives 2, which is the same as a worse score gets"
 }
 
 test "an evening with a mistake gets no standings" with scenarios {
@@ -368,6 +368,43 @@ test "every command refuses a formula by its line" with scenarios {
     outcome = run_command("{command} night")
     expect outcome.exit_code == 1 and outcome.stdout == ""
     expect outcome.stderr.starts_with("matchpoints: {message}")
+  })
+}
+
+table Term | text: Str {
+  points   | "points"
+  played   | "played"
+  expected | "expected"
+  zero     | "0"
+  one      | "1"
+  unknown  | "top"
+  missing  | ""
+}
+
+table Operator | text: Str {
+  plus         | "+"
+  minus        | "-"
+  times        | "*"
+  over         | "/"
+}
+
+test "whatever is wrong with a formula, its line is named" (
+  left: Term,
+  operator: Operator,
+  right: Term,
+  position: u8,
+) with scenarios {
+  var lines = short_board.split(';').map(line => copy line)
+  at = Int(position) % lines.size
+  lines.insert(at, "scale {left.text} {operator.text} {right.text}")
+  with_evening(lines.join(";"), () => {
+    outcome = run_command("standings night")
+    if outcome.exit_code == 0 {
+      expect left == :points or right == :points
+    } else {
+      expect outcome.exit_code == 1 and outcome.stdout == ""
+      expect outcome.stderr.starts_with("matchpoints: line {7 + at}: the scale ")
+    }
   })
 }
 

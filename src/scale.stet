@@ -26,7 +26,7 @@ spec fn is_fair(worth: [Fraction], points: Int, top: Int) -> Bool {
   0 <= points < worth.size
     and worth[points].numerator.value() >= 0
     and sum_is(worth[points], worth[worth.size - 1 - points], top)
-    and every fewer in 0..points { not is_less(worth[points], worth[fewer]) }
+    and every fewer in 0..points { is_less(worth[fewer], worth[points]) }
 }
 
 pub type Flaw = negative | misses_top(opponents: Fraction, top: Int) | rewards_a_worse_score
@@ -118,7 +118,7 @@ fn Scale.value_of(self, earned: Int) -> Fraction {
   fraction.along(@worth[whole], @worth[whole + 1], rest, one_point)
 }
 
-// More matchpoints never become fewer points.
+// More matchpoints always become more points.
 pub proof fn keeps_order(
   scale: Scale,
   side: Side,
@@ -131,6 +131,7 @@ pub proof fn keeps_order(
   require scale.gives(side, low, scores, less), scale.gives(side, high, scores, more)
   require due(side, low, scores) <= due(side, high, scores)
   claim not is_less(more, less)
+  claim if due(side, low, scores) < due(side, high, scores) { is_less(less, more) }
 
   (fewer, further) = (due(side, low, scores), due(side, high, scores))
   (worth, first, last) = (scale.worth, fewer / one_point, further / one_point)

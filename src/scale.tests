@@ -39,6 +39,26 @@ test "an unfair formula is refused" {
   }
 }
 
+type Coefficient = Int where -4 <= it <= 4
+type Played = Int where 2 <= it <= 4
+
+// Each of these gives the two sides the top, and none goes below zero. Some are flat only in part.
+test "a formula is accepted just if every further point is worth something" (
+  straight: Coefficient,
+  bent: Coefficient,
+  played: Played,
+) {
+  lead = "(points - played + 1)"
+  formula = "expected - 1 + ({straight} * {lead} + {bent} * {lead} * {lead} * {lead}) / 100"
+  leads = List.filled_by(2 * played - 2, points => points - played + 1)
+  gains = leads.map(at => straight + bent * ((at + 1).pow(3) - at.pow(3)))
+  if gains.all(gain => gain > 0) {
+    expect Scale(formula, played, 5) succeeds
+  } else {
+    expect Scale(formula, played, 5) fails UnfairFormula { .. }
+  }
+}
+
 test "points between two whole numbers follow a straight line, even if the formula doesn't" {
   lead = "(points / (played - 1) - 1)"
   cubic = Scale("(expected - 1) * (1 + {lead} * {lead} * {lead})", 3, 4)

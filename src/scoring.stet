@@ -135,6 +135,35 @@ pub proof fn better_score_never_earns_less(
   }
 }
 
+// No formula makes a board's play count for nothing. Of two plain scores, the better earns more.
+pub proof fn better_score_earns_more(
+  scoring: Scoring,
+  board: Board,
+  a: ScoredEntry,
+  b: ScoredEntry,
+) {
+  require scoring.credits(board, a), scoring.credits(board, b)
+  claim if a.entry.outcome is :played(worse)
+      and b.entry.outcome is :played(better)
+      and worse < better {
+    is_less(a.points_of(a.entry.north_south), b.points_of(b.entry.north_south))
+      and is_less(b.points_of(b.entry.east_west), a.points_of(a.entry.east_west))
+  }
+
+  if a.entry.outcome is :played(worse)
+      and b.entry.outcome is :played(better)
+      and worse < better
+      and parts_in(a.entry) is some(low)
+      and parts_in(b.entry) is some(high) {
+    scores = scores_on(board)
+    matchpoints.better_earns_more(low, high, scores)
+    if scoring.scales.get(scores.size) is some(board_scale) {
+      scale.keeps_order(board_scale, :north_south, low, high, scores, a.north_south, b.north_south)
+      scale.keeps_order(board_scale, :east_west, high, low, scores, b.east_west, a.east_west)
+    }
+  }
+}
+
 spec fn is_due(points: Fraction, side: Side, ours: [Part], board: Board) -> Bool {
   points.numerator.value() * one_point
     == due(side, ours, scores_on(board)) * points.denominator.value()

@@ -30,7 +30,7 @@ pub fn along(low: Fraction, high: Fraction, step: Int, steps: Int) -> Fraction {
   }
 }
 
-// On a line that doesn't fall, further along is never lower.
+// On a line that doesn't fall, further along is never lower, and on one that rises it's higher.
 pub proof fn along_keeps_order(
   a: Fraction,
   a_step: Int,
@@ -43,6 +43,7 @@ pub proof fn along_keeps_order(
   require steps > 0, a_step <= b_step, not is_less(high, low)
   require is_along(a, low, high, a_step, steps), is_along(b, low, high, b_step, steps)
   claim not is_less(b, a)
+  claim if a_step < b_step and is_less(low, high) { is_less(a, b) }
 
   (start, end) = (
     low.numerator.value() * high.denominator.value(),
@@ -50,6 +51,16 @@ pub proof fn along_keeps_order(
   )
   denominator = low.denominator.value() * high.denominator.value() * steps
   prove start * (steps - a_step) + end * a_step <= start * (steps - b_step) + end * b_step
+  prove if a_step < b_step and start < end {
+    start * (steps - a_step) + end * a_step < start * (steps - b_step) + end * b_step
+  }
+
+  equal_ratios_compare_alike(
+    a.ratio(),
+    Ratio { numerator: start * (steps - a_step) + end * a_step, denominator },
+    b.ratio(),
+    Ratio { numerator: start * (steps - b_step) + end * b_step, denominator },
+  )
   equal_ratios_compare_alike(
     b.ratio(),
     Ratio { numerator: start * (steps - b_step) + end * b_step, denominator },
@@ -67,6 +78,7 @@ pub proof fn along_stays_between(
 ) {
   require 0 <= step < steps, not is_less(high, low), is_along(middle, low, high, step, steps)
   claim not is_less(middle, low) and not is_less(high, middle)
+  claim if step > 0 and is_less(low, high) { is_less(low, middle) and is_less(middle, high) }
 
   along_keeps_order(low, 0, middle, step, low, high, steps)
   along_keeps_order(middle, step, high, steps, low, high, steps)

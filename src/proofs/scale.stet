@@ -26,7 +26,10 @@ proof fn opposites_add_up(scale: Scale, earned: Int, ours: Fraction, theirs: Fra
 proof fn lies_between_wholes(scale: Scale, earned: Int, points: Fraction) {
   require scale.makes(earned, points)
   claim not is_less(points, scale.worth[earned / one_point])
-  claim if earned % one_point > 0 { not is_less(scale.worth[earned / one_point + 1], points) }
+  claim if earned % one_point > 0 {
+    is_less(scale.worth[earned / one_point], points)
+      and is_less(points, scale.worth[earned / one_point + 1])
+  }
 
   (worth, whole, rest) = (scale.worth, earned / one_point, earned % one_point)
   if rest > 0 {
