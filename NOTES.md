@@ -2,7 +2,7 @@
 
 ## Rules that must always hold
 1. On an ordinarily scored deal, our points and our opponents' add up to exactly the top, however few times it was played. So do a score's two sides on a board with weighted scores.
-2. A better score on a deal never earns us fewer points.
+2. A better score on a deal never earns us fewer points. Of two plain scores, the better earns more.
 3. Sitting out never counts as scoring zero: we're measured only on the boards where we have a score or an award.
 4. Places come from exact fractions. We share a place only if we're exactly level.
 5. A suspicious result counts as it was entered until the director changes it, and is queried until then, unless it's confirmed. A weighted score is the director's own ruling, and is never queried.

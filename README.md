@@ -46,6 +46,8 @@ A pair earns 2 points for each score that it beats and 1 for each tie. The fulle
 
 `points` is what the pair earned, `played` is the board's number of scores, and `expected` is the fullest board's number of scores and awards.
 
+A formula is refused as unfair if, on a board that it scales, it gives less than zero, gives the two sides anything but the top between them, or doesn't give more for each further point. So `expected - 1` won't do. Every refusal of a formula names the `scale` line.
+
 ## Rulings
 
     board 4
@@ -105,7 +107,7 @@ These hold for every run that finishes. Nothing proves that a run does finish.
 - The fullest board sets the top. Each entry is scored once, as it was entered, even if it's queried, and each pair is credited with its own side's points.
 - On a board that has all its scores, a pair gets 2 for each score that it beats and 1 for each tie, part by part and times both weights. On a short board, points between two whole numbers are on the straight line between those two's values.
 - A written percentage is exactly that share of the top, and `A` is half. `A+` is exactly the higher of 60% and the pair's own percentage on its plain and weighted scores, and `A-` the lower of 40% and that. With no score, they're 60% and 40%.
-- The two sides' points for a score, plain or weighted, add up to exactly the top, and no score earns less than zero. A better score never earns fewer points, where a weighted one is better if none of its parts is worse than any of the other's. On a short board this rests on a check of the formula (below).
+- The two sides' points for a score, plain or weighted, add up to exactly the top, and no score earns less than zero. A better score never earns fewer points, where a weighted one is better if none of its parts is worse than any of the other's. Of two plain scores, the better earns strictly more. On a short board this rests on a check of the formula (below).
 
 **Places**
 - A scorecard has just the boards where that pair has an entry, and is out of one top for each. So sitting out isn't a zero.
@@ -138,7 +140,7 @@ The program can't write any file, and only the module that tries out corrections
 
 Nothing is proved about the Python code, so Stet checks its answers, and what's proved is that no answer skips its check.
 
-- Each value of the club's formula is checked for the sum to the top, for its order and for being zero or more. An unfair formula is refused.
+- Each value of the club's formula is checked for the sum to the top, for being above the values for fewer points, and for being zero or more. An unfair formula is refused.
 - Each total and percentage is checked to be exact. A wrong one would be a bug, and stops the program with exit code 101 before it prints any standings.
 
 ## What's only tested

@@ -155,12 +155,15 @@ pub data Pair { label: Text, names: Text }
 // A fine, as a percentage of one top.
 pub data Penalty { line: Size, pair: PairIndex, amount: Percent } where amount > 0
 
+// The club's way to scale a short board.
+pub data Formula { line: Size, text: Text }
+
 // With two winners, as in a Mitchell movement, each direction is ranked by itself.
 pub type Winners = one | two
 
 pub data Evening {
   title: Text? = none,
-  formula: Text? = none,
+  formula: Formula? = none,
   winners: Winners = :one,
   round_size: RoundSize? = none,
   pairs: List<Pair> = [],

@@ -28,7 +28,14 @@ type Failure = wrong_evening(Text) | wrong_argument(Text) | write_failed(Text)
 
 fn load(file: cli.File) -> Evening {
   text = io.read_text(file.path()) catch e { fail Failure.wrong_argument("{e}") }
-  reader.read_evening(text) catch e { fail Failure.wrong_evening("line {e.line}: {e.message}") }
+  reader.read_evening(text) catch e { fail Failure.wrong_evening(at_line(e.line, e.message)) }
+}
+
+fn at_line(line: Size, message: Str) -> Text { "line {line}: {message}" }
+
+fn at_scale(night: Evening, message: Str) -> Text {
+  formula = night.formula else panic("a formula that's refused was given")
+  at_line(formula.line, message)
 }
 
 fn scoring_for(night: Evening) -> Scoring {
@@ -36,8 +43,8 @@ fn scoring_for(night: Evening) -> Scoring {
     fail Failure.wrong_evening(match e {
       NothingToCompare(_) => "no board has results from two tables, so there's nothing to compare"
       NoFormula(short) => "a board has only {short.played} of {short.expected} scores, so give the club's formula, as in: scale neuberg"
-      FormulaError(problem) => describe_formula_error(problem)
-      UnfairFormula(unfair) => describe_unfair_formula(unfair)
+      FormulaError(problem) => at_scale(night, describe_formula_error(problem))
+      UnfairFormula(unfair) => at_scale(night, describe_unfair_formula(unfair))
     })
   }
 }
@@ -55,6 +62,7 @@ fn describe_unfair_formula(unfair: UnfairFormula) -> Text {
     :negative => "which is below zero"
     :misses_top(opponents, top) => "and the opponents get {opponents.exact()}, but the top is {top}"
     :rewards_a_worse_score => "which is less than a worse score gets"
+    :ties_with_a_worse_score => "which is the same as a worse score gets"
   }
 
   inputs = "points = {unfair.points}, played = {unfair.played} and expected = {unfair.expected}"

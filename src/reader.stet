@@ -1,7 +1,7 @@
 // Reads the director's file, whose format is in README.md.
 import ./evening {
-  Average, Award, Board, BoardNumber, Entry, Evening, Hundredths, Mark, Outcome, Pair, PairIndex,
-  Part, Parts, Penalty, Percent, RoundSize, Score, Side, Weight,
+  Average, Award, Board, BoardNumber, Entry, Evening, Formula, Hundredths, Mark, Outcome, Pair,
+  PairIndex, Part, Parts, Penalty, Percent, RoundSize, Score, Side, Weight,
 }
 import ./laws
 import ./rounds
@@ -189,14 +189,14 @@ fn Reader.read_title(edit self, words: [Str]) {
 
 fn Reader.read_scale(edit self, words: [Str]) {
   if @so_far.formula is not none { fail @mistake("there's already a scale") }
-  formula: Text = match words {
+  text: Text = match words {
     [] => fail @mistake("expected neuberg, proportional or a formula")
     [name] if name.equals_no_case_ascii("neuberg") => scale.neuberg
     [name] if name.equals_no_case_ascii("proportional") => scale.proportional
     else => words.join(" ")
   }
 
-  @so_far.formula = formula
+  @so_far.formula = Formula { line: @line, text }
 }
 
 fn Reader.read_winners(edit self, words: [Str]) {

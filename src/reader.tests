@@ -7,7 +7,7 @@ test "every kind of line" {
   found = read_evening(
     "\u{feff}title Pairs #3\r\nscale Neuberg # as ever\n\n{start}3\te4 62.5% 40%\n# late\nboard 7\n2 1 pass\n3 E4 +50"
   )
-  expect found.title == "Pairs #3" and found.formula == scale.neuberg
+  expect found.title == "Pairs #3" and found.formula == Formula { line: 2, text: scale.neuberg }
   expect found.pairs[3] == Pair { label: "E4", names: "Dan" }
   expect found.boards.map(board => board.number) == [1, 7]
   expect found.boards[0].entries == [

@@ -29,7 +29,12 @@ spec fn is_fair(worth: [Fraction], points: Int, top: Int) -> Bool {
     and every fewer in 0..points { is_less(worth[fewer], worth[points]) }
 }
 
-pub type Flaw = negative | misses_top(opponents: Fraction, top: Int) | rewards_a_worse_score
+pub type Flaw =
+  | negative
+  | misses_top(opponents: Fraction, top: Int)
+  | rewards_a_worse_score
+  | ties_with_a_worse_score
+
 pub data UnfairFormula { played: Size, expected: Size, points: Size, worth: Fraction, flaw: Flaw }
 pub data NoFormula { played: Size, expected: Size }
 
@@ -69,9 +74,8 @@ fn find_flaw(worth: [Fraction], points: Size, top: Int) -> Flaw? {
   theirs = worth[worth.size - 1 - points]
   if ours.is_below(Fraction(0)) { return :negative }
   if not add_up_to(ours, theirs, top) { return :misses_top(theirs, top) }
-  for fewer in 0..points {
-    if ours.is_below(worth[fewer]) { return :rewards_a_worse_score }
-  }
+  if worth[..points].any(fewer => ours.is_below(fewer)) { return :rewards_a_worse_score }
+  if worth[..points].any(fewer => not fewer.is_below(ours)) { return :ties_with_a_worse_score }
 
   none
 }

@@ -25,7 +25,7 @@ pub fn Scoring.new(night: Evening) -> Scoring {
   }
 
   // A mistyped formula is reported even on an evening that doesn't need it.
-  if night.formula is some(formula) { _ = Arithmetic.apply_formula(formula, [], 0, 0) }
+  if night.formula is some(formula) { _ = Arithmetic.apply_formula(formula.text, [], 0, 0) }
 
   expected = night.boards.map(board => board.entries.size).max() else fail NothingToCompare {}
   if expected < 2 { fail NothingToCompare {} }
@@ -34,7 +34,7 @@ pub fn Scoring.new(night: Evening) -> Scoring {
   for board in night.boards {
     played = board.scores().size
     if played > 0 and not scales.has(played) {
-      scales[played] = Scale(night.formula, played, expected)
+      scales[played] = Scale(night.formula?.text, played, expected)
     }
   }
 
