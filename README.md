@@ -70,7 +70,7 @@ Each part is compared with each part of every other table's score, for 2, 1 or 0
 
 A score is queried if it's disputed, if it can't be made at the board's vulnerability, or if it would fit the other tables much better on the other side. It counts as entered until the director edits the file, and meanwhile the standings and every scorecard with a place say that they're provisional. A disputed score that also seems to be for the wrong side has up to three corrections: the director's alternative, and each of the two scores reversed.
 
-The rule for a score that would fit better on the other side is a guess. It misses some mistakes, and queries some honest scores. A weighted score is never queried, and is left out when another is judged.
+The rule for a score that would fit better on the other side is a guess. It misses some mistakes, and queries some honest scores. It needs two other scores on the board, so with two tables only the vulnerability can show up a wrong side. And a score isn't queried merely for being far from the rest, such as 1100 typed for 110. A weighted score is never queried, and is left out when another is judged.
 
 An evening is refused if a dispute's alternative can't be scored as it's written on that board. The exception is a line that's wholly from the wrong side, where only the other side can make either score. That's accepted and queried.
 
