@@ -50,10 +50,6 @@ pub proof fn along_keeps_order(
     high.numerator.value() * low.denominator.value(),
   )
   denominator = low.denominator.value() * high.denominator.value() * steps
-  prove start * (steps - a_step) + end * a_step <= start * (steps - b_step) + end * b_step
-  prove if a_step < b_step and start < end {
-    start * (steps - a_step) + end * a_step < start * (steps - b_step) + end * b_step
-  }
 
   equal_ratios_compare_alike(
     a.ratio(),
