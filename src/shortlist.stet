@@ -12,9 +12,12 @@ pub fn shortlist(queried: [Query], found: [Effect]) -> Shortlist {
   // one that isn't cleared.
   claim every query in queried {
     result.listed.has(query)
-      == (query.is_unexplained() or query.proposed().is_empty() or any effect in found {
-        effect.correction.line == query.entry.line and effect.influence is not :cannot_decide
-      })
+      == ((not laws.is_possible(query.entered, query.board)
+          and query.entry.mark is not :disputed(_))
+        or query.proposed().is_empty()
+        or any effect in found {
+          effect.correction.line == query.entry.line and effect.influence is not :cannot_decide
+        })
   }
 
   listed = queried.filter(query => not is_cleared(query, found))
@@ -22,7 +25,8 @@ pub fn shortlist(queried: [Query], found: [Effect]) -> Shortlist {
 }
 
 // A score that's left out is said to be unable to change the winners, so it isn't enough that no
-// change was found. An impossible score may have no correction to try, and so no verdict at all.
+// change was found. A score that can't be made may have a true value that wasn't tried, or no
+// correction at all.
 fn is_cleared(query: Query, found: [Effect]) -> Bool {
   not query.is_unexplained()
     and not query.proposed().is_empty()
