@@ -76,7 +76,7 @@ An evening is refused if a dispute's alternative can't be scored as it's written
 
 Each query shows the percentages and places that a correction would change, and whether it could change the winners, alone or with other corrections. That includes what it does to a weighted score on its board, and to an `A+` or `A-` on another. With two winners, it names those of both directions.
 
-Every combination of corrections is tried if there are at most 1,024. To count them, add one to each queried score's number of corrections, and multiply. So ten scores with one correction each make 1,024, as do five with three each. That many take about 3 seconds with 15 tables and 30 to 60 with 100. If nearly every result is a ruling, it can take a few times as long. With more, it tries only the smaller combinations, and says so.
+Every combination of corrections is tried if there are at most 1,024. To count them, add one to each queried score's number of corrections, and multiply. So ten scores with one correction each make 1,024, as do five with three each. That many take 3 to 20 seconds with 15 tables, and about a minute with 100. If nearly every result is a ruling, it can take a few times as long. With more, it tries only the smaller combinations, and says so.
 
 A score that neither side can make has no correction to try. Until it's mended, confirmed or disputed with a possible score, no other query is said to be unable to change the winners.
 

@@ -20,6 +20,7 @@ grep -Eq '^200 +2 +Players +36 ' standings
 
 "$PROGRAM" cards night > cards
 test "$(grep -c '^Total: ' cards)" = 200
+test "$(grep -c '^Provisional: 2 scores ' cards)" = 200
 grep -Eq '^Total: [0-9]+ [0-9]+/[0-9]{21,} out of 7128' cards
 
 "$PROGRAM" queries night > queries
