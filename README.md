@@ -151,6 +151,7 @@ Nothing is proved about the Python code, so Stet checks its answers, and what's 
 - The table of possible scores, and which scores would fit the other tables better on the other side, including that weighted scores have no say in it.
 - That the corrected copy is the evening that you'd get by editing the file, and that up to 1,024 combinations are always tried in full, so that a harmless one does get cleared.
 - That the short list prints the paragraphs of `queries` without their tables, in order, and none for a score that's left out.
+- That `cards` prints each scorecard whole, with the standings' own "Provisional" line directly under the place.
 - Rounding and printing, including that a verdict names no correction that it doesn't need, and which paragraphs end with "No other score was tried".
 - That the command passes the right evening from each step to the next.
 
