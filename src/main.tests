@@ -1,5 +1,6 @@
 // These tests run the real main, and the real Python, on a simulated machine.
 import server/scenarios { CommandResult, run_command, write_file }
+import ./helpers { Bottom, harmless_bottoms }
 
 const pairs = "pair 1 Ann;pair 2 Bob;pair 3 Cat;pair 4 Dan;pair 5 Eve;pair 6 Fay;"
 const short_board = "board 1;1 2 420;3 4 450;5 6 450;board 2;1 3 50;2 4 100;"
@@ -937,24 +938,9 @@ test "no score is left out unless every combination was tried" with scenarios {
   })
 }
 
-// Returns boards where only East-West are vulnerable, and each of these results stays bottom
-// however it's corrected.
-fn harmless_bottoms(results: [Str]) -> Text {
-  var lines = ""
-  for at, entry in results {
-    lines.add("board {[3, 6, 9, 16, 19, 22][at]};1 2 800;3 4 500;5 6 {entry};")
-  }
-
-  lines
-}
-
-const one_correction = "110 disputed 140"
-const two_corrections = "-420 disputed pass"
-const three_corrections = "-420 disputed -450"
-
 test "four or five scores with three harmless corrections each are left out" with scenarios {
   count = each(4, 5)
-  with_club(6, "winners 1;" + harmless_bottoms(List.filled(count, three_corrections)), () => {
+  with_club(6, "winners 1;" + harmless_bottoms(List.filled(count, Bottom.reversed)), () => {
     expect shortlist() == """
       Provisional: {count} scores are queried, and counted as entered.
 
@@ -966,8 +952,8 @@ test "four or five scores with three harmless corrections each are left out" wit
 
 // No evening has a number of combinations between 1,024 and this.
 test "with 1,152 combinations, only the smaller ones are tried" with scenarios {
-  results = List.filled(3, three_corrections) + [two_corrections, two_corrections, one_correction]
-  with_evening(harmless_bottoms(results), () => {
+  bottoms: List<Bottom> = [:reversed, :reversed, :reversed, :passed, :passed, :disputed]
+  with_evening(harmless_bottoms(bottoms), () => {
     expect verdicts() == List.filled(
       14,
       "{not_alone} Nor does it with up to 2 of the others. More at once weren't tried.",
@@ -982,7 +968,7 @@ test "with 12 corrections in 1,024 combinations, a change that takes six is foun
     lines.add("board {33 + at};1 2 200{if at < 6 { " disputed 110" } else { "" }};3 4 180;")
   }
 
-  for board in [3, 6] { lines.add("board {board};5 6 {three_corrections};") }
+  for board in [3, 6] { lines.add("board {board};5 6 {Bottom.reversed.text};") }
   with_evening(lines, () => {
     said = verdicts()
     expect said.size == 12

@@ -1,6 +1,6 @@
 // Compares generated evenings with a plain model, which shares no code with the program.
 import ./fraction { Fraction }
-import ./helpers { evening_of }
+import ./helpers { complaint, evening_of, numbered_pairs }
 import ./queries
 import ./report
 import ./scoring { Scoring }
@@ -717,11 +717,6 @@ type NumberedDeals = List<(SmallNumber, FullerDeal)> where it.size <= 7
 // A result as one of its pairs would remember it.
 data Meeting { pair: Int, opponent: Int, round: Int, line: Int }
 
-fn complaint_about(lines: [Text]) -> Text? {
-  _ = evening_of(pair_count, lines.join(";")) catch e { return "{e.line}: {e.message}" }
-  none
-}
-
 test "rounds refuse just a second opponent, and change no points or places" (
   club: Club,
   size: SmallNumber,
@@ -750,7 +745,8 @@ test "rounds refuse just a second opponent, and change no points or places" (
         "{line}: pair {now.pair} already met pair {then.opponent} in this round, at line {then.line}"
       })
 
-      expect complaint_about(lines) == clashes.first()
+      expect complaint(numbered_pairs(pair_count), lines.join(";"))
+        == (clashes.first() else "accepted")
       if clashes.is_empty() { meetings.extend(added) } else { _ = lines.pop() }
     }
   }

@@ -1,7 +1,9 @@
 import ./evening { plain }
-import ./helpers { evening_of }
+import ./helpers { complaint, evening_of, numbered_pairs }
 
+// Both of these openings have six lines, so what follows them begins at line 7.
 const start = "pair 1 Ann\npair 2 Bob\npair 3 Cat\npair E4 Dan\nboard 1\n1 2 420\n"
+const six_pairs = numbered_pairs(6)
 
 test "every kind of line" {
   found = read_evening(
@@ -22,39 +24,34 @@ test "every kind of line" {
   expect found.boards[1].scores() == [plain(0), plain(50)]
 }
 
-// Returns what's said about a line that follows `start`.
-fn complaint(line: Str) -> Text {
-  _ = read_evening(start + line) catch e { return "{e.line}: {e.message}" }
-  "accepted"
-}
-
 test "wrong pairings" {
-  expect complaint("3 3 50") == "7: pair 3 can't play against itself"
-  expect complaint("3 1 50") == "7: pair 1 already has a result on this board, at line 6"
-  expect complaint("2 3 50% 50%") == "7: pair 2 already has a result on this board, at line 6"
-  expect complaint("3 9 50") == "7: no pair 9 is listed above"
+  expect complaint(start, "3 3 50") == "7: pair 3 can't play against itself"
+  expect complaint(start, "3 1 50") == "7: pair 1 already has a result on this board, at line 6"
+  expect complaint(start, "2 3 50% 50%")
+    == "7: pair 2 already has a result on this board, at line 6"
+  expect complaint(start, "3 9 50") == "7: no pair 9 is listed above"
 }
 
 test "nothing is given twice" {
-  expect complaint("board 01") == "7: there's already a board 1"
-  expect complaint("pair e4 Eve") == "7: there's already a pair e4"
-  expect complaint("winners 1\nwinners 2") == "8: there's already a number of winners"
-  expect complaint("title A\ntitle B") == "8: there's already a title"
-  expect complaint("scale neuberg\nscale points") == "8: there's already a scale"
+  expect complaint(start, "board 01") == "7: there's already a board 1"
+  expect complaint(start, "pair e4 Eve") == "7: there's already a pair e4"
+  expect complaint(start, "winners 1\nwinners 2") == "8: there's already a number of winners"
+  expect complaint(start, "title A\ntitle B") == "8: there's already a title"
+  expect complaint(start, "scale neuberg\nscale points") == "8: there's already a scale"
 }
 
 test "a label is the same pair however its letters are typed" {
   other = each("ö1", "O\u{308}1")
-  expect complaint("pair Ö1 Eve\npair {other} Eve") == "8: there's already a pair {other}"
-  expect complaint("pair Ö1 Eve\n3 {other} 50") == "accepted"
+  expect complaint(start, "pair Ö1 Eve\npair {other} Eve") == "8: there's already a pair {other}"
+  expect complaint(start, "pair Ö1 Eve\n3 {other} 50") == "accepted"
 }
 
 test "numbers are checked as they come in" {
-  expect complaint("3 E4 {each("7600", "-7600", "0% 100%")}") == "accepted"
+  expect complaint(start, "3 E4 {each("7600", "-7600", "0% 100%")}") == "accepted"
   score = each("425", "7610", "-7610", "4S", "99999999999999999990")
-  expect complaint("3 E4 {score}").starts_with("7: {score} isn't a score")
+  expect complaint(start, "3 E4 {score}").starts_with("7: {score} isn't a score")
   award = each("101%", "-1%", "40", "33.333%", "%")
-  expect complaint("3 E4 60% {award}").starts_with("7: {award} isn't an award")
+  expect complaint(start, "3 E4 60% {award}").starts_with("7: {award} isn't an award")
 }
 
 test "a line that's incomplete or has too much" {
@@ -71,14 +68,14 @@ test "a line that's incomplete or has too much" {
     "3 E4 60%",
     "3 E4 420 50",
   )
-  expect complaint(line).starts_with("7: expected")
+  expect complaint(start, line).starts_with("7: expected")
 }
 
 expect read_evening("pair 1 Ann\npair 2 Bob\n1 2 420") fails Mistake { line: 3, .. }
 
 test "a pair may change direction only if there's one winner" {
-  expect complaint("board 2\n3 1 50\nwinners 1") == "accepted"
-  expect complaint("board 2\n3 1 50\nwinners 2")
+  expect complaint(start, "board 2\n3 1 50\nwinners 1") == "accepted"
+  expect complaint(start, "board 2\n3 1 50\nwinners 2")
     == "8: pair 1 sat North-South at line 6, and with two winners it can't change"
 }
 
@@ -86,8 +83,9 @@ test "a score can be confirmed or disputed, and stays as it was entered" {
   board = read_evening("{start}board 2\n1 2 -420 confirmed\n3 E4 420 disputed 450").boards[1]
   expect board.scores() == [plain(-420), plain(420)]
   expect board.entries.map(entry => entry.mark) == [:confirmed, :disputed(450)]
-  expect complaint("3 E4 420 disputed +420") == "7: a dispute needs two different scores"
-  expect complaint(each("3 E4 420 disputed", "3 E4 60% 40% confirmed")).starts_with("7: expected")
+  expect complaint(start, "3 E4 420 disputed +420") == "7: a dispute needs two different scores"
+  expect complaint(start, each("3 E4 420 disputed", "3 E4 60% 40% confirmed"))
+    .starts_with("7: expected")
 }
 
 // Who can make each score on boards 1 to 4, where nobody, North-South, East-West and everybody is
@@ -125,27 +123,24 @@ test "a dispute is refused just if its alternative can't be scored, unless the l
     side => "{opening}, only {side} can score {claimed.points.value}"
   }
 
-  expect complaint("board {board}\n1 2 {entered.score()} disputed {claimed.score()}") == expected
-}
-
-// Returns what's said about these lines, which follow six pairs. There's a ; for each line break.
-fn said_of(lines: Str) -> Text {
-  _ = evening_of(6, lines) catch e { return "{e.line}: {e.message}" }
-  "accepted"
+  expect complaint(start, "board {board}\n1 2 {entered.score()} disputed {claimed.score()}")
+    == expected
 }
 
 test "the rounds are a whole number of boards, given once above the first board" {
   expect evening_of(2, "rounds  of 3 # as ever;board 1").round_size == 3
   expect evening_of(2, "board 1").round_size is none
-  expect said_of("rounds of {each(1, Int.max_value())};board {Int.max_value()};1 2 50")
+  expect complaint(six_pairs, "rounds of {each(1, Int.max_value())};board {Int.max_value()};1 2 50")
     == "accepted"
-  expect said_of("rounds of 2;rounds of 2") == "8: there's already a line for the rounds"
-  expect said_of("board 1;rounds of 2") == "8: the rounds must be given above the first board"
+  expect complaint(six_pairs, "rounds of 2;rounds of 2")
+    == "8: there's already a line for the rounds"
+  expect complaint(six_pairs, "board 1;rounds of 2")
+    == "8: the rounds must be given above the first board"
 }
 
 test "a line for the rounds that's mistyped" {
   words = each("", "of", "3", "to 3", "of 0", "of -1", "of 1.5", "of three", "of 3 boards")
-  expect said_of("rounds {words}")
+  expect complaint(six_pairs, "rounds {words}")
     == "7: expected a whole number of boards, 1 or more, as in: rounds of 3"
 }
 
@@ -156,21 +151,24 @@ test "a second opponent is refused, with the pair's first result in the round" {
     ("3 1 50", "pair 3 already met pair 4 in this round, at line 12"),
     ("1 1 50", "pair 1 can't play against itself"),
   )
-  expect said_of("rounds of 3;board 3;1 2 50% 50%;board 1;2 1 50;3 4 50;board 2;{entry}")
-    == "14: {clash}"
+  expect complaint(
+    six_pairs,
+    "rounds of 3;board 3;1 2 50% 50%;board 1;2 1 50;3 4 50;board 2;{entry}",
+  ) == "14: {clash}"
 }
 
 test "a pair that's twice on one board is refused, whoever it's against" {
-  expect said_of("rounds of 2;board 1;1 2 50;2 1 50")
+  expect complaint(six_pairs, "rounds of 2;board 1;1 2 50;2 1 50")
     == "10: pair 2 already has a result on this board, at line 9"
-  expect said_of("rounds of 2;board 1;1 2 50;1 3 50")
+  expect complaint(six_pairs, "rounds of 2;board 1;1 2 50;1 3 50")
     == "10: pair 1 already met pair 2 in this round, at line 9"
 }
 
 test "a table may miss boards of a round, and change direction in it only with one winner" {
   boards = "rounds of 3;board 1;1 2 50;3 4 50;board 2;3 4 50;board 3;2 1 50;board 4;1 4 50"
-  expect said_of(boards) == "accepted"
-  expect said_of("{boards};winners 2").starts_with("14: pair 2 sat East-West at line 9")
+  expect complaint(six_pairs, boards) == "accepted"
+  expect complaint(six_pairs, "{boards};winners 2")
+    .starts_with("14: pair 2 sat East-West at line 9")
 }
 
 test "a penalty may come anywhere below its pair, and doesn't end a board" {
@@ -178,21 +176,22 @@ test "a penalty may come anywhere below its pair, and doesn't end a board" {
   expect night.penalties
     == [Penalty { line: 5, pair: 2, amount: 0.01 }, Penalty { line: 9, pair: 0, amount: 100 }]
   expect night.boards[0].entries.size == 2
-  expect said_of("penalty 7 25%;pair 7 Gil;board 1;7 1 50") == "7: no pair 7 is listed above"
+  expect complaint(six_pairs, "penalty 7 25%;pair 7 Gil;board 1;7 1 50")
+    == "7: no pair 7 is listed above"
 }
 
 test "a penalty that's mistyped" {
   amount = each("0%", "0.00%", "-25%", "100.01%", "12.345%", "25", "%", "A-")
-  expect complaint("penalty 1 {amount}")
+  expect complaint(start, "penalty 1 {amount}")
     == "7: {amount} isn't a penalty: expected more than 0% and up to 100%, to at most two places"
-  expect complaint("penalty {each("", "1", "25%", "1 2 25%", "1 25% late")}")
+  expect complaint(start, "penalty {each("", "1", "25%", "1 2 25%", "1 25% late")}")
     == "7: expected a pair and a share of a top, as in: penalty 3 25%"
 }
 
 test "a penalty needs a score or an award, from anywhere in the evening" {
   penalties = "penalty 2 5%;penalty 4 5%;penalty 3 5%;board 1;1 2 50"
-  expect said_of(penalties) == "8: pair 4 has no score or award to take a penalty from"
-  expect said_of("{penalties};board 2;3 4 {each("pass", "0% 0%")}") == "accepted"
+  expect complaint(six_pairs, penalties) == "8: pair 4 has no score or award to take a penalty from"
+  expect complaint(six_pairs, "{penalties};board 2;3 4 {each("pass", "0% 0%")}") == "accepted"
 }
 
 test "either half of an award may be an average, in either case" {
@@ -211,8 +210,8 @@ test "either half of an award may be an average, in either case" {
 
 test "an average that's mistyped, alone or marked" {
   word = each("A++", "A=", "+", "420", "pass")
-  expect complaint("3 E4 A+ {word}").starts_with("7: {word} isn't an award")
-  expect complaint("3 E4 {each("A+", "420 A-", "A A confirmed")}").starts_with("7: expected")
+  expect complaint(start, "3 E4 A+ {word}").starts_with("7: {word} isn't an award")
+  expect complaint(start, "3 E4 {each("A+", "420 A-", "A A confirmed")}").starts_with("7: expected")
 }
 
 test "a weighted score keeps its parts in the order that they're written" {
@@ -223,7 +222,7 @@ test "a weighted score keeps its parts in the order that they're written" {
     Part { weight: 29, score: -100 },
   ]
   expect board.entries[0].outcome == :weighted(parts) and board.scores() == [parts]
-  expect complaint("3 E4 weighted 20% 50 20% -50 20% 90 20% 110 20% 140") == "accepted"
+  expect complaint(start, "3 E4 weighted 20% 50 20% -50 20% 90 20% 110 20% 140") == "accepted"
 }
 
 test "a weighted score has two to five parts" {
@@ -234,22 +233,23 @@ test "a weighted score has two to five parts" {
     "50% 420 50% 450 90",
     "50% 50 10% -50 10% 90 10% 110 10% 140 10% 170",
   )
-  expect complaint("3 E4 weighted {words}").starts_with("7: expected two to five scores")
+  expect complaint(start, "3 E4 weighted {words}").starts_with("7: expected two to five scores")
 }
 
 test "weights are whole percentages that add up to 100%" {
   weight = each("0%", "-50%", "49.5%", "50", "101%", "A", "99999999999999999999%")
-  expect complaint("3 E4 weighted {weight} 420 50% 450").starts_with("7: {weight} isn't a weight")
+  expect complaint(start, "3 E4 weighted {weight} 420 50% 450")
+    .starts_with("7: {weight} isn't a weight")
   last = each(49, 51)
-  expect complaint("3 E4 weighted 50% 420 {last}% 450")
+  expect complaint(start, "3 E4 weighted 50% 420 {last}% 450")
     == "7: the weights add up to {50 + last}%, and not to 100%"
 }
 
 test "a weighted score's scores are all different, however they're written" {
   (first, last) = each(("420", "420"), ("420", "+420"), ("pass", "0"))
-  expect complaint("3 E4 weighted 50% {first} 25% 50 25% {last}")
+  expect complaint(start, "3 E4 weighted 50% {first} 25% 50 25% {last}")
     == "7: a weighted score's scores must all be different"
-  expect complaint("3 E4 weighted 50% 420 50% 425").starts_with("7: 425 isn't a score")
+  expect complaint(start, "3 E4 weighted 50% 420 50% 425").starts_with("7: 425 isn't a score")
 }
 
 test "each part of a weighted score must be possible as it's written" {
@@ -263,21 +263,21 @@ test "each part of a weighted score must be possible as it's written" {
   }
 
   parts = each("50% 110 50% {written.score()}", "50% {written.score()} 50% 110")
-  expect complaint("board {board}\n1 2 weighted {parts}") == expected
+  expect complaint(start, "board {board}\n1 2 weighted {parts}") == expected
 }
 
 test "a weighted score can't be confirmed or disputed" {
-  expect complaint("3 E4 weighted 50% 420 50% 450 {each("confirmed", "disputed 400")}")
+  expect complaint(start, "3 E4 weighted 50% 420 50% 450 {each("confirmed", "disputed 400")}")
     == "7: a weighted score can't be confirmed or disputed"
 }
 
 test "pairings, directions and rounds are checked for rulings too" {
   ruling = each("A+ A-", "weighted 50% 110 50% 140")
-  expect said_of("board 1;1 1 {ruling}") == "8: pair 1 can't play against itself"
-  expect said_of("board 1;1 2 {ruling};3 1 {ruling}")
+  expect complaint(six_pairs, "board 1;1 1 {ruling}") == "8: pair 1 can't play against itself"
+  expect complaint(six_pairs, "board 1;1 2 {ruling};3 1 {ruling}")
     == "9: pair 1 already has a result on this board, at line 8"
-  expect said_of("winners 2;board 1;1 2 {ruling};board 2;2 1 {ruling}")
+  expect complaint(six_pairs, "winners 2;board 1;1 2 {ruling};board 2;2 1 {ruling}")
     .starts_with("11: pair 2 sat East-West at line 9")
-  expect said_of("rounds of 2;board 1;1 2 {ruling};board 2;1 3 {ruling}")
+  expect complaint(six_pairs, "rounds of 2;board 1;1 2 {ruling};board 2;1 3 {ruling}")
     == "11: pair 1 already met pair 2 in this round, at line 9"
 }

@@ -1,7 +1,7 @@
-import ./helpers { evening_of }
+import ./helpers { Bottom, evening_of, harmless_bottoms }
 
-fn influences(lines: Str, limit: Size = max_combinations) -> List<Influence> {
-  night = evening_of(4, lines)
+fn influences(lines: Str, limit: Size = max_combinations, pair_count: Size = 4) -> List<Influence> {
+  night = evening_of(pair_count, lines)
   effects(night, Scoring(night), queries.find(night), limit).map(effect => effect.influence)
 }
 
@@ -39,31 +39,20 @@ test "a search that's cut short never says that a correction can't matter" {
   expect influences(close, limit: each(0, 6)) == [:unknown(0), :unknown(0), :unknown(0)]
 }
 
-// Results that stay bottom when only East-West are vulnerable, and their numbers of corrections.
-table Bottom | text: Str            | corrections: Size {
-  impossible | "10"                 | 0
-  disputed   | "110 disputed 140"   | 1
-  passed     | "-420 disputed pass" | 2
-  reversed   | "-420 disputed -450" | 3
-}
-
 type Bottoms = List<Bottom> where it.size <= 4
 
 test "a search is cut short just if it has more combinations than its limit" (bottoms: Bottoms) {
-  var lines = "", count = 1
-  for at, bottom in bottoms {
-    lines.add("board {3 + 16 * at}; 1 2 800; 3 4 {bottom.text};")
-    count *= 1 + bottom.corrections
-  }
+  var count = 1
+  for bottom in bottoms { count *= 1 + bottom.corrections }
 
-  lines.add("board 1; 1 2 420; 3 4 400")
-  complete = influences(lines, limit: count)
+  lines = harmless_bottoms(bottoms) + "board 1; 1 2 420; 3 4 400; 5 6 400"
+  complete = influences(lines, limit: count, pair_count: 6)
   expect complete.size == bottoms.sum(bottom => bottom.corrections)
   expect complete.all(each => each is :cannot_decide | :waits_for(_))
 
   // Each correction is tried by itself, whatever the limit.
   if complete.size > 1 {
-    expect influences(lines, limit: count - 1).all(each => each is :unknown(_))
+    expect influences(lines, limit: count - 1, pair_count: 6).all(each => each is :unknown(_))
   }
 }
 
