@@ -2,15 +2,29 @@
 import server/scenarios { CommandResult, run_command, write_file }
 import ./helpers { Bottom, harmless_bottoms }
 
-const pairs = "pair 1 Ann;pair 2 Bob;pair 3 Cat;pair 4 Dan;pair 5 Eve;pair 6 Fay;"
 const short_board = "board 1;1 2 420;3 4 450;5 6 450;board 2;1 3 50;2 4 100;"
 
-// Runs a test's commands beside a file named night. `lines` has a ; for each line break.
-fn with_evening(lines: Str, scene: fn()) {
+const names = [
+  "Ada & Ben", "Cleo & Dev", "Esme & Finn", "Gus & Hana", "Ivo & Jun", "Kit & Lena", "Mo & Noor",
+  "Otto & Pia",
+]
+
+// Returns the lines that list pairs 1 to `count`.
+fn named_pairs(count: Size) -> Text {
+  List.filled_by(count, at => "pair {at + 1} {names[at]};").join("")
+}
+
+// Runs a test's commands beside a file named night.
+fn with_file(contents: [u8], scene: fn()) {
   scenarios.run(main, autostart: false, () => {
-    write_file("night", (pairs + lines).replace(";", "\n"))
+    write_file("night", contents)
     scene()
   })
+}
+
+// The file lists this many pairs, and then has `lines`, with a ; for each line break.
+fn with_evening(pair_count: Size, lines: Str, scene: fn()) {
+  with_file((named_pairs(pair_count) + lines).replace(";", "\n"), scene)
 }
 
 fn refusal(exit_code: u8, message: Str) -> CommandResult {
@@ -18,18 +32,18 @@ fn refusal(exit_code: u8, message: Str) -> CommandResult {
 }
 
 test "standings, with a short board and a pair that didn't come" with scenarios {
-  with_evening("title Friday;scale neuberg;pair 7 Gil\x1b;{short_board}", () => {
+  with_evening(6, "title Friday;scale neuberg;pair 7 Gil\x1b;{short_board}", () => {
     expect run_command("standings night").stdout == """
       Friday
       2 boards, with a top of 4
 
-      Place  Pair  Names  Boards  Points  Out of  Percent
-      1      2     Bob         2    7.50       8    93.75
-      2      3     Cat         2    6.50       8    81.25
-      3      5     Eve         1    3.00       4    75.00
-      4      6     Fay         1    1.00       4    25.00
-      5      4     Dan         2    1.50       8    18.75
-      6      1     Ann         2    0.50       8     6.25
+      Place  Pair  Names        Boards  Points  Out of  Percent
+      1      2     Cleo & Dev        2    7.50       8    93.75
+      2      3     Esme & Finn       2    6.50       8    81.25
+      3      5     Ivo & Jun         1    3.00       4    75.00
+      4      6     Kit & Lena        1    1.00       4    25.00
+      5      4     Gus & Hana        2    1.50       8    18.75
+      6      1     Ada & Ben         2    0.50       8     6.25
 
       No boards played, so no place: Gil\u{fffd} (pair 7)
 
@@ -38,32 +52,34 @@ test "standings, with a short board and a pair that didn't come" with scenarios 
 }
 
 test "exact percentages are shown where rounding hides a lead" with scenarios {
-  with_evening("board 1;1 2 50% 50.01%;3 4 0;board 2;1 2 0;3 4 0", () => {
+  with_evening(6, "board 1;1 2 50% 50.01%;3 4 0;board 2;1 2 0;3 4 0", () => {
     printed = run_command("standings night").stdout
     expect printed.contains(
-      "1      2     Bob         2    2.00       4    50.00  exactly 50 1/200\n"
+      "1      2     Cleo & Dev        2    2.00       4    50.00  exactly 50 1/200\n"
     )
-    expect printed.contains("2=     1     Ann         2    2.00       4    50.00  exactly 50\n")
+    expect printed.contains(
+      "2=     1     Ada & Ben         2    2.00       4    50.00  exactly 50\n"
+    )
   })
 }
 
 test "two winners get a table each" with scenarios {
-  with_evening("winners 2;board 1;1 2 50;3 4 0;5 6 0", () => {
+  with_evening(6, "winners 2;board 1;1 2 50;3 4 0;5 6 0", () => {
     expect run_command("standings night").stdout == """
       Club night
       1 board, with a top of 4
 
       North-South
-      Place  Pair  Names  Boards  Points  Out of  Percent
-      1      1     Ann         1    4.00       4   100.00
-      2=     3     Cat         1    1.00       4    25.00
-      2=     5     Eve         1    1.00       4    25.00
+      Place  Pair  Names        Boards  Points  Out of  Percent
+      1      1     Ada & Ben         1    4.00       4   100.00
+      2=     3     Esme & Finn       1    1.00       4    25.00
+      2=     5     Ivo & Jun         1    1.00       4    25.00
 
       East-West
-      Place  Pair  Names  Boards  Points  Out of  Percent
-      1=     4     Dan         1    3.00       4    75.00
-      1=     6     Fay         1    3.00       4    75.00
-      3      2     Bob         1    0.00       4     0.00
+      Place  Pair  Names       Boards  Points  Out of  Percent
+      1=     4     Gus & Hana       1    3.00       4    75.00
+      1=     6     Kit & Lena       1    3.00       4    75.00
+      3      2     Cleo & Dev       1    0.00       4     0.00
 
       """
     expect run_command("cards night 4").stdout.ends_with("Place: 1= of 3 East-West\n")
@@ -72,14 +88,14 @@ test "two winners get a table each" with scenarios {
 
 test "scorecards are from the pair's own side" with scenarios {
   boards = "board 4;4 1 60% 37.5%;{short_board}board 3;2 3 pass;board 5;5 1 -110"
-  with_evening("scale neuberg;pair 7 Gil;{boards}", () => {
+  with_evening(6, "scale neuberg;pair 7 Gil;{boards}", () => {
     expect run_command("cards night 1 7").stdout == """
-      Ann (pair 1)
-      Board  Sat  Against       Result  Points
-          1  N-S  Bob (pair 2)    +420    0.00
-          2  N-S  Cat (pair 3)     +50    0.50
-          4  E-W  Dan (pair 4)   37.5%    1.50
-          5  E-W  Eve (pair 5)    +110    2.00
+      Ada & Ben (pair 1)
+      Board  Sat  Against               Result  Points
+          1  N-S  Cleo & Dev (pair 2)     +420    0.00
+          2  N-S  Esme & Finn (pair 3)     +50    0.50
+          4  E-W  Gus & Hana (pair 4)    37.5%    1.50
+          5  E-W  Ivo & Jun (pair 5)      +110    2.00
       Boards sat out, which don't count: 3
       Total: 4 out of 16, or 25.00%
       Place: 5= of 6
@@ -95,35 +111,35 @@ test "scorecards are from the pair's own side" with scenarios {
 const doubtful = "board 1;1 2 420;3 4 -450;5 6 420 disputed 430;"
 
 test "each query shows what its correction would change" with scenarios {
-  with_evening(doubtful, () => {
+  with_evening(6, doubtful, () => {
     expect run_command("queries night").stdout == """
       Provisional: 2 scores are queried, and counted as entered.
 
       Line 9, board 1: -450
-      Cat (pair 3) against Dan (pair 4)
+      Esme & Finn (pair 3) against Gus & Hana (pair 4)
       Wrong side? The other tables have +420 (2 times).
       If it were +450:
-      Pair  Names  Percent  Would be  Place  Would be
-      4     Dan     100.00      0.00  1      6
-      1     Ann      75.00     25.00  2=     4=
-      5     Eve      75.00     25.00  2=     4=
-      2     Bob      25.00     75.00  4=     2=
-      6     Fay      25.00     75.00  4=     2=
-      3     Cat       0.00    100.00  6      1
-      The winners would change to Cat (pair 3).
+      Pair  Names        Percent  Would be  Place  Would be
+      4     Gus & Hana    100.00      0.00  1      6
+      1     Ada & Ben      75.00     25.00  2=     4=
+      5     Ivo & Jun      75.00     25.00  2=     4=
+      2     Cleo & Dev     25.00     75.00  4=     2=
+      6     Kit & Lena     25.00     75.00  4=     2=
+      3     Esme & Finn     0.00    100.00  6      1
+      The winners would change to Esme & Finn (pair 3).
 
       Line 10, board 1: +420
-      Eve (pair 5) against Fay (pair 6)
+      Ivo & Jun (pair 5) against Kit & Lena (pair 6)
       It's marked as disputed.
       If it were +430:
-      Pair  Names  Percent  Would be  Place  Would be
-      4     Dan     100.00    100.00  1      1=
-      1     Ann      75.00     50.00  2=     3=
-      5     Eve      75.00    100.00  2=     1=
-      2     Bob      25.00     50.00  4=     3=
-      6     Fay      25.00      0.00  4=     5=
-      3     Cat       0.00      0.00  6      5=
-      The winners would change to Dan (pair 4) and Eve (pair 5).
+      Pair  Names        Percent  Would be  Place  Would be
+      4     Gus & Hana    100.00    100.00  1      1=
+      1     Ada & Ben      75.00     50.00  2=     3=
+      5     Ivo & Jun      75.00    100.00  2=     1=
+      2     Cleo & Dev     25.00     50.00  4=     3=
+      6     Kit & Lena     25.00      0.00  4=     5=
+      3     Esme & Finn     0.00      0.00  6      5=
+      The winners would change to Gus & Hana (pair 4) and Ivo & Jun (pair 5).
 
       """
   })
@@ -132,21 +148,21 @@ test "each query shows what its correction would change" with scenarios {
 test "a contract that went down among part-scores isn't queried" with scenarios {
   first = "board 1;1 2 110;3 4 110;5 6 -100;board 2;1 3 100;2 5 100;4 6 -110;"
   second = "board 3;1 4 100;2 6 -100;3 5 100;board 8;1 5 80;2 4 80;3 6 -50"
-  with_evening(first + second, () => {
+  with_evening(6, first + second, () => {
     expect run_command("queries night").stdout == """
       Provisional: 1 score is queried, and counted as entered.
 
       Line 17, board 3: -100
-      Bob (pair 2) against Fay (pair 6)
+      Cleo & Dev (pair 2) against Kit & Lena (pair 6)
       Wrong side? The other tables have +100 (2 times).
       If it were +100:
-      Pair  Names  Percent  Would be  Place  Would be
-      6     Fay     100.00     87.50  1      1
-      1     Ann      75.00     68.75  2      2
-      2     Bob      43.75     56.25  3=     3
-      3     Cat      43.75     37.50  3=     4
-      4     Dan      18.75     25.00  5=     5=
-      5     Eve      18.75     25.00  5=     5=
+      Pair  Names        Percent  Would be  Place  Would be
+      6     Kit & Lena    100.00     87.50  1      1
+      1     Ada & Ben      75.00     68.75  2      2
+      2     Cleo & Dev     43.75     56.25  3=     3
+      3     Esme & Finn    43.75     37.50  3=     4
+      4     Gus & Hana     18.75     25.00  5=     5=
+      5     Ivo & Jun      18.75     25.00  5=     5=
       It can't change the winners, whichever other corrections here are made.
 
       """
@@ -154,29 +170,29 @@ test "a contract that went down among part-scores isn't queried" with scenarios 
 }
 
 test "a queried score counts as it was entered" with scenarios {
-  with_evening(doubtful, () => {
+  with_evening(6, doubtful, () => {
     printed = run_command("standings night").stdout
-    expect printed.contains("\n1      4     Dan ") and printed.contains("Provisional: 2 scores")
+    expect printed.contains("\n1      4     Gus & Hana ")
+      and printed.contains("Provisional: 2 scores")
     expect run_command("cards night 3").stdout.contains("-450    0.00  queried\n")
   })
 }
 
 test "a score that can't be made, with and without a correction" with scenarios {
-  with_evening(
-    "board 2;1 2 -620;3 4 10;5 6 10 confirmed;board 3;1 2 620;3 4 -50;5 6 50% 50%;scale neuberg",
-    () => {
-      printed = run_command("queries night").stdout
-      expect printed.contains("only North-South can score 620.\nIf it were +620:\n")
-      expect printed.contains("only East-West can score 620.\nIf it were -620:\n")
-      expect printed.contains(
-        "(pair 4)\nNeither side can score that at this vulnerability, so there's no correction to try.\n\n"
-      )
-    },
-  )
+  first = "board 2;1 2 -620;3 4 10;5 6 10 confirmed;"
+  second = "board 3;1 2 620;3 4 -50;5 6 50% 50%;scale neuberg"
+  with_evening(6, first + second, () => {
+    printed = run_command("queries night").stdout
+    expect printed.contains("only North-South can score 620.\nIf it were +620:\n")
+    expect printed.contains("only East-West can score 620.\nIf it were -620:\n")
+    expect printed.contains(
+      "(pair 4)\nNeither side can score that at this vulnerability, so there's no correction to try.\n\n"
+    )
+  })
 }
 
 test "a disputed score is still queried for the wrong side" with scenarios {
-  with_evening("board 2;1 2 620;3 4 -620 disputed -650;5 6 600", () => {
+  with_evening(6, "board 2;1 2 620;3 4 -620 disputed -650;5 6 600", () => {
     printed = run_command("queries night").stdout
     expect printed.contains("Wrong side? At this vulnerability, only North-South can score 620.\n")
     expect printed.lines().filter(line => line.starts_with("If it") or line.contains("winners"))
@@ -184,9 +200,9 @@ test "a disputed score is still queried for the wrong side" with scenarios {
         "If it were -650, nobody's points would change.",
         "It can't change the winners, whichever other corrections here are made.",
         "If it were +620:",
-        "The winners would change to Fay (pair 6).",
+        "The winners would change to Kit & Lena (pair 6).",
         "If it were +650:",
-        "The winners would change to Cat (pair 3) and Fay (pair 6).",
+        "The winners would change to Esme & Finn (pair 3) and Kit & Lena (pair 6).",
       ]
     expect printed.starts_with("Provisional: 1 score is queried")
   })
@@ -194,7 +210,7 @@ test "a disputed score is still queried for the wrong side" with scenarios {
 
 test "every command refuses a dispute whose alternative is missing its minus" with scenarios {
   command = each("standings", "cards", "queries", "shortlist")
-  with_evening("board 3;1 2 -170 disputed 620;3 4 -600", () => {
+  with_evening(6, "board 3;1 2 -170 disputed 620;3 4 -600", () => {
     expect run_command("{command} night") == refusal(
       1,
       "line 8: the alternative 620 can't be right: on board 3, only East-West can score 620",
@@ -204,7 +220,7 @@ test "every command refuses a dispute whose alternative is missing its minus" wi
 
 test "an alternative that nobody can score is refused, whatever was entered" with scenarios {
   (entered, claimed) = each((4300, 4310), (480, 4300), (-420, -620))
-  with_evening("board 1;1 2 420 disputed 450;3 4 {entered} disputed {claimed}", () => {
+  with_evening(6, "board 1;1 2 420 disputed 450;3 4 {entered} disputed {claimed}", () => {
     expect run_command("queries night") == refusal(
       1,
       "line 9: the alternative {claimed} can't be right: on board 1, neither side can score {claimed.abs()}",
@@ -213,12 +229,12 @@ test "an alternative that nobody can score is refused, whatever was entered" wit
 }
 
 test "a line that's wholly from the wrong side is queried, and not refused" with scenarios {
-  with_evening("board 2;1 2 -620 disputed -1370;3 4 630", () => {
+  with_evening(6, "board 2;1 2 -620 disputed -1370;3 4 630", () => {
     expect run_command("queries night").stdout == """
       Provisional: 1 score is queried, and counted as entered.
 
       Line 8, board 2: -620
-      Ann (pair 1) against Bob (pair 2)
+      Ada & Ben (pair 1) against Cleo & Dev (pair 2)
       It's marked as disputed.
       Wrong side? At this vulnerability, only North-South can score 620.
       If it were -1370, nobody's points would change.
@@ -226,19 +242,19 @@ test "a line that's wholly from the wrong side is queried, and not refused" with
       If it were +620, nobody's points would change.
       It can't change the winners, whichever other corrections here are made.
       If it were +1370:
-      Pair  Names  Percent  Would be  Place  Would be
-      2     Bob     100.00      0.00  1=     3=
-      3     Cat     100.00      0.00  1=     3=
-      1     Ann       0.00    100.00  3=     1=
-      4     Dan       0.00    100.00  3=     1=
-      The winners would change to Ann (pair 1) and Dan (pair 4).
+      Pair  Names        Percent  Would be  Place  Would be
+      2     Cleo & Dev    100.00      0.00  1=     3=
+      3     Esme & Finn   100.00      0.00  1=     3=
+      1     Ada & Ben       0.00    100.00  3=     1=
+      4     Gus & Hana      0.00    100.00  3=     1=
+      The winners would change to Ada & Ben (pair 1) and Gus & Hana (pair 4).
 
       """
   })
 }
 
 test "a correction that changes nothing" with scenarios {
-  with_evening("board 1;1 2 420 disputed 450;3 4 400", () => {
+  with_evening(6, "board 1;1 2 420 disputed 450;3 4 400", () => {
     expect run_command("queries night").stdout.ends_with("""
       If it were +450, nobody's points would change.
       It can't change the winners, whichever other corrections here are made.
@@ -248,7 +264,7 @@ test "a correction that changes nothing" with scenarios {
 }
 
 test "no dispute is cleared while an impossible score is still to be mended" with scenarios {
-  with_evening("board 1;1 2 420 disputed 450;3 4 4300", () => {
+  with_evening(6, "board 1;1 2 420 disputed 450;3 4 4300", () => {
     printed = run_command("queries night").stdout
     expect not printed.contains("can't change the winners")
     expect printed.contains("""
@@ -263,11 +279,11 @@ test "once an impossible score has a possible alternative, each dispute gets its
   (alternative, verdict) = each(
     (
       430,
-      "With line 9 corrected to +430 first, it changes them to Ann (pair 1) and Dan (pair 4).\n",
+      "With line 9 corrected to +430 first, it changes them to Ada & Ben (pair 1) and Gus & Hana (pair 4).\n",
     ),
     (480, "It can't change the winners, whichever other corrections here are made.\n"),
   )
-  with_evening("board 1;1 2 420 disputed 450;3 4 4300 disputed {alternative}", () => {
+  with_evening(6, "board 1;1 2 420 disputed 450;3 4 4300 disputed {alternative}", () => {
     expect run_command("queries night").stdout.contains("{verdict}\nLine 9")
   })
 }
@@ -286,8 +302,8 @@ test "a correction that needs two others first names them both" with scenarios {
   first = "board 1;1 2 110;3 4 110;5 6 140 disputed 110;"
   second = "board 2;1 3 140;2 5 110 disputed 140;4 6 140;"
   third = "board 3;1 4 110;2 6 170 disputed 110;3 5 170"
-  outcome = "it changes them to Cat (pair 3)."
-  with_evening(first + second + third, () => {
+  outcome = "it changes them to Esme & Finn (pair 3)."
+  with_evening(6, first + second + third, () => {
     expect verdicts() == [
       "{not_alone} With line 13 corrected to +140 and line 17 corrected to +110 first, {outcome}",
       "{not_alone} With line 10 corrected to +110 and line 17 corrected to +110 first, {outcome}",
@@ -301,7 +317,7 @@ test "a verdict names all the others that it needs, however many there are" with
   alternatives = ["+170", "-110", "pass", "+90", "-140", "+120", "-90", "+140", "-170", "+110"]
   needed = alternatives[..each(2..=10)]
 
-  // Ann and Dan win every board, and lose the evening only if all the disputed ones are turned.
+  // Pairs 1 and 4 win every board, and lose the evening only if all the disputed ones are turned.
   var lines = "", corrections = List<Text>()
   for at, alternative in needed {
     lines.add("board {at + 1};1 2 200 disputed {alternative};3 4 180;")
@@ -309,10 +325,10 @@ test "a verdict names all the others that it needs, however many there are" with
   }
 
   for at in 1..needed.size { lines.add("board {needed.size + at};1 2 200;3 4 180;") }
-  with_evening(lines, () => {
+  with_evening(6, lines, () => {
     expect verdicts() == corrections.map(own => {
       others = corrections.filter(other => other != own).join(" and ")
-      "{not_alone} With {others} first, it changes them to Bob (pair 2) and Cat (pair 3)."
+      "{not_alone} With {others} first, it changes them to Cleo & Dev (pair 2) and Esme & Finn (pair 3)."
     })
   })
 }
@@ -327,13 +343,13 @@ test "ten corrections are cleared in every combination, and eleven aren't" with 
     (10, "It can't change the winners, whichever other corrections here are made.\n"),
     (11, "Nor does it with up to 4 of the others. More at once weren't tried.\n"),
   )
-  with_evening(harmless_disputes(count), () => {
+  with_evening(6, harmless_disputes(count), () => {
     expect run_command("queries night").stdout.count(verdict) == count
   })
 }
 
 test "an evening with nothing to query" with scenarios {
-  with_evening("board 1;1 2 420;3 4 450", () => {
+  with_evening(6, "board 1;1 2 420;3 4 450", () => {
     expect run_command("queries night") == CommandResult { stdout: "No scores are queried.\n" }
   })
 }
@@ -351,7 +367,7 @@ table Wrong  | lines: Str             | message: Str {
 
 test "an evening with a mistake gets no standings" with scenarios {
   wrong = each(Wrong.all)
-  with_evening(short_board + wrong.lines, () => {
+  with_evening(6, short_board + wrong.lines, () => {
     expect run_command("standings night") == refusal(1, wrong.message)
   })
 }
@@ -364,8 +380,7 @@ test "every command refuses a formula by its line" with scenarios {
   )
   command = each("standings", "cards", "queries", "shortlist")
   boards = "board 1;1 2 420;3 4 450;5 6 400;board 2;1 3 1430;2 4 110"
-  with_evening("", () => {
-    write_file("night", "title Friday Pairs;{opening};{pairs}{boards}".replace(";", "\n"))
+  with_file("title Friday Pairs;{opening};{named_pairs(6)}{boards}".replace(";", "\n"), () => {
     outcome = run_command("{command} night")
     expect outcome.exit_code == 1 and outcome.stdout == ""
     expect outcome.stderr.starts_with("matchpoints: {message}")
@@ -398,7 +413,7 @@ test "whatever is wrong with a formula, its line is named" (
   var lines = short_board.split(';').map(line => copy line)
   at = Int(position) % lines.size
   lines.insert(at, "scale {left.text} {operator.text} {right.text}")
-  with_evening(lines.join(";"), () => {
+  with_evening(6, lines.join(";"), () => {
     outcome = run_command("standings night")
     if outcome.exit_code == 0 {
       expect left == :points or right == :points
@@ -410,7 +425,7 @@ test "whatever is wrong with a formula, its line is named" (
 }
 
 test "a formula that ignores the scores is let be if it scales no board" with scenarios {
-  with_evening("scale expected - 1;board 1;1 2 420;3 4 450;5 6 400;board 2;1 3 1430", () => {
+  with_evening(6, "scale expected - 1;board 1;1 2 420;3 4 450;5 6 400;board 2;1 3 1430", () => {
     expect run_command("cards night 1").stdout.contains("+1430    2.00\nTotal: 4 out of 8")
   })
 }
@@ -427,13 +442,13 @@ test "every command refuses the number of a pair that sat out" with scenarios {
     ),
   )
   command = each("standings", "cards", "queries", "shortlist")
-  with_evening("scale neuberg;rounds of 2;{boards}", () => {
+  with_evening(6, "scale neuberg;rounds of 2;{boards}", () => {
     expect run_command("{command} night") == refusal(1, message)
   })
 }
 
 test "rounds of no boards" with scenarios {
-  with_evening("rounds of 0;board 1;1 2 420;3 4 450", () => {
+  with_evening(6, "rounds of 0;board 1;1 2 420;3 4 450", () => {
     expect run_command("standings night")
       == refusal(1, "line 7: expected a whole number of boards, 1 or more, as in: rounds of 3")
   })
@@ -442,19 +457,19 @@ test "rounds of no boards" with scenarios {
 test "an evening that keeps to its rounds is scored as ever" with scenarios {
   boards =
     "board 1;1 2 420;3 4 450;board 2;2 1 140;3 4 170;board 3;1 3 110;2 5 60% 40%;board 4;1 3 620"
-  with_evening("scale neuberg;{each("rounds of 2", "")};{boards}", () => {
+  with_evening(6, "scale neuberg;{each("rounds of 2", "")};{boards}", () => {
     expect run_command("standings night").stdout == """
       Club night
       4 boards, with a top of 2
 
-      Place  Pair  Names  Boards  Points  Out of  Percent
-      1      3     Cat         4    6.00       8    75.00
-      2      2     Bob         3    3.20       6    53.33
-      3      1     Ann         4    4.00       8    50.00
-      4      5     Eve         1    0.80       2    40.00
-      5      4     Dan         2    0.00       4     0.00
+      Place  Pair  Names        Boards  Points  Out of  Percent
+      1      3     Esme & Finn       4    6.00       8    75.00
+      2      2     Cleo & Dev        3    3.20       6    53.33
+      3      1     Ada & Ben         4    4.00       8    50.00
+      4      5     Ivo & Jun         1    0.80       2    40.00
+      5      4     Gus & Hana        2    0.00       4     0.00
 
-      No boards played, so no place: Fay (pair 6)
+      No boards played, so no place: Kit & Lena (pair 6)
 
       """
   })
@@ -462,11 +477,11 @@ test "an evening that keeps to its rounds is scored as ever" with scenarios {
 
 test "a scorecard's penalties come just above its total" with scenarios {
   penalties = "penalty 6 100%;penalty 5 10%;penalty 6 62.5%;penalty 6 0.01%"
-  with_evening("scale neuberg;{short_board}{penalties}", () => {
+  with_evening(6, "scale neuberg;{short_board}{penalties}", () => {
     expect run_command("cards night 6").stdout == """
-      Fay (pair 6)
-      Board  Sat  Against       Result  Points
-          1  E-W  Eve (pair 5)    -450    1.00
+      Kit & Lena (pair 6)
+      Board  Sat  Against             Result  Points
+          1  E-W  Ivo & Jun (pair 5)    -450    1.00
       Boards sat out, which don't count: 2
       Penalty of 100% of a top: -4.00
       Penalty of 62.5% of a top: -2.50
@@ -476,37 +491,22 @@ test "a scorecard's penalties come just above its total" with scenarios {
 
       """
     expect run_command("standings night").stdout
-      .ends_with("6      6     Fay         1   -5.50       4  -137.51\n")
+      .ends_with("6      6     Kit & Lena        1   -5.50       4  -137.51\n")
   })
 }
 
 test "every command refuses a penalty for a pair that never played" with scenarios {
   command = each("standings", "cards", "queries", "shortlist")
-  with_evening("scale neuberg;penalty 5 25%;board 1;1 2 420;3 4 450", () => {
+  with_evening(6, "scale neuberg;penalty 5 25%;board 1;1 2 420;3 4 450", () => {
     expect run_command("{command} night")
       == refusal(1, "line 8: pair 5 has no score or award to take a penalty from")
   })
 }
 
-const names = [
-  "Ada & Ben", "Cleo & Dev", "Esme & Finn", "Gus & Hana", "Ivo & Jun", "Kit & Lena", "Mo & Noor",
-  "Otto & Pia",
-]
-
-// As `with_evening`, but with Neuberg or another scale on line 1, and then this many of the
-// `names`.
-fn with_club(pair_count: Size, lines: Str, scene: fn(), scale: Str = "neuberg") {
-  listed = List.filled_by(pair_count, at => "pair {at + 1} {names[at]};").join("")
-  scenarios.run(main, autostart: false, () => {
-    write_file("night", "scale {scale};{listed}{lines};".replace(";", "\n"))
-    scene()
-  })
-}
-
 test "standings with averages" with scenarios {
-  first = "board 1;1 2 450;3 4 420;5 6 420;board 2;1 3 140;2 5 170;4 6 110;"
+  first = "scale neuberg;board 1;1 2 450;3 4 420;5 6 420;board 2;1 3 140;2 5 170;4 6 110;"
   second = "board 3;1 4 A+ a-;3 2 A+ A-;7 5 A+ A;board 4;1 6 60% A-;2 4 620;3 5 650"
-  with_club(7, first + second, () => {
+  with_evening(7, first + second, () => {
     expect run_command("standings night").stdout == """
       Club night
       4 boards, with a top of 4
@@ -525,8 +525,9 @@ test "standings with averages" with scenarios {
 }
 
 test "scorecards with averages and penalties" with scenarios {
-  first = "penalty 1 25%;board 1;1 2 450;penalty 2 100%;3 4 420;board 2;1 3 140;4 2 140;"
-  with_club(4, first + "board 3;1 4 A+ A-;2 3 A- A;penalty 1 12.5%", () => {
+  first =
+    "scale neuberg;penalty 1 25%;board 1;1 2 450;penalty 2 100%;3 4 420;board 2;1 3 140;4 2 140;"
+  with_evening(4, first + "board 3;1 4 A+ A-;2 3 A- A;penalty 1 12.5%", () => {
     expect run_command("cards night 1 2").stdout == """
       Ada & Ben (pair 1)
       Board  Sat  Against               Result  Points
@@ -552,9 +553,9 @@ test "scorecards with averages and penalties" with scenarios {
 }
 
 test "scorecards with weighted scores" with scenarios {
-  first = "board 2;1 2 weighted 70% 620 30% -100;3 4 620;5 6 170;"
+  first = "scale neuberg;board 2;1 2 weighted 70% 620 30% -100;3 4 620;5 6 170;"
   second = "board 3;1 3 weighted 50% 140 25% pass 25% -110;5 2 weighted 40% 110 60% 140;4 6 a+ 40%"
-  with_club(6, first + second, () => {
+  with_evening(6, first + second, () => {
     expect run_command("cards night 1 2 4").stdout == """
       Ada & Ben (pair 1)
       Board  Sat  Against                                     Result  Points
@@ -582,7 +583,7 @@ test "scorecards with weighted scores" with scenarios {
 }
 
 test "a card is provisional even if the queried score is another table's" with scenarios {
-  with_club(7, "winners 1;board 1;1 2 420;3 4 400 disputed 450;5 6 170", () => {
+  with_evening(7, "scale neuberg;winners 1;board 1;1 2 420;3 4 400 disputed 450;5 6 170", () => {
     expect run_command("cards night 1 7 3").stdout == """
       Ada & Ben (pair 1)
       Board  Sat  Against              Result  Points
@@ -609,35 +610,30 @@ test "weighted scores on short boards, with a formula that isn't a straight line
   first = "board 1;1 2 420;3 4 420;5 6 420;7 8 420;"
   second =
     "board 2;1 3 weighted 75% 620 25% 170;2 4 620;5 7 170;board 3;1 4 weighted 90% 400 10% -50"
-  with_club(
-    8,
-    first + second,
-    () => {
-      expect run_command("standings night").stdout == """
-        Club night
-        3 boards, with a top of 6
+  with_evening(8, "scale (expected - 1) * (1 + {lead} * {lead} * {lead});{first}{second}", () => {
+    expect run_command("standings night").stdout == """
+      Club night
+      3 boards, with a top of 6
 
-        Place  Pair  Names        Boards  Points  Out of  Percent
-        1      7     Mo & Noor         2    8.34      12    69.53
-        2      2     Cleo & Dev        2    7.03      12    58.59
-        3      1     Ada & Ben         3    9.19      18    51.04
-        4=     6     Kit & Lena        1    3.00       6    50.00
-        4=     8     Otto & Pia        1    3.00       6    50.00
-        6      3     Esme & Finn       2    5.81      12    48.44
-        7      4     Gus & Hana        3    7.97      18    44.27
-        8      5     Ivo & Jun         2    3.66      12    30.47
+      Place  Pair  Names        Boards  Points  Out of  Percent
+      1      7     Mo & Noor         2    8.34      12    69.53
+      2      2     Cleo & Dev        2    7.03      12    58.59
+      3      1     Ada & Ben         3    9.19      18    51.04
+      4=     6     Kit & Lena        1    3.00       6    50.00
+      4=     8     Otto & Pia        1    3.00       6    50.00
+      6      3     Esme & Finn       2    5.81      12    48.44
+      7      4     Gus & Hana        3    7.97      18    44.27
+      8      5     Ivo & Jun         2    3.66      12    30.47
 
-        """
-    },
-    scale: "(expected - 1) * (1 + {lead} * {lead} * {lead})",
-  )
+      """
+  })
 }
 
 test "a correction moves a weighted score on its board, and averages on another" with scenarios {
-  first = "board 1;1 2 420 disputed 450;3 4 weighted 50% 450 50% 420;5 6 420;"
+  first = "scale neuberg;board 1;1 2 420 disputed 450;3 4 weighted 50% 450 50% 420;5 6 420;"
   second = "board 2;1 3 140;2 5 140;4 6 110;"
   third = "board 3;1 4 A+ A-;2 6 weighted 80% -140 20% 110;3 5 140;penalty 6 50%"
-  with_club(6, first + second + third, () => {
+  with_evening(6, first + second + third, () => {
     expect run_command("queries night").stdout == """
       Provisional: 1 score is queried, and counted as entered.
 
@@ -670,7 +666,9 @@ test "every command refuses a weighted score that can't be right" with scenarios
     ),
   )
   command = each("standings", "cards", "queries", "shortlist")
-  with_club(4, lines, () => { expect run_command("{command} night") == refusal(1, message) })
+  with_evening(4, "scale neuberg;{lines}", () => {
+    expect run_command("{command} night") == refusal(1, message)
+  })
 }
 
 fn shortlist() -> Text {
@@ -680,9 +678,9 @@ fn shortlist() -> Text {
 }
 
 test "the short list leaves out the scores that can't change the winners" with scenarios {
-  first = "winners 1;board 1;1 2 450;3 4 420;5 6 170 disputed 140;"
+  first = "scale neuberg;winners 1;board 1;1 2 450;3 4 420;5 6 170 disputed 140;"
   second = "board 2;1 4 650;3 6 620;2 5 -140 disputed -110;board 3;1 3 620;2 6 -170;4 5 -170"
-  with_club(6, first + second, () => {
+  with_evening(6, first + second, () => {
     expect shortlist() == """
       Provisional: 3 scores are queried, and counted as entered.
 
@@ -700,9 +698,9 @@ test "the short list leaves out the scores that can't change the winners" with s
 }
 
 test "breaking a tie for first place is listed, and nothing is left out" with scenarios {
-  first = "winners 1;board 1;1 2 450;3 4 420;5 6 -420;"
+  first = "scale neuberg;winners 1;board 1;1 2 450;3 4 420;5 6 -420;"
   second = "board 2;1 3 170;2 5 140;4 6 110"
-  with_club(6, first + second, () => {
+  with_evening(6, first + second, () => {
     expect shortlist() == """
       Provisional: 1 score is queried, and counted as entered.
 
@@ -717,15 +715,15 @@ test "breaking a tie for first place is listed, and nothing is left out" with sc
 }
 
 test "a short list with nothing queried" with scenarios {
-  first = "winners 1;board 1;1 2 450;3 4 420;5 6 -420 confirmed;"
+  first = "scale neuberg;winners 1;board 1;1 2 450;3 4 420;5 6 -420 confirmed;"
   second = "board 2;1 3 170;2 5 140;4 6 110"
-  with_club(6, first + second, () => { expect shortlist() == "No scores are queried.\n" })
+  with_evening(6, first + second, () => { expect shortlist() == "No scores are queried.\n" })
 }
 
 test "a short list with every score left out" with scenarios {
-  first = "winners 2;board 1;1 4 450;2 5 420 disputed 400;3 6 400;"
+  first = "scale neuberg;winners 2;board 1;1 4 450;2 5 420 disputed 400;3 6 400;"
   second = "board 2;1 5 170;2 6 140;3 4 110;board 3;1 6 430;2 4 400;3 5 400"
-  with_club(6, first + second, () => {
+  with_evening(6, first + second, () => {
     expect shortlist() == """
       Provisional: 1 score is queried, and counted as entered.
 
@@ -736,9 +734,9 @@ test "a short list with every score left out" with scenarios {
 }
 
 test "with two winners, making a tie in one direction is listed" with scenarios {
-  first = "winners 2;board 1;1 4 450;2 5 420 disputed 170;3 6 400;"
+  first = "scale neuberg;winners 2;board 1;1 4 450;2 5 420 disputed 170;3 6 400;"
   second = "board 2;1 5 170;2 6 140;3 4 110;board 3;1 6 430;2 4 400;3 5 400"
-  with_club(6, first + second, () => {
+  with_evening(6, first + second, () => {
     expect shortlist() == """
       Provisional: 1 score is queried, and counted as entered.
 
@@ -753,7 +751,7 @@ test "with two winners, making a tie in one direction is listed" with scenarios 
 }
 
 test "with two winners, a verdict says who would win each direction" with scenarios {
-  with_club(6, "winners 2;board 1;1 2 420;3 4 400 disputed 420;5 6 170", () => {
+  with_evening(6, "scale neuberg;winners 2;board 1;1 2 420;3 4 400 disputed 420;5 6 170", () => {
     expect shortlist() == """
       Provisional: 1 score is queried, and counted as entered.
 
@@ -768,10 +766,10 @@ test "with two winners, a verdict says who would win each direction" with scenar
 }
 
 test "a verdict that needs another correction first names both directions too" with scenarios {
-  first = "winners 2;board 1;1 4 140;2 5 140 disputed 110;3 6 140;"
+  first = "scale neuberg;winners 2;board 1;1 4 140;2 5 140 disputed 110;3 6 140;"
   second = "board 2;1 5 140;2 6 140;3 4 170;board 3;1 6 110;2 4 140;3 5 170 disputed 140"
   outcome = "it changes them to Esme & Finn (pair 3) for North-South, and Ivo & Jun (pair 5) and Kit & Lena (pair 6) for East-West."
-  with_club(6, first + second, () => {
+  with_evening(6, first + second, () => {
     expect verdicts() == [
       "{not_alone} With line 20 corrected to +140 first, {outcome}",
       "{not_alone} With line 11 corrected to +110 first, {outcome}",
@@ -780,7 +778,7 @@ test "a verdict that needs another correction first names both directions too" w
 }
 
 test "a listed score keeps all of its corrections" with scenarios {
-  with_club(4, "winners 1;board 2;1 2 -620 disputed -1370;3 4 630", () => {
+  with_evening(4, "scale neuberg;winners 1;board 2;1 2 -620 disputed -1370;3 4 630", () => {
     expect shortlist() == """
       Provisional: 1 score is queried, and counted as entered.
 
@@ -800,9 +798,10 @@ test "a listed score keeps all of its corrections" with scenarios {
 }
 
 test "the short list follows rulings, and keeps the file's order" with scenarios {
-  first = "winners 1;board 3;1 4 A+ A-;2 6 weighted 80% -140 20% 110;3 5 140 disputed 170;"
+  first =
+    "scale neuberg;winners 1;board 3;1 4 A+ A-;2 6 weighted 80% -140 20% 110;3 5 140 disputed 170;"
   second = "board 2;1 3 140 disputed 170;2 5 140;4 6 110;board 1;1 2 420 disputed 450;3 4 weighted 50% 450 50% 420;5 6 420;penalty 6 50%"
-  with_club(6, first + second, () => {
+  with_evening(6, first + second, () => {
     expect shortlist() == """
       Provisional: 3 scores are queried, and counted as entered.
 
@@ -826,21 +825,21 @@ test "the short list follows rulings, and keeps the file's order" with scenarios
 
 test "scores that change the winners only together are listed" with scenarios {
   first = "board 1;1 2 420;3 4 400 disputed 430;board 8;1 2 420;3 4 400 disputed 460;"
-  with_evening(first + "board 11;1 2 420 disputed 450;3 4 400", () => {
+  with_evening(6, first + "board 11;1 2 420 disputed 450;3 4 400", () => {
     expect shortlist() == """
       Provisional: 3 scores are queried, and counted as entered.
 
       Line 9, board 1: +400
-      Cat (pair 3) against Dan (pair 4)
+      Esme & Finn (pair 3) against Gus & Hana (pair 4)
       It's marked as disputed.
       If it were +430:
-      {not_alone} With line 12 corrected to +460 first, it changes them to Bob (pair 2) and Cat (pair 3).
+      {not_alone} With line 12 corrected to +460 first, it changes them to Cleo & Dev (pair 2) and Esme & Finn (pair 3).
 
       Line 12, board 8: +400
-      Cat (pair 3) against Dan (pair 4)
+      Esme & Finn (pair 3) against Gus & Hana (pair 4)
       It's marked as disputed.
       If it were +460:
-      {not_alone} With line 9 corrected to +430 first, it changes them to Bob (pair 2) and Cat (pair 3).
+      {not_alone} With line 9 corrected to +430 first, it changes them to Cleo & Dev (pair 2) and Esme & Finn (pair 3).
 
       Left out: 1 queried score, which can't change the winners.
 
@@ -849,7 +848,7 @@ test "scores that change the winners only together are listed" with scenarios {
 }
 
 test "a score with three harmless corrections is left out once" with scenarios {
-  with_evening("board 2;1 2 -620 disputed -1370;3 4 1430", () => {
+  with_evening(6, "board 2;1 2 -620 disputed -1370;3 4 1430", () => {
     expect verdicts().size == 3
     expect shortlist() == """
       Provisional: 1 score is queried, and counted as entered.
@@ -861,18 +860,18 @@ test "a score with three harmless corrections is left out once" with scenarios {
 }
 
 test "an impossible score is listed, and so is a dispute that waits for it" with scenarios {
-  with_evening("board 1;1 2 420 disputed 450;3 4 4300", () => {
+  with_evening(6, "board 1;1 2 420 disputed 450;3 4 4300", () => {
     expect shortlist() == """
       Provisional: 2 scores are queried, and counted as entered.
 
       Line 8, board 1: +420
-      Ann (pair 1) against Bob (pair 2)
+      Ada & Ben (pair 1) against Cleo & Dev (pair 2)
       It's marked as disputed.
       If it were +450, nobody's points would change.
       It may yet change the winners, once line 9 is mended. With just the corrections here, it doesn't.
 
       Line 9, board 1: +4300
-      Cat (pair 3) against Dan (pair 4)
+      Esme & Finn (pair 3) against Gus & Hana (pair 4)
       Neither side can score that at this vulnerability, so there's no correction to try.
 
       """
@@ -880,7 +879,7 @@ test "an impossible score is listed, and so is a dispute that waits for it" with
 }
 
 test "an impossible score with a harmless alternative is left out" with scenarios {
-  with_evening("board 1;1 2 420 disputed 450;3 4 4300 disputed 480", () => {
+  with_evening(6, "board 1;1 2 420 disputed 450;3 4 4300 disputed 480", () => {
     expect shortlist().ends_with("Left out: 2 queried scores, which can't change the winners.\n")
   })
 }
@@ -889,9 +888,9 @@ const none_other_tried = "No other score was tried, and another might change the
 
 test "a score that only the other side can make is listed, though its reverse is harmless"
     with scenarios {
-  first = "winners 1;board 3;1 2 400;3 4 450;5 6 620;"
+  first = "scale neuberg;winners 1;board 3;1 2 400;3 4 450;5 6 620;"
   second = "board 8;3 6 110;4 1 170;5 2 110;board 11;2 5 140;4 3 170;6 1 110"
-  with_club(6, first + second, () => {
+  with_evening(6, first + second, () => {
     expect shortlist() == """
       Provisional: 1 score is queried, and counted as entered.
 
@@ -908,9 +907,9 @@ test "a score that only the other side can make is listed, though its reverse is
 }
 
 test "a score that only the other side can make keeps no other on the short list" with scenarios {
-  first = "winners 1;board 1;1 2 450;3 4 420;5 6 170;board 2;1 4 650;3 6 620;2 5 420 disputed 170;"
+  first = "scale neuberg;winners 1;board 1;1 2 450;3 4 420;5 6 170;board 2;1 4 650;3 6 620;2 5 420 disputed 170;"
   second = "board 8;1 6 170;3 2 140;5 4 110;board 3;1 3 450;2 6 -170;4 5 -420"
-  with_club(6, first + second, () => {
+  with_evening(6, first + second, () => {
     expect shortlist() == """
       Provisional: 3 scores are queried, and counted as entered.
 
@@ -932,7 +931,7 @@ test "no score is left out unless every combination was tried" with scenarios {
     (10, 0, "Left out: 10 queried scores, which can't change the winners.\n"),
     (11, 11, "Nor does it with up to 4 of the others. More at once weren't tried.\n"),
   )
-  with_evening(harmless_disputes(count), () => {
+  with_evening(6, harmless_disputes(count), () => {
     printed = shortlist()
     expect printed.count("\nLine ") == listed and printed.ends_with(ending)
   })
@@ -940,20 +939,24 @@ test "no score is left out unless every combination was tried" with scenarios {
 
 test "four or five scores with three harmless corrections each are left out" with scenarios {
   count = each(4, 5)
-  with_club(6, "winners 1;" + harmless_bottoms(List.filled(count, Bottom.reversed)), () => {
-    expect shortlist() == """
-      Provisional: {count} scores are queried, and counted as entered.
+  with_evening(
+    6,
+    "scale neuberg;winners 1;" + harmless_bottoms(List.filled(count, Bottom.reversed)),
+    () => {
+      expect shortlist() == """
+        Provisional: {count} scores are queried, and counted as entered.
 
-      Left out: {count} queried scores, which can't change the winners.
+        Left out: {count} queried scores, which can't change the winners.
 
-      """
-  })
+        """
+    },
+  )
 }
 
 // No evening has a number of combinations between 1,024 and this.
 test "with 1,152 combinations, only the smaller ones are tried" with scenarios {
   bottoms: List<Bottom> = [:reversed, :reversed, :reversed, :passed, :passed, :disputed]
-  with_evening(harmless_bottoms(bottoms), () => {
+  with_evening(6, harmless_bottoms(bottoms), () => {
     expect verdicts() == List.filled(
       14,
       "{not_alone} Nor does it with up to 2 of the others. More at once weren't tried.",
@@ -962,19 +965,19 @@ test "with 1,152 combinations, only the smaller ones are tried" with scenarios {
 }
 
 test "with 12 corrections in 1,024 combinations, a change that takes six is found" with scenarios {
-  // Ann and Dan win 11 boards, and lose the evening only if all six disputed ones are turned.
+  // Pairs 1 and 4 win 11 boards, and lose the evening only if all six disputed ones are turned.
   var lines = ""
   for at in 0..11 {
     lines.add("board {33 + at};1 2 200{if at < 6 { " disputed 110" } else { "" }};3 4 180;")
   }
 
   for board in [3, 6] { lines.add("board {board};5 6 {Bottom.reversed.text};") }
-  with_evening(lines, () => {
+  with_evening(6, lines, () => {
     said = verdicts()
     expect said.size == 12
     expect said[..6].all(
       each => each.count(" corrected to +110") == 5
-        and each.ends_with("it changes them to Bob (pair 2) and Cat (pair 3).")
+        and each.ends_with("it changes them to Cleo & Dev (pair 2) and Esme & Finn (pair 3).")
     )
     expect said[6..].all(each => each.starts_with("It can't change the winners"))
   })
@@ -982,19 +985,20 @@ test "with 12 corrections in 1,024 combinations, a change that takes six is foun
 
 test "a missing file" with scenarios {
   command = each("standings", "shortlist")
-  with_evening("", () => {
+  with_file("", () => {
     expect run_command("{command} x") == refusal(2, "\"x\": no such file or folder")
   })
 }
 
 test "a damaged file is scored or refused, and never crashes" (position: u16, new_byte: u8?)
     with scenarios {
+  // Short names leave more of the damage for the lines that matter.
+  pairs = "pair 1 Ann;pair 2 Bob;pair 3 Cat;pair 4 Dan;pair 5 Eve;pair 6 Fay;"
   whole = "{pairs}winners 1;rounds of 1;scale (points+1)*expected/played-1;{doubtful}board 2;1 3 60% 40%;2 4 pass;5 6 -620 confirmed;penalty 1 25%;board 3;1 6 A+ a-;2 3 weighted 70% 110 30% -50"
   var input = whole.replace(";", "\n").into_bytes()
   index = Int(position) % input.size
   if new_byte is some(byte) { input[index] = byte } else { input.truncate(index) }
-  with_evening("", () => {
-    write_file("night", input)
+  with_file(input, () => {
     for command in ["standings", "cards", "queries", "shortlist"] {
       outcome = run_command("{command} night")
       refusal_code = if input.utf8() is none { 2 } else { 1 }
