@@ -36,3 +36,8 @@ pub fn harmless_bottoms(bottoms: [Bottom]) -> Text {
 
   lines
 }
+
+// Returns boards that each have a dispute which makes no difference.
+pub fn harmless_disputes(count: Size) -> Text {
+  List.filled_by(count, at => "board {at + 1};1 2 110 disputed 140;3 4 90;").join("")
+}
