@@ -24,6 +24,62 @@ test "scorecards are from the pair's own side" with scenarios {
   })
 }
 
+test "everyone's scorecards, with two winners and the club's own formula" with scenarios {
+  boards = "board 1;1 4 420;2 5 450;3 6 420;board 2;1 5 -100;2 6 620"
+  with_evening(6, "scale points + expected - played;winners 2;{boards}", () => {
+    expect run_command("cards night").stdout == """
+      Ada & Ben (pair 1)
+      Board  Sat  Against              Result  Points
+          1  N-S  Gus & Hana (pair 4)    +420    1.00
+          2  N-S  Ivo & Jun (pair 5)     -100    1.00
+      Total: 2 out of 8, or 25.00%
+      Place: 2= of 3 North-South
+
+      Cleo & Dev (pair 2)
+      Board  Sat  Against              Result  Points
+          1  N-S  Ivo & Jun (pair 5)     +450    4.00
+          2  N-S  Kit & Lena (pair 6)    +620    3.00
+      Total: 7 out of 8, or 87.50%
+      Place: 1 of 3 North-South
+
+      Esme & Finn (pair 3)
+      Board  Sat  Against              Result  Points
+          1  N-S  Kit & Lena (pair 6)    +420    1.00
+      Boards sat out, which don't count: 2
+      Total: 1 out of 4, or 25.00%
+      Place: 2= of 3 North-South
+
+      Gus & Hana (pair 4)
+      Board  Sat  Against             Result  Points
+          1  E-W  Ada & Ben (pair 1)    -420    3.00
+      Boards sat out, which don't count: 2
+      Total: 3 out of 4, or 75.00%
+      Place: 1 of 3 East-West
+
+      Ivo & Jun (pair 5)
+      Board  Sat  Against              Result  Points
+          1  E-W  Cleo & Dev (pair 2)    -450    0.00
+          2  E-W  Ada & Ben (pair 1)     +100    3.00
+      Total: 3 out of 8, or 37.50%
+      Place: 3 of 3 East-West
+
+      Kit & Lena (pair 6)
+      Board  Sat  Against               Result  Points
+          1  E-W  Esme & Finn (pair 3)    -420    3.00
+          2  E-W  Cleo & Dev (pair 2)     -620    1.00
+      Total: 4 out of 8, or 50.00%
+      Place: 2 of 3 East-West
+
+      """
+  })
+}
+
+test "no card is printed if one of the pairs isn't listed" with scenarios {
+  with_evening(4, "scale neuberg;winners 1;board 1;1 2 420;3 4 450", () => {
+    expect run_command("cards night 1 9") == refusal(2, "there's no pair 9")
+  })
+}
+
 test "a scorecard's penalties come just above its total" with scenarios {
   penalties = "penalty 6 100%;penalty 5 10%;penalty 6 62.5%;penalty 6 0.01%"
   with_evening(6, "scale neuberg;{short_board}{penalties}", () => {

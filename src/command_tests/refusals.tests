@@ -140,3 +140,13 @@ test "every command refuses a penalty for a pair that never played" with scenari
       == refusal(1, "line 8: pair 5 has no score or award to take a penalty from")
   })
 }
+
+test "a change of direction is named before an earlier penalty's mistake" with scenarios {
+  boards = "board 1;1 2 420;3 4 450;board 2;1 4 140;2 3 110"
+  with_evening(5, "scale neuberg;winners 2;penalty 5 10%;{boards}", () => {
+    expect run_command("standings night") == refusal(
+      1,
+      "line 14: pair 2 sat East-West at line 10, and with two winners it can't change",
+    )
+  })
+}

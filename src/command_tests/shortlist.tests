@@ -257,6 +257,21 @@ test "no score is left out unless every combination was tried" with scenarios {
   })
 }
 
+test "after a search that's cut short, each score is listed with how far it went" with scenarios {
+  paragraphs = List.filled_by(11, at => """
+    Line {8 + 3 * at}, board {at + 1}: +110
+    Ada & Ben (pair 1) against Cleo & Dev (pair 2)
+    It's marked as disputed.
+    If it were +140, nobody's points would change.
+    {not_alone} Nor does it with up to 4 of the others. More at once weren't tried.
+
+    """)
+  with_evening(4, "scale neuberg;winners 1;{harmless_disputes(11)}", () => {
+    expect shortlist()
+      == "Provisional: 11 scores are queried, and counted as entered.\n\n{paragraphs.join("\n")}"
+  })
+}
+
 test "four or five scores with three harmless corrections each are left out" with scenarios {
   count = each(4, 5)
   with_evening(

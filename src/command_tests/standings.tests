@@ -34,6 +34,23 @@ test "exact percentages are shown where rounding hides a lead" with scenarios {
   })
 }
 
+test "a hidden lead gives the exact percentage of every pair that looks level" with scenarios {
+  boards = "board 1;1 2 50% 50.01%;3 4 110;board 2;1 3 140;2 4 140"
+  with_evening(4, "scale neuberg;winners 1;{boards}", () => {
+    expect run_command("standings night").stdout == """
+      Club night
+      2 boards, with a top of 2
+
+      Place  Pair  Names        Boards  Points  Out of  Percent
+      1      2     Cleo & Dev        2    2.00       4    50.00  exactly 50 1/200
+      2=     1     Ada & Ben         2    2.00       4    50.00  exactly 50
+      2=     3     Esme & Finn       2    2.00       4    50.00  exactly 50
+      2=     4     Gus & Hana        2    2.00       4    50.00  exactly 50
+
+      """
+  })
+}
+
 test "two winners get a table each" with scenarios {
   with_evening(6, "winners 2;board 1;1 2 50;3 4 0;5 6 0", () => {
     expect run_command("standings night").stdout == """
@@ -54,6 +71,35 @@ test "two winners get a table each" with scenarios {
 
       """
     expect run_command("cards night 4").stdout.ends_with("Place: 1= of 3 East-West\n")
+  })
+}
+
+test "two winners with lettered pairs, short boards and a query" with scenarios {
+  opening = "title Friday Pairs #3;scale proportional;winners 2;"
+  north_south = "pair N1 Ada & Ben;pair N2 Cleo & Dev;pair N3 Esme & Finn;"
+  east_west = "pair E1 Gus & Hana;pair E2 Ivo & Jun;pair E3 Kit & Lena;"
+  first = "board 1;N1 E1 420;N2 E2 450;N3 E3 -420;"
+  second = "board 2;N1 E2 140;n2 e3 110;board 3;N3 E1 pass;board 4;"
+  with_evening(0, opening + north_south + east_west + first + second, () => {
+    expect run_command("standings night").stdout == """
+      Friday Pairs #3
+      3 boards, with a top of 4
+
+      North-South
+      Place  Pair  Names        Boards  Points  Out of  Percent
+      1      N1    Ada & Ben         2    6.00       8    75.00
+      2      N2    Cleo & Dev        2    4.00       8    50.00
+      3      N3    Esme & Finn       2    2.00       8    25.00
+
+      East-West
+      Place  Pair  Names       Boards  Points  Out of  Percent
+      1      E3    Kit & Lena       2    8.00       8   100.00
+      2      E1    Gus & Hana       2    4.00       8    50.00
+      3      E2    Ivo & Jun        2    0.00       8     0.00
+
+      Provisional: 1 score is queried, and counted as entered.
+
+      """
   })
 }
 
