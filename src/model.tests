@@ -1,11 +1,12 @@
 // Compares generated evenings with a plain model, which shares no code with the program.
+import ./evening { Evening, PairIndex }
 import ./fraction { Fraction }
 import ./helpers { complaint, evening_of, numbered_pairs }
-import ./queries
+import ./queries { Query }
 import ./report
 import ./scoring { Scoring }
 import ./standings { Field }
-import ./what_if { Correction }
+import ./what_if { Correction, Effect }
 
 // Nine pairs fill at most four tables, so someone always sits out.
 const pair_count = 9
@@ -253,10 +254,38 @@ fn placings(fields: [Field]) -> List<Placing> {
   }))
 }
 
-fn real_placings(lines: [Text]) -> List<Placing> {
+// What the program makes of a file, as far as its queries.
+data Run { night: Evening, scoring: Scoring, fields: List<Field>, queried: List<Query> }
+
+fn Run.new(lines: [Text]) -> Run {
   night = evening_of(pair_count, lines.join(";"))
-  placings(standings.rank(night, Scoring(night)))
+  scoring = Scoring(night)
+  fields = standings.rank(night, scoring)
+  queried = queries.find(night)
+  Run { night, scoring, fields, queried }
 }
+
+// With no `limit`, the search has the program's own.
+fn Run.effects(self, limit: u8? = none) -> List<Effect> {
+  most = limit else return what_if.effects(@night, @scoring, @queried)
+  what_if.effects(@night, @scoring, @queried, most)
+}
+
+fn Run.standings_page(self) -> Text {
+  report.standings_page(@night, @scoring.top, @fields, @queried)
+}
+
+fn Run.card(self, pair: PairIndex) -> Text { report.cards_page(@night, @fields, @queried, [pair]) }
+
+fn Run.queries_page(self, effects: [Effect]) -> Text {
+  report.queries_page(@night, @fields, @queried, effects)
+}
+
+fn Run.shortlist_page(self, effects: [Effect]) -> Text {
+  report.shortlist_page(@night, @fields, @queried, effects)
+}
+
+fn real_placings(lines: [Text]) -> List<Placing> { placings(Run(lines).fields) }
 
 test "the standings match the model's, whatever is queried" (
   club: Club,
@@ -273,8 +302,7 @@ test "a correction's effect is what editing the file does" (
   second: Deal,
 ) {
   lines = file_lines(club, seat(club, [first, second]))
-  night = evening_of(pair_count, lines.join(";"))
-  for effect in what_if.effects(night, Scoring(night), queries.find(night)) {
+  for effect in Run(lines).effects() {
     expect placings(effect.fields) == real_placings(edited(lines, [effect.correction]))
 
     before = if effect.influence is :decides(after, _) { edited(lines, after) } else { lines }
@@ -285,11 +313,9 @@ test "a correction's effect is what editing the file does" (
 
 // Returns the corrections that are tried, and the doubts that the queries page raises by itself.
 fn doubts(lines: [Text]) -> (List<Correction>, List<Text>) {
-  night = evening_of(pair_count, lines.join(";"))
-  scoring = Scoring(night)
-  queried = queries.find(night)
-  effects = what_if.effects(night, scoring, queried, limit: 0)
-  page = report.queries_page(night, standings.rank(night, scoring), queried, effects)
+  run = Run(lines)
+  effects = run.effects(limit: 0)
+  page = run.queries_page(effects)
   raised =
     page.lines().filter(line => line.starts_with("Wrong side?") or line.starts_with("Neither side"))
   (effects.map(effect => effect.correction), raised.map(line => line.cut(',').0.cut('.').0))
@@ -404,14 +430,7 @@ test "each verdict holds among rulings too" (
 }
 
 fn check_verdicts(club: Club, rows: [Row], cut_short: u8?) {
-  night = evening_of(pair_count, file_lines(club, rows).join(";"))
-  queried = queries.find(night)
-  effects = if cut_short is some(limit) {
-    what_if.effects(night, Scoring(night), queried, limit)
-  } else {
-    what_if.effects(night, Scoring(night), queried)
-  }
-
+  effects = Run(file_lines(club, rows)).effects(cut_short)
   corrections = effects.map(effect => effect.correction)
   most_at_once = effects.map(effect => match effect.influence {
     :cannot_decide | :waits_for(_) => corrections.size
@@ -476,10 +495,7 @@ test "the printed standings and scorecards are the model's" (
   more: MoreDeals,
 ) {
   rows = seat(club, more + [first])
-  night = evening_of(pair_count, file_lines(club, rows).join(";"))
-  scoring = Scoring(night)
-  fields = standings.rank(night, scoring)
-  queried = queries.find(night)
+  run = Run(file_lines(club, rows))
 
   all = model_placings(club, rows)
   var standings_rows = List<Text>()
@@ -493,7 +509,7 @@ test "the printed standings and scorecards are the model's" (
       "{place} {pair + 1} Pair {pair + 1} {own.size} {two_places(earned, parts)} {available / parts} {percent}"
     )
 
-    card = report.cards_page(night, fields, queried, [pair])
+    card = run.card(pair)
     expect table_rows(card) == own.map(row => card_row(club, rows, row, pair))
     penalties = club.fines.filter(fine => fine.pair == pair).map(fine => penalty_line(rows, fine))
     expect card.count("Penalty") == penalties.size
@@ -502,7 +518,7 @@ test "the printed standings and scorecards are the model's" (
     expect card.contains("Place: {place} of {all.count(other => other.field == placing.field)}")
   }
 
-  expect table_rows(report.standings_page(night, scoring.top, fields, queried)) == standings_rows
+  expect table_rows(run.standings_page()) == standings_rows
 }
 
 test "a card's place is followed by the standings' warning, if they have one" (
@@ -511,17 +527,14 @@ test "a card's place is followed by the standings' warning, if they have one" (
   more: MoreDeals,
 ) {
   rows = seat(club, more + [first])
-  night = evening_of(pair_count, file_lines(club, rows).join(";"))
-  scoring = Scoring(night)
-  fields = standings.rank(night, scoring)
-  queried = queries.find(night)
+  run = Run(file_lines(club, rows))
 
-  page = report.standings_page(night, scoring.top, fields, queried)
+  page = run.standings_page()
   warnings = page.lines().filter(line => line.starts_with("Provisional: "))
-  expect warnings.size == min(queried.size, 1)
+  expect warnings.size == min(run.queried.size, 1)
 
   for pair in 0..pair_count {
-    card = report.cards_page(night, fields, queried, [pair])
+    card = run.card(pair)
     lines = card.lines()
     if lines.find_where(line => line.starts_with("Place: ")) is some(at) {
       expect lines[at + 1..] == warnings
@@ -560,10 +573,8 @@ test "a query lists just the pairs that its correction would move" (
   second: Deal,
 ) {
   rows = seat(club, [first, second])
-  night = evening_of(pair_count, file_lines(club, rows).join(";"))
-  scoring = Scoring(night)
-  queried = queries.find(night)
-  effects = what_if.effects(night, scoring, queried)
+  run = Run(file_lines(club, rows))
+  effects = run.effects()
   before = model_placings(club, rows)
 
   var moves = List<Text>()
@@ -580,8 +591,7 @@ test "a query lists just the pairs that its correction would move" (
     }
   }
 
-  page = report.queries_page(night, standings.rank(night, scoring), queried, effects)
-  expect table_rows(page) == moves
+  expect table_rows(run.queries_page(effects)) == moves
 }
 
 test "the short list has just the scores that can change the winners, or can't be made" (
@@ -602,14 +612,11 @@ test "the short list is right among rulings too" (
 
 fn check_shortlist(club: Club, rows: [Row]) {
   lines = file_lines(club, rows)
-  night = evening_of(pair_count, lines.join(";"))
-  scoring = Scoring(night)
-  fields = standings.rank(night, scoring)
-  queried = queries.find(night)
-  effects = what_if.effects(night, scoring, queried)
+  run = Run(lines)
+  effects = run.effects()
 
-  page = report.shortlist_page(night, fields, queried, effects)
-  whole_page = report.queries_page(night, fields, queried, effects)
+  page = run.shortlist_page(effects)
+  whole_page = run.queries_page(effects)
   mistaken = lines_for_the_other_side(lines)
   wanted = mistaken + lines_that_matter(club, rows, effects.map(effect => effect.correction))
   expect page == shortened(whole_page, wanted)
