@@ -27,23 +27,19 @@ pub spec fn is_smallest_first(found: [Combination]) -> Bool {
   }
 }
 
-// Returns every combination of 0 or 1 of `count` things, then of 2, and so on until the next size
-// would take their number over `limit`, if there is one.
-pub fn smallest_first(count: Size, limit: Size?) -> List<Combination> {
-  claim result.size > 0 and has_every_combination(result, count, 0, result[result.size - 1].size)
-  claim every each in result { is_combination(each, count) }
+// Returns every combination of none of `count` things, then of 1, and so on up to `largest`.
+pub fn smallest_first(count: Size, largest: Size) -> List<Combination> {
+  claim has_every_combination(result, count, 0, largest)
+  claim every each in result { is_combination(each, count) and each.size <= largest }
   claim is_smallest_first(result)
 
   var all: List<Combination> = [[]], latest: List<Combination> = [[]]
-  for size in 1..count + 1 {
+  for size in 1..largest + 1 {
     invariant has_every_combination(all, count, 0, size - 1)
     invariant is_smallest_first(all) and every each in all { each.size < size }
 
     // Each combination of this size is one of the latest, with one more item.
     invariant has_every_combination(latest, count, size - 1, size - 1)
-
-    of_this_size = latest.size * (count - size + 1) / size
-    if size > 1 and limit is some(most) and all.size + of_this_size > most { break }
 
     latest = with_one_more(latest, count, size)
     all.extend(latest)

@@ -5,11 +5,9 @@ import ./combinations { Combination, is_combination, is_smallest_first }
 import ./evening { Board, Entry, Evening, PairIndex, Score }
 import ./laws
 import ./queries { Query }
+import ./reach { Reach, max_combinations, reach_for }
 import ./scoring { Scoring }
 import ./standings { Field }
-
-// If there are more combinations of corrections than this, only the smaller ones are tried.
-const max_combinations = 1024
 
 pub data Correction { line: Size, score: Score }
 
@@ -60,18 +58,7 @@ pub fn effects(
     scoring,
     corrections: corrections_for(queried),
     unmended: unmended_lines(queried),
-  }.effects(if has_too_many_combinations(queried, limit) { limit } else { none })
-}
-
-// Each queried score is either left as it is, or gets one of its corrections.
-fn has_too_many_combinations(queried: [Query], limit: Size) -> Bool {
-  var count = 1
-  for query in queried {
-    count *= 1 + query.proposed().size
-    if count > limit { return true }
-  }
-
-  false
+  }.effects(reach_for(queried.map(query => query.proposed().size), limit))
 }
 
 fn corrections_for(queried: [Query]) -> List<Correction> {
@@ -114,13 +101,13 @@ fn Trial.can_make(self, chosen: [Size]) -> Bool {
   )
 }
 
-fn Trial.effects(self, limit: Size?) -> List<Effect> {
+fn Trial.effects(self, reach: Reach) -> List<Effect> {
   claim result.size == @corrections.size
     and every index, effect in result { @has_effect(index, effect) }
 
-  candidates = combinations.smallest_first(@corrections.size, limit)
-  largest = candidates[candidates.size - 1].size
-  winners = @try_each(candidates)
+  largest = if reach is :up_to(at_once) { at_once } else { @corrections.size }
+  proof combinations.fits_in_count(@corrections.size)
+  winners = @try_each(combinations.smallest_first(@corrections.size, largest))
 
   var found = List<Effect>()
   for index, correction in @corrections {
@@ -129,7 +116,7 @@ fn Trial.effects(self, limit: Size?) -> List<Effect> {
     effect = Effect {
       correction,
       fields: @rank([index]),
-      influence: @influence(index, winners, largest),
+      influence: @influence(index, winners, reach),
     }
 
     found.push(effect)
@@ -167,16 +154,16 @@ fn Trial.try_each(self, candidates: [Combination]) -> WinnersByCombination {
   winners
 }
 
-// `winners` has every combination of up to `largest` corrections that can be made together.
-fn Trial.influence(self, index: Size, winners: WinnersByCombination, largest: Size) -> Influence {
+// `winners` has every combination within `reach` that can be made together.
+fn Trial.influence(self, index: Size, winners: WinnersByCombination, reach: Reach) -> Influence {
   proved require every chosen, pairs in winners { @is_won_by(chosen, pairs) }
   proved require every chosen, _ in winners { @is_choice(chosen) }
   proved require every chosen: Combination {
-    if @is_choice(chosen) and chosen.size <= largest { winners.has(chosen) }
+    if @is_choice(chosen) and reach.covers(chosen.size) { winners.has(chosen) }
   }
 
   proved require is_smallest_first(winners.keys())
-  proved require every chosen, _ in winners { chosen.size <= largest }
+  proved require every chosen, _ in winners { reach.covers(chosen.size) }
   claim @bears_out(index, result)
 
   // The smallest combinations come first, so a verdict names as few others as it can.
@@ -191,8 +178,7 @@ fn Trial.influence(self, index: Size, winners: WinnersByCombination, largest: Si
     if not are_same { return :decides(pick(@corrections, others), with_it) }
   }
 
-  proof combinations.fits_in_count(@corrections.size)
-  if largest != @corrections.size { return :unknown(largest - 1) }
+  if reach is :up_to(at_once) { return :unknown(at_once - 1) }
   if @unmended.is_empty() { :cannot_decide } else { :waits_for(@unmended) }
 }
 

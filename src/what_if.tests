@@ -65,10 +65,3 @@ test "a harmless dispute is cleared just if no impossible score is left without 
   expected: Influence = if waits { :waits_for([7]) } else { :cannot_decide }
   expect influences("board 1; 1 2 420 disputed 450; 3 4 {entry}")[0] == expected
 }
-
-test "every combination of up to 10 is tried" {
-  count = each(0..10)
-  expect Set.of(combinations.smallest_first(count, max_combinations)).size == 2.pow(count)
-  expect Set.of(combinations.smallest_first(10, max_combinations)).size == 1024
-  expect combinations.smallest_first(20, max_combinations).size == 1 + 20 + 190
-}
