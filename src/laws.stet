@@ -83,10 +83,26 @@ fn as_declarer(side: Side, board: BoardNumber) -> read Scores {
   if is_vulnerable(side, board) { when_vulnerable } else { when_not_vulnerable }
 }
 
+// The side that a score is written for, unless it's a pass.
+fn scorer_of(score: Score) -> Side {
+  if score > 0 { :north_south } else { :east_west }
+}
+
 // A side scores by making its own contract, or by beating the opponents'.
 pub fn is_possible(score: Score, board: BoardNumber) -> Bool {
-  scorer: Side = if score > 0 { :north_south } else { :east_west }
+  scorer = scorer_of(score)
   score == 0
     or as_declarer(scorer, board).for_making.has(score.abs())
     or as_declarer(scorer.other(), board).for_going_down.has(score.abs())
+}
+
+// Who can make a score, when the side that it's written for can't.
+pub type Impossibility = only_for(Side) | for_neither_side
+
+pub fn impossibility(score: Score, board: BoardNumber) -> Impossibility? {
+  claim (result is none) == is_possible(score, board)
+  claim if result is some(why) { (why is :only_for(_)) == is_possible(-score, board) }
+
+  if is_possible(score, board) { return none }
+  if is_possible(-score, board) { :only_for(scorer_of(-score)) } else { :for_neither_side }
 }

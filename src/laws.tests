@@ -24,3 +24,10 @@ test "on board 2, only North-South are vulnerable" {
   expect is_possible(each(620, -420, 50, -100, 110, -110, 0, -7600), 2)
   expect not is_possible(each(-620, 420, -50, 7600, 10, -10), 2)
 }
+
+test "an impossible score says who could make it" {
+  expect impossibility(each(620, -420, 0), 2) is none
+  expect impossibility(-620, 2) == :only_for(:north_south)
+  expect impossibility(420, 2) == :only_for(:east_west)
+  expect impossibility(each(10, -10), 2) == :for_neither_side
+}

@@ -1,23 +1,33 @@
 // Finds the scores that the director should look at. It changes none of them.
 import ./evening { BoardNumber, Entry, Evening, Score }
-import ./laws
+import ./laws { Impossibility }
 
 const overtrick = 30
 
 // What looks wrong about a score, whether or not anyone disputes it.
-pub type Doubt =
-  | wrong_vulnerability  // only the other side can score this on this board
-  | against_the_room(others: List<Score>)
-  | impossible  // neither side can
+pub type Doubt = impossible(Impossibility) | against_the_room(others: List<Score>)
 
-// A score that's disputed, in doubt, or both.
-pub data Query { board: BoardNumber, entry: Entry, entered: Score, doubt: Doubt? }
+pub type Query {
+  pub readonly board: BoardNumber,
+  pub readonly entry: Entry,
+  pub readonly entered: Score,
+  pub readonly doubt: Doubt?,
+}
+  // The score is disputed, in doubt, or both.
+  claim @entry.mark is :disputed(_) or @doubt is not none
+
+  // The doubt holds all that the laws say about the score as entered, so they needn't be asked
+  // again.
+  claim (@doubt is some(:impossible(_))) == not laws.is_possible(@entered, @board)
+  claim if @doubt is some(:impossible(why)) {
+    (why is :only_for(_)) == laws.is_possible(-@entered, @board)
+  }
 
 // Returns the scores that may be the right one.
 pub fn Query.proposed(self) -> List<Score> {
   var scores = List<Score>()
   if @entry.mark is :disputed(claimed) { scores.push(claimed) }
-  if @doubt is some(:wrong_vulnerability | :against_the_room(_)) {
+  if @doubt is some(:impossible(:only_for(_)) | :against_the_room(_)) {
     scores.push_unique(-@entered)
 
     // A line that's written from the wrong side has its alternative reversed too.
@@ -31,14 +41,18 @@ pub fn Query.proposed(self) -> List<Score> {
   scores
 }
 
-pub fn Query.has_a_possible_score(self) -> Bool {
-  laws.is_possible(@entered, @board) or @proposed().any(score => laws.is_possible(score, @board))
+// Says why the score can't be right, if the director hasn't said what it might be. That keeps this
+// score on the short list: its reverse is only a guess, since the same contract may have been
+// scored at the wrong vulnerability.
+pub fn Query.undisputed_impossibility(self) -> Impossibility? {
+  if @entry.mark is :disputed(_) { return none }
+  if @doubt is some(:impossible(why)) { why } else { none }
 }
 
-// Whether the score can't be right, and the director hasn't said what it might be. Its reverse is
-// only a guess, since the same contract may have been scored at the wrong vulnerability.
-pub fn Query.is_unexplained(self) -> Bool {
-  not laws.is_possible(@entered, @board) and @entry.mark is not :disputed(_)
+// Whether the score can't be right, and there isn't even a guess that could be. That keeps every
+// queried score on the short list, since no combination that's tried can be the real evening.
+pub fn Query.has_no_possible_score(self) -> Bool {
+  @doubt is some(:impossible(_)) and not @proposed().any(score => laws.is_possible(score, @board))
 }
 
 // A confirmed score isn't queried. A correction is the director's alternative, or else the reverse
@@ -115,12 +129,12 @@ pub fn find(night: Evening) -> List<Query> {
 }
 
 fn doubt_about(score: Score, board: BoardNumber, others: [Score]) -> Doubt? {
-  match (laws.is_possible(score, board), laws.is_possible(-score, board)) {
-    (false, false) => :impossible
-    (false, true) => :wrong_vulnerability
-    (true, true) if fits_better_reversed(score, others) => :against_the_room(others.sorted())
-    (true, _) => none
+  if laws.impossibility(score, board) is some(why) { return :impossible(why) }
+  if laws.is_possible(-score, board) and fits_better_reversed(score, others) {
+    return :against_the_room(others.sorted())
   }
+
+  none
 }
 
 fn fits_better_reversed(score: Score, others: [Score]) -> Bool {

@@ -28,14 +28,14 @@ test "an ordinary bad result isn't queried" {
 }
 
 test "the vulnerability shows a wrong side with no other table to go by" {
-  expect queried(2, "-620") == [(-620, :wrong_vulnerability)]
+  expect queried(2, "-620") == [(-620, :impossible(:only_for(:north_south)))]
 }
 
 test "a room that's wrong doesn't get the right score queried" {
   expect queried(2, "-620, -620, 620").map(each => each.0) == [-620, -620]
 }
 
-expect queried(1, "420, 620") == [(620, :impossible)]
+expect queried(1, "420, 620") == [(620, :impossible(:for_neither_side))]
 
 test "the director has the last word" {
   expect queried(1, "420, 420, -420 confirmed, 10 confirmed") == []

@@ -61,7 +61,7 @@ fn query_paragraph(
       + line(verdict(night, fields, effect.influence))
   }
 
-  if query.is_unexplained() and query.doubt is some(:wrong_vulnerability) {
+  if query.undisputed_impossibility() is some(:only_for(_)) {
     paragraph += line("No other score was tried, and another might change the winners.")
   }
 
@@ -76,14 +76,12 @@ fn query_heading(night: Evening, query: Query) -> Text {
 
 fn doubt_text(query: Query, doubt: Doubt) -> Text {
   match doubt {
-    :wrong_vulnerability => {
-      other: Side = if query.entered > 0 { :east_west } else { :north_south }
-      "Wrong side? At this vulnerability, only {other.title} can score {query.entered.abs()}."
-    }
-    :against_the_room(others) => "Wrong side? The other tables have {tally(others)}."
-    :impossible if query.proposed().is_empty() =>
+    :impossible(:only_for(side)) =>
+      "Wrong side? At this vulnerability, only {side.title} can score {query.entered.abs()}."
+    :impossible(:for_neither_side) if query.proposed().is_empty() =>
       "Neither side can score that at this vulnerability, so there's no correction to try."
-    :impossible => "Neither side can score that at this vulnerability."
+    :impossible(:for_neither_side) => "Neither side can score that at this vulnerability."
+    :against_the_room(others) => "Wrong side? The other tables have {tally(others)}."
   }
 }
 

@@ -3,7 +3,7 @@ import ./evening {
   Average, Award, Board, BoardNumber, Entry, Evening, Formula, Hundredths, Mark, Outcome, Pair,
   PairIndex, Part, Parts, Penalty, Percent, RoundSize, Score, Side, Weight,
 }
-import ./laws
+import ./laws { Impossibility }
 import ./rounds
 import ./scale
 
@@ -280,21 +280,20 @@ fn Reader.read_entry(edit self, words: [Str]) {
 
 fn Reader.check_dispute(self, entry: Entry, board: BoardNumber) {
   (:played(entered), :disputed(claimed)) = (entry.outcome, entry.mark) else return
-  if laws.is_possible(claimed, board) { return }
+  why = laws.impossibility(claimed, board) else return
 
   // If both scores are for the wrong side, the line is queried with both of them reversed.
-  if laws.is_possible(-claimed, board)
-      and not laws.is_possible(entered, board)
-      and laws.is_possible(-entered, board) {
-    return
-  }
+  if why is :only_for(_) and laws.impossibility(entered, board) is some(:only_for(_)) { return }
 
-  fail @mistake("the alternative {why_impossible(claimed, board)}")
+  fail @mistake("the alternative {impossibility_text(claimed, board, why)}")
 }
 
-fn why_impossible(score: Score, board: BoardNumber) -> Text {
-  other: Side = if score > 0 { :east_west } else { :north_south }
-  scorer: Text = if laws.is_possible(-score, board) { "only {other.title}" } else { "neither side" }
+fn impossibility_text(score: Score, board: BoardNumber, why: Impossibility) -> Text {
+  scorer: Text = match why {
+    :only_for(side) => "only {side.title}"
+    :for_neither_side => "neither side"
+  }
+
   "{score} can't be right: on board {board}, {scorer} can score {score.abs()}"
 }
 
@@ -347,8 +346,8 @@ fn Reader.weighted_score(self, words: [Str], board: BoardNumber) -> Parts {
       fail @mistake("a weighted score's scores must all be different")
     }
 
-    if not laws.is_possible(score, board) {
-      fail @mistake("the score {why_impossible(score, board)}")
+    if laws.impossibility(score, board) is some(why) {
+      fail @mistake("the score {impossibility_text(score, board, why)}")
     }
 
     parts.push(Part { weight, score })

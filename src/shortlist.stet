@@ -20,16 +20,15 @@ pub fn shortlist(queried: [Query], found: [Effect]) -> Shortlist {
         })
   }
 
-  listed = queried.filter(query => not is_cleared(query, found))
+  listed = queried.filter(query => not can_leave_out(query, found))
   Shortlist { left_out: queried.size - listed.size, listed }
 }
 
-// A score that's left out is said to be unable to change the winners, so it isn't enough that no
-// change was found. A score that can't be made may have a true value that wasn't tried, or no
-// correction at all.
-fn is_cleared(query: Query, found: [Effect]) -> Bool {
-  not query.is_unexplained()
-    and not query.proposed().is_empty()
+// A score that's left out is said to be unable to change the winners. That takes every correction
+// to be cleared, and no reason to think that its true value wasn't among them. A score with no
+// correction at all is always impossible and undisputed.
+fn can_leave_out(query: Query, found: [Effect]) -> Bool {
+  query.undisputed_impossibility() is none
     and found.all(
       effect => effect.correction.line != query.entry.line or effect.influence is :cannot_decide
     )
@@ -52,7 +51,7 @@ pub proof fn impossible_scores_are_listed(night: Evening, found: [Effect]) {
 // Whether no correction for `line` changes the winners, whichever others are made, and no line
 // still needs a possible score.
 spec fn Trial.can_ignore(self, line: Size) -> Bool {
-  @unmended.is_empty() and every index, correction in @corrections {
+  @awaited_lines.is_empty() and every index, correction in @corrections {
     if correction.line == line { @never_needs(index) }
   }
 }

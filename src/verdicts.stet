@@ -50,8 +50,8 @@ spec fn Trial.never_needs_among(self, index: Int, most: Int) -> Bool {
 spec fn Trial.bears_out(self, index: Int, influence: Influence) -> Bool {
   opaque
   match influence {
-    :cannot_decide => @unmended.is_empty() and @never_needs(index)
-    :waits_for(lines) => lines == @unmended and not lines.is_empty() and @never_needs(index)
+    :cannot_decide => @awaited_lines.is_empty() and @never_needs(index)
+    :waits_for(lines) => lines == @awaited_lines and not lines.is_empty() and @never_needs(index)
     :unknown(others_tried) => @never_needs_among(index, others_tried + 1)
 
     // It changes the winners after these others, and not after any fewer.

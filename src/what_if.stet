@@ -14,9 +14,9 @@ pub data Correction { line: Size, score: Score }
 // Whether a correction could change the winners.
 pub type Influence =
   | decides(after: List<Correction>, winners: List<PairIndex>)  // once these others are made
-  | cannot_decide
+  | cannot_decide  // it doesn't in any combination, and is then said to be *cleared*
   | waits_for(lines: List<Size>)  // it doesn't so far, but these have no possible score to try
-  | unknown(others_tried: Size)   // it doesn't with up to this many others, and more weren't tried
+  | unknown(others_tried: Size)  // it doesn't with up to this many others, and more weren't tried
 
 // `fields` has the standings with this correction alone.
 pub data Effect { correction: Correction, fields: List<Field>, influence: Influence }
@@ -31,7 +31,7 @@ pub fn effects(
     night,
     scoring,
     corrections: corrections_for(queried),
-    unmended: unmended_lines(queried),
+    awaited_lines: lines_with_no_possible_score(queried),
   }
 
   // Each query's corrections are tried, and judged against all the others.
@@ -57,7 +57,7 @@ pub fn effects(
     night,
     scoring,
     corrections: corrections_for(queried),
-    unmended: unmended_lines(queried),
+    awaited_lines: lines_with_no_possible_score(queried),
   }.effects(reach_for(queried.map(query => query.proposed().size), limit))
 }
 
@@ -72,16 +72,17 @@ fn corrections_for(queried: [Query]) -> List<Correction> {
     .map(score => Correction { line: query.entry.line, score }))
 }
 
-fn unmended_lines(queried: [Query]) -> List<Size> {
-  queried.filter(query => not query.has_a_possible_score()).map(query => query.entry.line)
+fn lines_with_no_possible_score(queried: [Query]) -> List<Size> {
+  queried.filter(query => query.has_no_possible_score()).map(query => query.entry.line)
 }
 
-// An evening with the corrections that could be made to it. The `unmended` lines need some other.
+// An evening with the corrections that could be made to it. None can be cleared until
+// the `awaited_lines` have possible scores.
 data Trial {
   night: read Evening,
   scoring: read Scoring,
   corrections: [Correction],
-  unmended: [Size],
+  awaited_lines: [Size],
 }
 
 fn Trial.evening_with(self, chosen: [Size]) -> Evening {
@@ -179,7 +180,7 @@ fn Trial.influence(self, index: Size, winners: WinnersByCombination, reach: Reac
   }
 
   if reach is :up_to(at_once) { return :unknown(at_once - 1) }
-  if @unmended.is_empty() { :cannot_decide } else { :waits_for(@unmended) }
+  if @awaited_lines.is_empty() { :cannot_decide } else { :waits_for(@awaited_lines) }
 }
 
 // The entry once these corrections are made. It keeps everything but its score.
