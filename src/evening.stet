@@ -110,6 +110,10 @@ pub type Board { pub readonly number: BoardNumber, pub readonly entries: List<En
 
 pub type PairingError = against_itself(PairIndex) | already_played(pair: PairIndex, line: Size)
 
+pub fn Entry.check_has_two_pairs(self) {
+  if @north_south == @east_west { fail PairingError.against_itself(@north_south) }
+}
+
 pub fn Board.new(number: BoardNumber) -> Board { Board { number, entries: [] } }
 
 pub fn Board.add(edit self, entry: Entry) {
@@ -121,7 +125,7 @@ pub fn Board.add(edit self, entry: Entry) {
 
   claim @entries == if succeeds { old @entries + [entry] } else { old @entries }
 
-  if entry.north_south == entry.east_west { fail PairingError.against_itself(entry.north_south) }
+  entry.check_has_two_pairs()
   @check_is_new(entry.north_south)
   @check_is_new(entry.east_west)
   @entries.push(entry)

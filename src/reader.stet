@@ -1,13 +1,20 @@
 // Reads the director's file, whose format is in README.md.
 import ./evening {
   Average, Award, Board, BoardNumber, Entry, Evening, Formula, Hundredths, Mark, Outcome, Pair,
-  PairIndex, Part, Parts, Penalty, Percent, RoundSize, Score, Side, Weight,
+  PairIndex, PairingError, Part, Parts, Penalty, Percent, RoundSize, Score, Side, Weight,
 }
 import ./laws { Impossibility }
 import ./rounds
 import ./scale
 
 pub data Mistake { line: Size, message: Text }
+
+// The words that begin a line. Any other line is a table's result.
+type Keyword = title | scale | winners | rounds | pair | board | penalty
+
+fn keyword_of(line: Str) -> Keyword? { Keyword.from_name(try line.words().first()) }
+
+fn keyword_names() -> List<Text> { Keyword.all.map(keyword => copy keyword.name) }
 
 type Reader { so_far: Evening = Evening {}, line: Size = 0, has_winners: Bool = false }
 
@@ -159,22 +166,20 @@ fn Reader.read_line(edit self, line: Str) {
   claim if succeeds { @follows(old self) }
 
   // A title or a name may have a # in it.
-  is_free_text = line.words().first() is some("title" | "pair")
+  is_free_text = keyword_of(line) is some(:title | :pair)
   content = if is_free_text { line } else { line.cut('#').0 }
   words = content.words().list()
-  match words {
-    [] => {}
-    ["title", ..] => @read_title(words[1..])
-    ["scale", ..] => @read_scale(words[1..])
-    ["winners", ..] => @read_winners(words[1..])
-    ["rounds", ..] => @read_rounds(words[1..])
-    ["pair", ..] => @read_pair(words[1..])
-    ["board", ..] => @read_board(words[1..])
-    ["penalty", ..] => @read_penalty(words[1..])
-    [_, _, _, ..] => @read_entry(words)
-    else => fail @mistake(
-      "expected title, scale, winners, rounds, pair, board, penalty, or a result such as: 1 2 420"
-    )
+  if words.is_empty() { return }
+
+  match keyword_of(content) {
+    some(:title) => @read_title(words[1..])
+    some(:scale) => @read_scale(words[1..])
+    some(:winners) => @read_winners(words[1..])
+    some(:rounds) => @read_rounds(words[1..])
+    some(:pair) => @read_pair(words[1..])
+    some(:board) => @read_board(words[1..])
+    some(:penalty) => @read_penalty(words[1..])
+    none => @read_entry(words)
   }
 }
 
@@ -255,8 +260,13 @@ fn Reader.read_penalty(edit self, words: [Str]) {
 fn Reader.read_entry(edit self, words: [Str]) {
   claim if succeeds { @follows(old self) }
 
+  if words.size < 3 {
+    fail @mistake("expected {keyword_names().join(", ")}, or a result such as: 1 2 420")
+  }
+
   if @so_far.boards.is_empty() {
-    fail @mistake("expected title, scale, winners, rounds, pair, board or penalty")
+    names = keyword_names()
+    fail @mistake("expected {names[..names.size - 1].join(", ")} or {names[names.size - 1]}")
   }
 
   north_south = @known_pair(words[0])
@@ -265,16 +275,21 @@ fn Reader.read_entry(edit self, words: [Str]) {
   (outcome, mark) = @marked_outcome(words[2..], board)
   entry = Entry { line: @line, north_south, east_west, outcome, mark }
   @check_dispute(entry, board)
+  @add_entry(entry, board) catch PairingError(problem) { fail @mistake(@pairing_text(problem)) }
+}
 
-  // A pair that's against itself has a plainer message below.
-  if north_south != east_west { @check_opponents(entry, board) }
+// A pairing can be wrong in several ways at once, and these steps decide which is reported.
+fn Reader.add_entry(edit self, entry: Entry, board: BoardNumber) {
+  entry.check_has_two_pairs()
+  @check_opponents(entry, board)
+  @so_far.boards[@so_far.boards.size - 1].add(entry)
+}
 
-  @so_far.boards[@so_far.boards.size - 1].add(entry) catch e {
-    fail @mistake(match e {
-      :against_itself(pair) => "pair {@so_far.pairs[pair].label} can't play against itself"
-      :already_played(pair, line) =>
-        "pair {@so_far.pairs[pair].label} already has a result on this board, at line {line}"
-    })
+fn Reader.pairing_text(self, problem: PairingError) -> Text {
+  match problem {
+    :against_itself(pair) => "pair {@so_far.pairs[pair].label} can't play against itself"
+    :already_played(pair, line) =>
+      "pair {@so_far.pairs[pair].label} already has a result on this board, at line {line}"
   }
 }
 
@@ -315,9 +330,10 @@ fn Reader.marked_outcome(self, words: [Str], board: BoardNumber) -> (Outcome, Ma
       (:awarded(@award(first), @award(second)), :unmarked)
     [score] if not looks_like_award(score) => (:played(@score(score)), :unmarked)
     [score, "confirmed"] => (:played(@score(score)), :confirmed)
-    [score, "disputed", claimed] => {
-      if @score(score) == @score(claimed) { fail @mistake("a dispute needs two different scores") }
-      (:played(@score(score)), :disputed(@score(claimed)))
+    [first, "disputed", second] => {
+      (entered, claimed) = (@score(first), @score(second))
+      if entered == claimed { fail @mistake("a dispute needs two different scores") }
+      (:played(entered), :disputed(claimed))
     }
     else => fail @mistake(
       "expected a result like one of these: -110, -110 confirmed, 420 disputed 450, 60% 40%, A+ A-, weighted 70% 620 30% -100"

@@ -73,6 +73,13 @@ test "a line that's incomplete or has too much" {
 
 expect read_evening("pair 1 Ann\npair 2 Bob\n1 2 420") fails Mistake { line: 3, .. }
 
+test "a line that isn't understood gets a list of the keywords" {
+  expect complaint(start, each("Board 2", "3 E4"))
+    == "7: expected title, scale, winners, rounds, pair, board, penalty, or a result such as: 1 2 420"
+  expect complaint(six_pairs, "1 2 420")
+    == "7: expected title, scale, winners, rounds, pair, board or penalty"
+}
+
 test "a pair may change direction only if there's one winner" {
   expect complaint(start, "board 2\n3 1 50\nwinners 1") == "accepted"
   expect complaint(start, "board 2\n3 1 50\nwinners 2")
