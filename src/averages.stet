@@ -93,15 +93,6 @@ spec fn own_scores(pair: PairIndex, entries: [ScoredEntry]) -> List<Fraction> {
   points_for_scores(pair, entries.filter(scored => scored.entry.seats(pair)))
 }
 
-proof fn keeps_own_scores(pair: PairIndex, before: [ScoredEntry], after: [ScoredEntry]) {
-  require after.size == before.size, every at, scored in after { scored.is_from(before[at]) }
-  claim identical(own_scores(pair, after), own_scores(pair, before))
-
-  if after.size > 0 {
-    keeps_own_scores(pair, before[..before.size - 1], after[..after.size - 1])
-  }
-}
-
 // Covers just the pairs that have an A+ or an A-.
 fn own_means(entries: [ScoredEntry]) -> OwnMeans {
   claim every pair, mean in result { is_mean(mean, own_scores(pair, entries)) }

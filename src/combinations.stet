@@ -1,4 +1,5 @@
 // The ways to choose some of a list's items.
+part proofs/combinations
 
 // Positions in the list, in rising order.
 pub type Combination = List<Size>
@@ -74,17 +75,6 @@ spec fn can_follow(chosen: [Size], next: Int) -> Bool {
   chosen.size == 0 or chosen[chosen.size - 1] < next
 }
 
-proof fn grows_from_a_smaller_one(chosen: [Size], count: Int) {
-  require is_combination(chosen, count), chosen.size > 0
-
-  spec start = chosen[..chosen.size - 1]
-  spec last = chosen[chosen.size - 1]
-  claim is_combination(start, count)
-    and can_follow(start, last)
-    and last < count
-    and identical(chosen, start + [last])
-}
-
 fn extensions(chosen: [Size], count: Size) -> List<Combination> {
   proved require is_combination(chosen, count)
   claim every each in result { each.size == chosen.size + 1 and is_combination(each, count) }
@@ -96,17 +86,4 @@ fn extensions(chosen: [Size], count: Size) -> List<Combination> {
   var larger = List<Combination>()
   for next in start..count { larger.push(chosen + [next]) }
   larger
-}
-
-pub proof fn fits_in_count(count: Int) {
-  require count >= 0
-  claim every chosen: Combination {
-    if is_combination(chosen, count) { chosen.size <= count }
-  }
-
-  prove every chosen: Combination {
-    if is_combination(chosen, count) { chosen.size <= count }
-  } by {
-    prove every at in 0..chosen.size { chosen[at] >= at }
-  }
 }

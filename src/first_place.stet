@@ -88,94 +88,9 @@ spec fn are_cards_for(
     }
 }
 
-// Percentages put two pairs in the order of their averages, however many boards each sat out.
-pub proof fn sitting_out_costs_nothing(a: Card, b: Card, top: Int) {
-  require a.available == top * a.boards.size, b.available == top * b.boards.size
-  claim a.is_behind(b) == has_lower_average(a.terms(), a.boards.size, b.terms(), b.boards.size)
-
-  // Our percentage is an average.
-  fraction.percentage_is_average(a.total.percent, a.total.points, a.terms(), a.boards.size, top)
-
-  // So is theirs.
-  fraction.percentage_is_average(b.total.percent, b.total.points, b.terms(), b.boards.size, top)
-  fraction.percentages_follow_averages(
-    a.total.percent,
-    a.terms(),
-    a.boards.size,
-    b.total.percent,
-    b.terms(),
-    b.boards.size,
-    top,
-  )
-}
-
-proof fn leaders_have_the_best_average(
-  field: Field,
-  cards: [Card],
-  sheet: Sheet,
-  pair_count: Size,
-  top: Int,
-) {
-  require are_cards_for(field.side, cards, sheet, pair_count, top),
-    is_permutation(field.cards(), cards)
-  claim every pair: PairIndex {
-    field.is_led_by(pair) == leads(field.side, sheet, pair_count, pair)
-  }
-
-  prove every each in field.standings { cards.has(each.card) }
-  prove every card in cards {
-    any each in field.standings { each.card == card }
-  }
-
-  prove every a in cards {
-    every b in cards { a.is_behind(b) == trails(a.pair, b.pair, sheet) }
-  } by {
-    sitting_out_costs_nothing(a, b, top)
-  }
-}
-
-proof fn splits_by_direction(side: Side, cards: [Card], sheet: Sheet, pair_count: Size, top: Int) {
-  require are_cards_for(none, cards, sheet, pair_count, top)
-  claim are_cards_for(side, cards.filter(card => card.first_side() == side), sheet, pair_count, top)
-}
-
 spec fn Field.has_its_share_of(self, cards: [Card]) -> Bool {
   is_permutation(
     @cards(),
     if @side is some(side) { cards.filter(card => card.first_side() == side) } else { cards },
   )
-}
-
-proof fn fields_have_the_winners(fields: [Field], cards: [Card], night: Evening, scoring: Scoring) {
-  require scoring.sheet(night) returns _
-  require are_cards_for(none, cards, scoring.sheet(night), night.pairs.size, scoring.top)
-  require are_fields_for(night.winners, fields),
-    every field in fields { field.has_its_share_of(cards) }
-  claim every pair: PairIndex {
-    fields.any(field => field.is_led_by(pair)) == wins(night, scoring, pair)
-  }
-
-  sheet = scoring.sheet(night)
-  if night.winners is :one {
-    leaders_have_the_best_average(fields[0], cards, sheet, night.pairs.size, scoring.top)
-  } else {
-    splits_by_direction(:north_south, cards, sheet, night.pairs.size, scoring.top)
-
-    // The same goes for the other field.
-    splits_by_direction(:east_west, cards, sheet, night.pairs.size, scoring.top)
-    leaders_have_the_best_average(
-      fields[0],
-      cards.filter(card => card.first_side() == :north_south),
-      sheet,
-      night.pairs.size,
-      scoring.top,
-    )
-    leaders_have_the_best_average(
-      fields[1],
-      cards.filter(card => card.first_side() == :east_west),
-      sheet,
-      night.pairs.size,
-      scoring.top,
-    )
-  }
 }

@@ -1,5 +1,5 @@
 // Each pair's scorecard, and its place.
-part first_place
+part first_place, proofs/standings
 
 import ./arithmetic { Arithmetic, Total }
 import ./evening { Evening, PairIndex, Side, Winners }
@@ -84,22 +84,6 @@ fn place_of(percent: Fraction, field: [Fraction]) -> Int {
   1 + field.count(other => percent.is_below(other))
 }
 
-// The smallest lead earns a better place, and pairs share a place only if they're exactly level.
-pub proof fn places_follow_percentages(a: Fraction, b: Fraction, field: [Fraction]) {
-  require field.has(a), field.has(b)
-  claim (place_of(a, field) < place_of(b, field)) == is_less(b, a)
-
-  prove every other in field {
-    (if is_less(b, a) and is_less(a, other) { is_less(b, other) })
-      and (if not is_less(b, a) and is_less(b, other) { is_less(a, other) })
-  } by {
-    fraction.order_is_transitive(a, b, other)
-    fraction.order_is_transitive(b, a, other)
-  }
-
-  prove not is_less(a, a)
-}
-
 pub data Standing { place: Int, card: Card }
 
 // The pairs that compete for one first place, best first. With two winners, each side has a field.
@@ -174,39 +158,6 @@ spec fn Card.is_from(self, night: Evening, scoring: Scoring) -> Bool {
     and @deductions.map(deduction => deduction.penalty)
       == night.penalties.filter(penalty => penalty.pair == @pair)
     and every deduction in @deductions { deduction.is_exact(scoring.top) }
-}
-
-// A pair's total is what its boards come to, less exactly its own penalties and nobody else's.
-pub proof fn penalties_cost_their_amounts(
-  card: Card,
-  night: Evening,
-  scoring: Scoring,
-  from_boards: Fraction,
-) {
-  require card.is_from(night, scoring), is_total(from_boards, own_points(card.pair, card.boards))
-
-  spec ours = night.penalties.filter(penalty => penalty.pair == card.pair)
-  claim fraction.differs_by(
-    card.total.points,
-    from_boards,
-    ours.sum(penalty => -scoring.top * penalty.amount.units),
-    10_000,
-  )
-
-  costs = ours.map(penalty => -scoring.top * penalty.amount.units)
-  taken = card.deductions.map(deduction => deduction.points)
-  prove every at, term in taken {
-    term.numerator.value() * 10_000 == costs[at] * term.denominator.value()
-  }
-
-  fraction.total_moves_by_parts(
-    from_boards,
-    own_points(card.pair, card.boards),
-    card.total.points,
-    taken,
-    costs,
-    10_000,
-  )
 }
 
 spec fn has_played(night: Evening, pair: Int) -> Bool {

@@ -71,3 +71,11 @@ spec fn Trial.has_effect(self, index: Size, effect: Effect) -> Bool {
     and @is_ranked_as([index], effect.fields)
     and @bears_out(index, effect.influence)
 }
+
+// Whether no correction for `line` changes the winners, whichever others are made, and no line
+// still needs a possible score.
+spec fn Trial.can_ignore(self, line: Size) -> Bool {
+  @awaited_lines.is_empty() and every index, correction in @corrections {
+    if correction.line == line { @never_needs(index) }
+  }
+}

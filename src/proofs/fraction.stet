@@ -1,45 +1,95 @@
-// The algebra behind the lemmas on sums and straight lines.
+// Lemmas about the order, sums and averages of fractions.
 part of fraction
+
+spec fn Fraction.ratio(self) -> Ratio {
+  Ratio { numerator: @numerator.value(), denominator: @denominator.value() }
+}
 
 // Whether `a` is `count` over `parts`.
 spec fn is_parts(a: Fraction, count: Int, parts: Int) -> Bool {
   a.numerator.value() * parts == count * a.denominator.value()
 }
 
-proof fn along_counts_parts(
-  middle: Fraction,
-  low: Fraction,
-  start: Int,
-  high: Fraction,
-  end: Int,
-  parts: Int,
-  step: Int,
-  steps: Int,
-) {
-  require is_parts(low, start, parts),
-    is_parts(high, end, parts),
-    is_along(middle, low, high, step, steps)
-  claim is_parts(middle, start * (steps - step) + end * step, parts * steps)
+pub proof fn order_is_transitive(a: Fraction, b: Fraction, c: Fraction) {
+  claim if not is_less(b, a) and is_less(b, c) { is_less(a, c) }
+}
 
-  (low_by, high_by, middle_by) =
-    (low.denominator.value(), high.denominator.value(), middle.denominator.value())
-  scales(low.numerator.value() * parts, start * low_by, high_by * (steps - step) * middle_by)
-  scales(high.numerator.value() * parts, end * high_by, low_by * step * middle_by)
-  scales(
-    middle.numerator.value() * low_by * high_by * steps,
-    (low.numerator.value() * high_by * (steps - step) + high.numerator.value() * low_by * step)
-      * middle_by,
+proof fn equal_ratios_compare_alike(a: Ratio, same_as_a: Ratio, b: Ratio, same_as_b: Ratio) {
+  require a.denominator > 0, same_as_a.denominator > 0, b.denominator > 0, same_as_b.denominator > 0
+  require a.numerator * same_as_a.denominator == same_as_a.numerator * a.denominator
+  require b.numerator * same_as_b.denominator == same_as_b.numerator * b.denominator
+  claim (a.numerator * b.denominator < b.numerator * a.denominator)
+    == (same_as_a.numerator * same_as_b.denominator < same_as_b.numerator * same_as_a.denominator)
+}
+
+pub proof fn compares_with_mean(a: Fraction, mean: Fraction, terms: [Fraction]) {
+  require terms.size > 0, lead_over_mean(mean, terms) == 0
+  claim is_less(a, mean) == (lead_over_mean(a, terms) < 0)
+  claim is_less(mean, a) == (lead_over_mean(a, terms) > 0)
+
+  sum = exact_sum(terms)
+  exact = Ratio { numerator: sum.numerator, denominator: sum.denominator * terms.size }
+  equal_ratios_compare_alike(a.ratio(), a.ratio(), mean.ratio(), exact)
+  equal_ratios_compare_alike(mean.ratio(), exact, a.ratio(), a.ratio())
+}
+
+// A check on `exact_sum` itself. If the terms are whole numbers of thirds, or of any other part,
+// their total is the plain sum of those numbers.
+pub proof fn total_counts_parts(total: Fraction, terms: [Fraction], counts: [Int], parts: Int) {
+  require is_total(total, terms), counts.size == terms.size
+  require every at, term in terms {
+    term.numerator.value() * parts == counts[at] * term.denominator.value()
+  }
+
+  claim total.numerator.value() * parts == counts.sum() * total.denominator.value()
+
+  sum_counts_parts(terms, counts, parts)
+}
+
+// Whether `after` is `before`, plus `count` over `parts`.
+pub spec fn differs_by(after: Fraction, before: Fraction, count: Int, parts: Int) -> Bool {
+  opaque
+  after.numerator.value() * before.denominator.value() * parts
+    == (before.numerator.value() * parts + count * before.denominator.value())
+      * after.denominator.value()
+}
+
+// More terms move a total by just their own sum.
+pub proof fn total_moves_by_parts(
+  before: Fraction,
+  terms: [Fraction],
+  after: Fraction,
+  more: [Fraction],
+  counts: [Int],
+  parts: Int,
+) {
+  require is_total(before, terms), is_total(after, terms + more), counts.size == more.size
+  require every at, term in more { is_parts(term, counts[at], parts) }
+  claim differs_by(after, before, counts.sum(), parts)
+
+  sum_counts_parts(more, counts, parts)
+  sums_join(terms, more)
+  equal_ratios_add_alike(
+    before.ratio(),
+    exact_sum(terms),
+    after.ratio(),
+    exact_sum(more),
+    counts.sum(),
     parts,
   )
 }
 
-proof fn sum_has_the_rest(a: Fraction, b: Fraction, count: Int, parts: Int, total: Int) {
-  require parts > 0, is_parts(a, count, parts)
-  claim sum_is(a, b, total) == is_parts(b, total * parts - count, parts)
-}
+proof fn sum_counts_parts(terms: [Fraction], counts: [Int], parts: Int) {
+  require counts.size == terms.size
+  require every at, term in terms {
+    term.numerator.value() * parts == counts[at] * term.denominator.value()
+  }
 
-proof fn scales(left: Int, right: Int, factor: Int) {
-  claim (left * factor == right * factor) == (left == right or factor == 0)
+  claim exact_sum(terms).numerator * parts == counts.sum() * exact_sum(terms).denominator
+
+  if terms.size > 0 {
+    sum_counts_parts(terms[..terms.size - 1], counts[..terms.size - 1], parts)
+  }
 }
 
 proof fn sums_join(first: [Fraction], second: [Fraction]) {
@@ -76,4 +126,44 @@ proof fn equal_ratios_add_alike(
   spec left = after.numerator * before.denominator * parts
   spec right = (before.numerator * parts + count * before.denominator) * after.denominator
   claim left == right
+}
+
+// Whether `percent` is the terms' sum divided by `count`, as a percentage of `top`.
+pub spec fn is_average(percent: Fraction, terms: [Fraction], count: Int, top: Int) -> Bool {
+  opaque
+  percent.numerator.value() * exact_sum(terms).denominator * count * top
+    == exact_sum(terms).numerator * percent.denominator.value() * 100
+}
+
+pub proof fn percentage_is_average(
+  percent: Fraction,
+  total: Fraction,
+  terms: [Fraction],
+  count: Int,
+  top: Int,
+) {
+  require is_total(total, terms), is_percentage(percent, total, top * count)
+  claim is_average(percent, terms, count, top)
+}
+
+pub proof fn percentages_follow_averages(
+  a: Fraction,
+  a_terms: [Fraction],
+  a_count: Int,
+  b: Fraction,
+  b_terms: [Fraction],
+  b_count: Int,
+  top: Int,
+) {
+  require top > 0, a_count > 0, b_count > 0
+  require is_average(a, a_terms, a_count, top), is_average(b, b_terms, b_count, top)
+  claim is_less(a, b) == has_lower_average(a_terms, a_count, b_terms, b_count)
+
+  (a_sum, b_sum) = (exact_sum(a_terms), exact_sum(b_terms))
+  equal_ratios_compare_alike(
+    Ratio { numerator: a.numerator.value() * top, denominator: a.denominator.value() * 100 },
+    Ratio { numerator: a_sum.numerator, denominator: a_sum.denominator * a_count },
+    Ratio { numerator: b.numerator.value() * top, denominator: b.denominator.value() * 100 },
+    Ratio { numerator: b_sum.numerator, denominator: b_sum.denominator * b_count },
+  )
 }

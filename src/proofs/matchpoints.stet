@@ -1,5 +1,70 @@
-// Lemmas about comparing two tables' parts.
+// Lemmas about a board's matchpoints, and then about the comparison of two tables that they rest
+// on.
 part of matchpoints
+
+// The two sides of a table share 2 points for each other table, and neither gets less than nothing.
+pub proof fn sides_share_the_top(ours: Parts, scores: [Parts]) {
+  require scores.has(ours)
+  claim due(:north_south, ours, scores) + due(:east_west, ours, scores)
+    == 2 * (scores.size - 1) * one_point
+  claim due(:north_south, ours, scores) >= 0 and due(:east_west, ours, scores) >= 0
+
+  prove every theirs in scores {
+    due_from(:north_south, ours, theirs) + due_from(:east_west, ours, theirs) == 2 * one_point
+      and due_from(:north_south, ours, theirs) >= 0
+      and due_from(:east_west, ours, theirs) >= 0
+  } by {
+    sides_share_two_points(ours, theirs)
+  }
+}
+
+// Whether `high` is at least as good as `low` for North-South, whichever parts are compared.
+pub spec fn is_no_worse(high: [Part], low: [Part]) -> Bool {
+  every one in high {
+    every other in low { one.score >= other.score }
+  }
+}
+
+pub proof fn better_never_earns_less(low: Parts, high: Parts, scores: [Parts]) {
+  require scores.has(low), scores.has(high), is_no_worse(high, low)
+  claim due(:north_south, low, scores) <= due(:north_south, high, scores)
+  claim due(:east_west, low, scores) >= due(:east_west, high, scores)
+
+  prove every theirs in scores {
+    due_from(:north_south, low, theirs) <= due_from(:north_south, high, theirs)
+      and due_from(:east_west, high, theirs) <= due_from(:east_west, low, theirs)
+  } by {
+    better_parts_earn_no_less(:north_south, low, high, theirs)  // North-South prefer `high`.
+    better_parts_earn_no_less(:east_west, high, low, theirs)    // East-West prefer `low`.
+  }
+
+  ties_with_itself(:north_south, low)
+}
+
+// Of two plain scores, the better earns strictly more.
+pub proof fn better_earns_more(low: Parts, high: Parts, scores: [Parts]) {
+  require scores.has(low),
+    scores.has(high),
+    low.size == 1,
+    high.size == 1,
+    low[0].score < high[0].score
+  claim due(:north_south, low, scores) < due(:north_south, high, scores)
+  claim due(:east_west, low, scores) > due(:east_west, high, scores)
+
+  prove every theirs in scores {
+    due_from(:north_south, low, theirs) <= due_from(:north_south, high, theirs)
+      and due_from(:east_west, high, theirs) <= due_from(:east_west, low, theirs)
+  } by {
+    better_parts_earn_no_less(:north_south, low, high, theirs)
+    better_parts_earn_no_less(:east_west, high, low, theirs)
+  }
+
+  ties_with_itself(:north_south, low)
+  ties_with_itself(:north_south, high)
+  ties_with_itself(:east_west, low)
+  ties_with_itself(:east_west, high)
+  prove due_from(:north_south, low, high) == 0 and due_from(:east_west, high, low) == 0
+}
 
 proof fn sides_share_two_points(ours: Parts, theirs: Parts) {
   claim due_from(:north_south, ours, theirs) + due_from(:east_west, ours, theirs) == 2 * one_point

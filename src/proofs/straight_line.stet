@@ -1,0 +1,137 @@
+// Lemmas about the points on a straight line.
+part of fraction
+
+// On a line that doesn't fall, further along is never lower, and on one that rises it's higher.
+pub proof fn along_keeps_order(
+  a: Fraction,
+  a_step: Int,
+  b: Fraction,
+  b_step: Int,
+  low: Fraction,
+  high: Fraction,
+  steps: Int,
+) {
+  require steps > 0, a_step <= b_step, not is_less(high, low)
+  require is_along(a, low, high, a_step, steps), is_along(b, low, high, b_step, steps)
+  claim not is_less(b, a)
+  claim if a_step < b_step and is_less(low, high) { is_less(a, b) }
+
+  (start, end) = (
+    low.numerator.value() * high.denominator.value(),
+    high.numerator.value() * low.denominator.value(),
+  )
+  denominator = low.denominator.value() * high.denominator.value() * steps
+
+  equal_ratios_compare_alike(
+    a.ratio(),
+    Ratio { numerator: start * (steps - a_step) + end * a_step, denominator },
+    b.ratio(),
+    Ratio { numerator: start * (steps - b_step) + end * b_step, denominator },
+  )
+  equal_ratios_compare_alike(
+    b.ratio(),
+    Ratio { numerator: start * (steps - b_step) + end * b_step, denominator },
+    a.ratio(),
+    Ratio { numerator: start * (steps - a_step) + end * a_step, denominator },
+  )
+}
+
+pub proof fn along_stays_between(
+  middle: Fraction,
+  low: Fraction,
+  high: Fraction,
+  step: Int,
+  steps: Int,
+) {
+  require 0 <= step < steps, not is_less(high, low), is_along(middle, low, high, step, steps)
+  claim not is_less(middle, low) and not is_less(high, middle)
+  claim if step > 0 and is_less(low, high) { is_less(low, middle) and is_less(middle, high) }
+
+  along_keeps_order(low, 0, middle, step, low, high, steps)
+  along_keeps_order(middle, step, high, steps, low, high, steps)
+}
+
+pub proof fn along_whole_numbers(
+  middle: Fraction,
+  low: Fraction,
+  high: Fraction,
+  whole: Int,
+  step: Int,
+  steps: Int,
+) {
+  require is_whole(low, whole), is_whole(high, whole + 1), is_along(middle, low, high, step, steps)
+  claim middle.numerator.value() * steps == (whole * steps + step) * middle.denominator.value()
+
+  along_counts_parts(middle, low, whole, high, whole + 1, 1, step, steps)
+}
+
+// If two lines add up to `total` at their opposite ends, they do so all the way.
+pub proof fn along_keeps_sums(
+  a: Fraction,
+  a_low: Fraction,
+  a_high: Fraction,
+  b: Fraction,
+  b_low: Fraction,
+  b_high: Fraction,
+  step: Int,
+  steps: Int,
+  total: Int,
+) {
+  require steps > 0, sum_is(a_low, b_high, total), sum_is(a_high, b_low, total)
+  require is_along(a, a_low, a_high, step, steps), is_along(b, b_low, b_high, steps - step, steps)
+  claim sum_is(a, b, total)
+
+  // Both lines' ends are whole numbers of these parts.
+  parts = a_low.denominator.value() * a_high.denominator.value()
+  start = a_low.numerator.value() * a_high.denominator.value()
+  end = a_high.numerator.value() * a_low.denominator.value()
+  sum_has_the_rest(a_low, b_high, start, parts, total)
+  sum_has_the_rest(a_high, b_low, end, parts, total)  // So for the other two ends.
+  along_counts_parts(a, a_low, start, a_high, end, parts, step, steps)
+  along_counts_parts(
+    b,
+    b_low,
+    total * parts - end,
+    b_high,
+    total * parts - start,
+    parts,
+    steps - step,
+    steps,
+  )
+}
+
+proof fn along_counts_parts(
+  middle: Fraction,
+  low: Fraction,
+  start: Int,
+  high: Fraction,
+  end: Int,
+  parts: Int,
+  step: Int,
+  steps: Int,
+) {
+  require is_parts(low, start, parts),
+    is_parts(high, end, parts),
+    is_along(middle, low, high, step, steps)
+  claim is_parts(middle, start * (steps - step) + end * step, parts * steps)
+
+  (low_by, high_by, middle_by) =
+    (low.denominator.value(), high.denominator.value(), middle.denominator.value())
+  scales(low.numerator.value() * parts, start * low_by, high_by * (steps - step) * middle_by)
+  scales(high.numerator.value() * parts, end * high_by, low_by * step * middle_by)
+  scales(
+    middle.numerator.value() * low_by * high_by * steps,
+    (low.numerator.value() * high_by * (steps - step) + high.numerator.value() * low_by * step)
+      * middle_by,
+    parts,
+  )
+}
+
+proof fn sum_has_the_rest(a: Fraction, b: Fraction, count: Int, parts: Int, total: Int) {
+  require parts > 0, is_parts(a, count, parts)
+  claim sum_is(a, b, total) == is_parts(b, total * parts - count, parts)
+}
+
+proof fn scales(left: Int, right: Int, factor: Int) {
+  claim (left * factor == right * factor) == (left == right or factor == 0)
+}
