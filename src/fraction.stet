@@ -3,7 +3,7 @@ part straight_line, proofs/fraction, proofs/straight_line
 
 import big { Integer }
 
-// The parts are big because a total's denominator can be the common multiple of every board's.
+// The integers are big because a total's denominator can be the common multiple of every board's.
 pub data Fraction { numerator: Integer, denominator: Integer }
   where denominator.compare(Integer.from_int(0)) > 0
 
@@ -69,7 +69,7 @@ fn sum_of(terms: [Fraction]) -> Fraction {
 
   var numerator = Integer.from_int(0), denominator = Integer.from_int(1)
   for at, term in terms {
-    // Both parts follow the school sum.
+    // Nothing is canceled here either, so the two sums agree at every step.
     invariant numerator.value() == exact_sum(terms[..at]).numerator
     invariant denominator.value() == exact_sum(terms[..at]).denominator
 
@@ -138,8 +138,8 @@ pub fn Fraction.rounded(self) -> Text {
 
 // Returns the number in full, as in "12 2/3".
 pub fn Fraction.exact(self) -> Text {
-  parts = @numerator.div_rem_truncated(@denominator) else panic("a denominator isn't 0")
-  if parts.remainder.is_zero() { return "{parts.quotient}" }
-  if parts.quotient.is_zero() { return "{parts.remainder}/{@denominator}" }
-  "{parts.quotient} {parts.remainder.abs()}/{@denominator}"
+  division = @numerator.div_rem_truncated(@denominator) else panic("a denominator isn't 0")
+  if division.remainder.is_zero() { return "{division.quotient}" }
+  if division.quotient.is_zero() { return "{division.remainder}/{@denominator}" }
+  "{division.quotient} {division.remainder.abs()}/{@denominator}"
 }

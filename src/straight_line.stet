@@ -10,12 +10,12 @@ pub spec fn is_along(
   steps: Int,
 ) -> Bool {
   opaque
-  (low_part, high_part) = (
+  (from_low, from_high) = (
     low.numerator.value() * high.denominator.value() * (steps - step),
     high.numerator.value() * low.denominator.value() * step,
   )
   middle.numerator.value() * low.denominator.value() * high.denominator.value() * steps
-    == (low_part + high_part) * middle.denominator.value()
+    == (from_low + from_high) * middle.denominator.value()
 }
 
 pub fn along(low: Fraction, high: Fraction, step: Int, steps: Int) -> Fraction {

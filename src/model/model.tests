@@ -6,9 +6,9 @@ import ./generators {
   Club, Fine, Formula, Half, Row, file_lines, half_text, pair_count, rows_of, scores_in, two_places,
 }
 
-// The model counts in parts of a point, which make every award and scaled score a whole number.
+// The model counts in units so small that every award and scaled score is a whole number.
 // That takes 10,000 for two weights, 120 for a formula and 60 for the mean of up to five boards.
-pub const parts = 10_000 * 120 * 60
+pub const units_per_point = 10_000 * 120 * 60
 
 // A score gets half the top, and its `lead`: a point for each score that it beats, less one for
 // each that beats it. A formula only says how much that lead is worth on a short board.
@@ -21,8 +21,9 @@ fn scaled_lead(formula: Formula, lead: Int, scores: Int, tables: Int) -> Int {
     :clubs_own => lead * 9 / 10
     :cubic => {
       // Only this one bends, so only here does the line between two whole leads matter.
-      below = lead.floor_div(parts)
-      cubed = below.pow(3) * parts + ((below + 1).pow(3) - below.pow(3)) * (lead - below * parts)
+      below = lead.floor_div(units_per_point)
+      cubed = below.pow(3) * units_per_point
+        + ((below + 1).pow(3) - below.pow(3)) * (lead - below * units_per_point)
       cubed * (tables - 1) / (scores - 1).pow(3)
     }
   }
@@ -32,9 +33,9 @@ fn most_tables(rows: [Row]) -> Int {
   rows.map(row => rows.count(other => other.board == row.board)).max() else panic("there are rows")
 }
 
-fn model_top(rows: [Row]) -> Int { 2 * (most_tables(rows) - 1) * parts }
+fn model_top(rows: [Row]) -> Int { 2 * (most_tables(rows) - 1) * units_per_point }
 
-// Returns the parts that one of the pairs in `row` earned there.
+// Returns the units that one of the pairs in `row` earned there.
 fn model_points(club: Club, rows: [Row], row: Row, pair: Int) -> Int {
   sign = if row.north_south == pair { 1 } else { -1 }
   if row.happening is :awarded(first, second) {
@@ -48,7 +49,8 @@ fn model_points(club: Club, rows: [Row], row: Row, pair: Int) -> Int {
     scores += 1
     for (our_weight, ours) in scores_in(row) {
       for (their_weight, theirs) in scores_in(other) {
-        lead += (sign * (ours - theirs)).sign() * parts * our_weight * their_weight / 10_000
+        lead += (sign * (ours - theirs)).sign() * units_per_point * our_weight * their_weight
+          / 10_000
       }
     }
   }
@@ -75,7 +77,7 @@ fn model_award(club: Club, rows: [Row], half: Half, pair: Int) -> Int {
 
 fn model_cost(rows: [Row], fine: Fine) -> Int { model_top(rows) * fine.amount / 10_000 }
 
-// Returns the parts that a pair earned, and those that it could have.
+// Returns the units that a pair earned, and those that it could have.
 pub fn model_total(club: Club, rows: [Row], pair: Int) -> (Int, Int) {
   own = rows_of(pair, rows)
   lost = club.fines.filter(fine => fine.pair == pair).sum(fine => model_cost(rows, fine))
@@ -201,7 +203,7 @@ pub fn model_percent(club: Club, rows: [Row], pair: Int) -> Text {
 
 pub fn penalty_line(rows: [Row], fine: Fine) -> Text {
   amount = two_places(fine.amount, 100).without_trailing_zeros()
-  "Penalty of {amount}% of a top: {two_places(-model_cost(rows, fine), parts)}\n"
+  "Penalty of {amount}% of a top: {two_places(-model_cost(rows, fine), units_per_point)}\n"
 }
 
 fn signed(score: Int) -> Text {
@@ -219,7 +221,7 @@ pub fn card_row(club: Club, rows: [Row], row: Row, pair: Int) -> Text {
   }
 
   seats = "{if sign == 1 { "N-S" } else { "E-W" }} Pair {opponents} (pair {opponents})"
-  "{row.board + 1} {seats} {outcome} {two_places(model_points(club, rows, row, pair), parts)}"
+  "{row.board + 1} {seats} {outcome} {two_places(model_points(club, rows, row, pair), units_per_point)}"
 }
 
 pub fn announcement(club: Club, winners: [Int]) -> Text {

@@ -3,7 +3,7 @@ import ../model/generators {
   Club, FullerDeal, MoreDeals, file_lines, pair_count, rows_of, seat, two_places,
 }
 import ../model/model {
-  card_row, model_percent, model_place, model_placings, model_total, parts, penalty_line,
+  card_row, model_percent, model_place, model_placings, model_total, penalty_line, units_per_point,
 }
 import ../model/pages { table_rows }
 import ../model/program { Run, real_placings }
@@ -34,7 +34,7 @@ test "the printed standings and scorecards are the model's" (
     place = model_place(placing, all)
     percent = model_percent(club, rows, pair)
     standings_rows.push(
-      "{place} {pair + 1} Pair {pair + 1} {own.size} {two_places(earned, parts)} {available / parts} {percent}"
+      "{place} {pair + 1} Pair {pair + 1} {own.size} {two_places(earned, units_per_point)} {available / units_per_point} {percent}"
     )
 
     card = run.card(pair)
@@ -42,7 +42,7 @@ test "the printed standings and scorecards are the model's" (
     penalties = club.fines.filter(fine => fine.pair == pair).map(fine => penalty_line(rows, fine))
     expect card.count("Penalty") == penalties.size
       and card.contains("\n{penalties.join("")}Total: ")
-    expect card.contains(" out of {available / parts}, or {percent}%\n")
+    expect card.contains(" out of {available / units_per_point}, or {percent}%\n")
     expect card.contains("Place: {place} of {all.count(other => other.field == placing.field)}")
   }
 

@@ -5,9 +5,9 @@ spec fn Fraction.ratio(self) -> Ratio {
   Ratio { numerator: @numerator.value(), denominator: @denominator.value() }
 }
 
-// Whether `a` is `count` over `parts`.
-spec fn is_parts(a: Fraction, count: Int, parts: Int) -> Bool {
-  a.numerator.value() * parts == count * a.denominator.value()
+// Whether `a` is `numerator` over `denominator`.
+spec fn equals_ratio(a: Fraction, numerator: Int, denominator: Int) -> Bool {
+  a.numerator.value() * denominator == numerator * a.denominator.value()
 }
 
 pub proof fn order_is_transitive(a: Fraction, b: Fraction, c: Fraction) {
@@ -33,62 +33,72 @@ pub proof fn compares_with_mean(a: Fraction, mean: Fraction, terms: [Fraction]) 
   equal_ratios_compare_alike(mean.ratio(), exact, a.ratio(), a.ratio())
 }
 
-// A check on `exact_sum` itself. If the terms are whole numbers of thirds, or of any other part,
-// their total is the plain sum of those numbers.
-pub proof fn total_counts_parts(total: Fraction, terms: [Fraction], counts: [Int], parts: Int) {
-  require is_total(total, terms), counts.size == terms.size
+// A check on `exact_sum` itself. If the terms can all be written over one denominator, their total
+// is the plain sum of their numerators over that.
+pub proof fn total_adds_numerators(
+  total: Fraction,
+  terms: [Fraction],
+  numerators: [Int],
+  denominator: Int,
+) {
+  require is_total(total, terms), numerators.size == terms.size
   require every at, term in terms {
-    term.numerator.value() * parts == counts[at] * term.denominator.value()
+    term.numerator.value() * denominator == numerators[at] * term.denominator.value()
   }
 
-  claim total.numerator.value() * parts == counts.sum() * total.denominator.value()
+  claim total.numerator.value() * denominator == numerators.sum() * total.denominator.value()
 
-  sum_counts_parts(terms, counts, parts)
+  sum_adds_numerators(terms, numerators, denominator)
 }
 
-// Whether `after` is `before`, plus `count` over `parts`.
-pub spec fn differs_by(after: Fraction, before: Fraction, count: Int, parts: Int) -> Bool {
+// Whether `after` is `before`, plus `numerator` over `denominator`.
+pub spec fn differs_by(
+  after: Fraction,
+  before: Fraction,
+  numerator: Int,
+  denominator: Int,
+) -> Bool {
   opaque
-  after.numerator.value() * before.denominator.value() * parts
-    == (before.numerator.value() * parts + count * before.denominator.value())
+  after.numerator.value() * before.denominator.value() * denominator
+    == (before.numerator.value() * denominator + numerator * before.denominator.value())
       * after.denominator.value()
 }
 
 // More terms move a total by just their own sum.
-pub proof fn total_moves_by_parts(
+pub proof fn total_moves_by_more_terms(
   before: Fraction,
   terms: [Fraction],
   after: Fraction,
   more: [Fraction],
-  counts: [Int],
-  parts: Int,
+  numerators: [Int],
+  denominator: Int,
 ) {
-  require is_total(before, terms), is_total(after, terms + more), counts.size == more.size
-  require every at, term in more { is_parts(term, counts[at], parts) }
-  claim differs_by(after, before, counts.sum(), parts)
+  require is_total(before, terms), is_total(after, terms + more), numerators.size == more.size
+  require every at, term in more { equals_ratio(term, numerators[at], denominator) }
+  claim differs_by(after, before, numerators.sum(), denominator)
 
-  sum_counts_parts(more, counts, parts)
+  sum_adds_numerators(more, numerators, denominator)
   sums_join(terms, more)
   equal_ratios_add_alike(
     before.ratio(),
     exact_sum(terms),
     after.ratio(),
     exact_sum(more),
-    counts.sum(),
-    parts,
+    numerators.sum(),
+    denominator,
   )
 }
 
-proof fn sum_counts_parts(terms: [Fraction], counts: [Int], parts: Int) {
-  require counts.size == terms.size
+proof fn sum_adds_numerators(terms: [Fraction], numerators: [Int], denominator: Int) {
+  require numerators.size == terms.size
   require every at, term in terms {
-    term.numerator.value() * parts == counts[at] * term.denominator.value()
+    term.numerator.value() * denominator == numerators[at] * term.denominator.value()
   }
 
-  claim exact_sum(terms).numerator * parts == counts.sum() * exact_sum(terms).denominator
+  claim exact_sum(terms).numerator * denominator == numerators.sum() * exact_sum(terms).denominator
 
   if terms.size > 0 {
-    sum_counts_parts(terms[..terms.size - 1], counts[..terms.size - 1], parts)
+    sum_adds_numerators(terms[..terms.size - 1], numerators[..terms.size - 1], denominator)
   }
 }
 
@@ -113,18 +123,20 @@ proof fn equal_ratios_add_alike(
   a: Ratio,
   after: Ratio,
   b: Ratio,
-  count: Int,
-  parts: Int,
+  numerator: Int,
+  denominator: Int,
 ) {
-  require a.denominator > 0, b.denominator > 0, b.numerator * parts == count * b.denominator
+  require a.denominator > 0,
+    b.denominator > 0,
+    b.numerator * denominator == numerator * b.denominator
   require before.numerator * a.denominator == a.numerator * before.denominator
 
   spec joined = a.numerator * b.denominator + b.numerator * a.denominator
 
   require after.numerator * a.denominator * b.denominator == joined * after.denominator
 
-  spec left = after.numerator * before.denominator * parts
-  spec right = (before.numerator * parts + count * before.denominator) * after.denominator
+  spec left = after.numerator * before.denominator * denominator
+  spec right = (before.numerator * denominator + numerator * before.denominator) * after.denominator
   claim left == right
 }
 

@@ -1,5 +1,4 @@
-// Lemmas about a board's matchpoints, and then about the comparison of two tables that they rest
-// on.
+// Lemmas about a board's matchpoints, and about the comparisons of two tables that make them up.
 part of matchpoints
 
 // The two sides of a table share 2 points for each other table, and neither gets less than nothing.
@@ -30,15 +29,7 @@ pub proof fn better_never_earns_less(low: Parts, high: Parts, scores: [Parts]) {
   claim due(:north_south, low, scores) <= due(:north_south, high, scores)
   claim due(:east_west, low, scores) >= due(:east_west, high, scores)
 
-  prove every theirs in scores {
-    due_from(:north_south, low, theirs) <= due_from(:north_south, high, theirs)
-      and due_from(:east_west, high, theirs) <= due_from(:east_west, low, theirs)
-  } by {
-    better_parts_earn_no_less(:north_south, low, high, theirs)  // North-South prefer `high`.
-    better_parts_earn_no_less(:east_west, high, low, theirs)    // East-West prefer `low`.
-  }
-
-  ties_with_itself(:north_south, low)
+  better_is_no_worse_at_any_table(low, high, scores)
 }
 
 // Of two plain scores, the better earns strictly more.
@@ -51,19 +42,30 @@ pub proof fn better_earns_more(low: Parts, high: Parts, scores: [Parts]) {
   claim due(:north_south, low, scores) < due(:north_south, high, scores)
   claim due(:east_west, low, scores) > due(:east_west, high, scores)
 
-  prove every theirs in scores {
+  better_is_no_worse_at_any_table(low, high, scores)
+
+  // At the better score's own table, it ties and the worse one loses, which sets them apart.
+  prove due_from(:north_south, low, high) == 0 and due_from(:east_west, high, low) == 0
+}
+
+// Against any one table, the better score earns at least as much. Each ties with itself, so leaving
+// out their own tables takes the same from both.
+proof fn better_is_no_worse_at_any_table(low: Parts, high: Parts, scores: [Parts]) {
+  require is_no_worse(high, low)
+  claim every theirs in scores {
     due_from(:north_south, low, theirs) <= due_from(:north_south, high, theirs)
       and due_from(:east_west, high, theirs) <= due_from(:east_west, low, theirs)
   } by {
-    better_parts_earn_no_less(:north_south, low, high, theirs)
-    better_parts_earn_no_less(:east_west, high, low, theirs)
+    better_parts_earn_no_less(:north_south, low, high, theirs)  // North-South prefer `high`.
+    better_parts_earn_no_less(:east_west, high, low, theirs)    // East-West prefer `low`.
   }
 
-  ties_with_itself(:north_south, low)
-  ties_with_itself(:north_south, high)
-  ties_with_itself(:east_west, low)
-  ties_with_itself(:east_west, high)
-  prove due_from(:north_south, low, high) == 0 and due_from(:east_west, high, low) == 0
+  claim every side in Side.all {
+    due_from(side, low, low) == one_point and due_from(side, high, high) == one_point
+  } by {
+    ties_with_itself(side, low)
+    ties_with_itself(side, high)
+  }
 }
 
 proof fn sides_share_two_points(ours: Parts, theirs: Parts) {

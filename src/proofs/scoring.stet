@@ -17,12 +17,8 @@ pub proof fn better_score_never_earns_less(
   }
 
   if parts_in(a.entry) is some(low) and parts_in(b.entry) is some(high) and is_no_worse(high, low) {
-    scores = scores_on(board)
-    matchpoints.better_never_earns_less(low, high, scores)
-    if scoring.scales.get(scores.size) is some(board_scale) {
-      scale.keeps_order(board_scale, :north_south, low, high, scores, a.north_south, b.north_south)
-      scale.keeps_order(board_scale, :east_west, high, low, scores, b.east_west, a.east_west)
-    }
+    matchpoints.better_never_earns_less(low, high, scores_on(board))
+    points_follow_matchpoints(scoring, board, a, low, b, high)
   }
 }
 
@@ -46,12 +42,36 @@ pub proof fn better_score_earns_more(
       and worse < better
       and parts_in(a.entry) is some(low)
       and parts_in(b.entry) is some(high) {
-    scores = scores_on(board)
-    matchpoints.better_earns_more(low, high, scores)
-    if scoring.scales.get(scores.size) is some(board_scale) {
-      scale.keeps_order(board_scale, :north_south, low, high, scores, a.north_south, b.north_south)
-      scale.keeps_order(board_scale, :east_west, high, low, scores, b.east_west, a.east_west)
-    }
+    matchpoints.better_earns_more(low, high, scores_on(board))
+    points_follow_matchpoints(scoring, board, a, low, b, high)
+  }
+}
+
+// Both entries are scaled by their board's one scale, which keeps each side's order.
+proof fn points_follow_matchpoints(
+  scoring: Scoring,
+  board: Board,
+  a: ScoredEntry,
+  low: Parts,
+  b: ScoredEntry,
+  high: Parts,
+) {
+  require scoring.credits(board, a), scoring.credits(board, b)
+  require parts_in(a.entry) == low, parts_in(b.entry) == high
+
+  spec scores = scores_on(board)
+  spec north_south_gain = due(:north_south, high, scores) - due(:north_south, low, scores)
+  spec east_west_loss = due(:east_west, low, scores) - due(:east_west, high, scores)
+
+  require north_south_gain >= 0, east_west_loss >= 0
+
+  claim not is_less(b.north_south, a.north_south) and not is_less(a.east_west, b.east_west)
+  claim if north_south_gain > 0 { is_less(a.north_south, b.north_south) }
+  claim if east_west_loss > 0 { is_less(b.east_west, a.east_west) }
+
+  if scoring.scales.get(scores.size) is some(board_scale) {
+    scale.keeps_order(board_scale, :north_south, low, high, scores, a.north_south, b.north_south)
+    scale.keeps_order(board_scale, :east_west, high, low, scores, b.east_west, a.east_west)
   }
 }
 
@@ -71,9 +91,8 @@ pub proof fn full_board_is_unscaled(scoring: Scoring, board: Board, scored: Scor
 
   scores = scores_on(board)
   if parts_in(scored.entry) is some(ours) and scoring.scales.get(scores.size) is some(board_scale) {
+    // The scale has this board's top, so each of its values is the number of matchpoints itself.
     scale.leaves_full_board_alone(board_scale, :north_south, ours, scores, scored.north_south)
-
-    // The same goes for the other side.
     scale.leaves_full_board_alone(board_scale, :east_west, ours, scores, scored.east_west)
   }
 }

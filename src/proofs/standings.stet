@@ -40,7 +40,7 @@ pub proof fn penalties_cost_their_amounts(
     term.numerator.value() * 10_000 == costs[at] * term.denominator.value()
   }
 
-  fraction.total_moves_by_parts(
+  fraction.total_moves_by_more_terms(
     from_boards,
     own_points(card.pair, card.boards),
     card.total.points,
@@ -55,10 +55,9 @@ pub proof fn sitting_out_costs_nothing(a: Card, b: Card, top: Int) {
   require a.available == top * a.boards.size, b.available == top * b.boards.size
   claim a.is_behind(b) == has_lower_average(a.terms(), a.boards.size, b.terms(), b.boards.size)
 
-  // Our percentage is an average.
+  // Each percentage is an average per board times 100 over the top. The top is the same for both,
+  // so it can't change their order.
   fraction.percentage_is_average(a.total.percent, a.total.points, a.terms(), a.boards.size, top)
-
-  // So is theirs.
   fraction.percentage_is_average(b.total.percent, b.total.points, b.terms(), b.boards.size, top)
   fraction.percentages_follow_averages(
     a.total.percent,
@@ -84,9 +83,8 @@ proof fn fields_have_the_winners(fields: [Field], cards: [Card], night: Evening,
   if night.winners is :one {
     leaders_have_the_best_average(fields[0], cards, sheet, night.pairs.size, scoring.top)
   } else {
+    // Each direction's cards are just those that compete there, so it's like an evening of its own.
     splits_by_direction(:north_south, cards, sheet, night.pairs.size, scoring.top)
-
-    // The same goes for the other field.
     splits_by_direction(:east_west, cards, sheet, night.pairs.size, scoring.top)
     leaders_have_the_best_average(
       fields[0],

@@ -62,7 +62,7 @@ pub proof fn along_whole_numbers(
   require is_whole(low, whole), is_whole(high, whole + 1), is_along(middle, low, high, step, steps)
   claim middle.numerator.value() * steps == (whole * steps + step) * middle.denominator.value()
 
-  along_counts_parts(middle, low, whole, high, whole + 1, 1, step, steps)
+  along_keeps_a_common_denominator(middle, low, whole, high, whole + 1, 1, step, steps)
 }
 
 // If two lines add up to `total` at their opposite ends, they do so all the way.
@@ -81,57 +81,66 @@ pub proof fn along_keeps_sums(
   require is_along(a, a_low, a_high, step, steps), is_along(b, b_low, b_high, steps - step, steps)
   claim sum_is(a, b, total)
 
-  // Both lines' ends are whole numbers of these parts.
-  parts = a_low.denominator.value() * a_high.denominator.value()
+  // Each end of `b`'s line is `total` less an end of `a`'s, so all four can be written over this
+  // denominator. That leaves only whole numbers to add up.
+  denominator = a_low.denominator.value() * a_high.denominator.value()
   start = a_low.numerator.value() * a_high.denominator.value()
   end = a_high.numerator.value() * a_low.denominator.value()
-  sum_has_the_rest(a_low, b_high, start, parts, total)
-  sum_has_the_rest(a_high, b_low, end, parts, total)  // So for the other two ends.
-  along_counts_parts(a, a_low, start, a_high, end, parts, step, steps)
-  along_counts_parts(
+  sum_has_the_rest(a_low, b_high, start, denominator, total)
+  sum_has_the_rest(a_high, b_low, end, denominator, total)
+  along_keeps_a_common_denominator(a, a_low, start, a_high, end, denominator, step, steps)
+  along_keeps_a_common_denominator(
     b,
     b_low,
-    total * parts - end,
+    total * denominator - end,
     b_high,
-    total * parts - start,
-    parts,
+    total * denominator - start,
+    denominator,
     steps - step,
     steps,
   )
 }
 
-proof fn along_counts_parts(
+proof fn along_keeps_a_common_denominator(
   middle: Fraction,
   low: Fraction,
   start: Int,
   high: Fraction,
   end: Int,
-  parts: Int,
+  denominator: Int,
   step: Int,
   steps: Int,
 ) {
-  require is_parts(low, start, parts),
-    is_parts(high, end, parts),
+  require equals_ratio(low, start, denominator),
+    equals_ratio(high, end, denominator),
     is_along(middle, low, high, step, steps)
-  claim is_parts(middle, start * (steps - step) + end * step, parts * steps)
+  claim equals_ratio(middle, start * (steps - step) + end * step, denominator * steps)
 
   (low_by, high_by, middle_by) =
     (low.denominator.value(), high.denominator.value(), middle.denominator.value())
-  scales(low.numerator.value() * parts, start * low_by, high_by * (steps - step) * middle_by)
-  scales(high.numerator.value() * parts, end * high_by, low_by * step * middle_by)
-  scales(
+  multiplying_keeps_equality(
+    low.numerator.value() * denominator,
+    start * low_by,
+    high_by * (steps - step) * middle_by,
+  )
+  multiplying_keeps_equality(
+    high.numerator.value() * denominator,
+    end * high_by,
+    low_by * step * middle_by,
+  )
+  multiplying_keeps_equality(
     middle.numerator.value() * low_by * high_by * steps,
     (low.numerator.value() * high_by * (steps - step) + high.numerator.value() * low_by * step)
       * middle_by,
-    parts,
+    denominator,
   )
 }
 
-proof fn sum_has_the_rest(a: Fraction, b: Fraction, count: Int, parts: Int, total: Int) {
-  require parts > 0, is_parts(a, count, parts)
-  claim sum_is(a, b, total) == is_parts(b, total * parts - count, parts)
+proof fn sum_has_the_rest(a: Fraction, b: Fraction, numerator: Int, denominator: Int, total: Int) {
+  require denominator > 0, equals_ratio(a, numerator, denominator)
+  claim sum_is(a, b, total) == equals_ratio(b, total * denominator - numerator, denominator)
 }
 
-proof fn scales(left: Int, right: Int, factor: Int) {
+proof fn multiplying_keeps_equality(left: Int, right: Int, factor: Int) {
   claim (left * factor == right * factor) == (left == right or factor == 0)
 }
