@@ -33,7 +33,7 @@ fn boards_table(night: Evening, card: Card, queried: [Query]) -> Text {
       "{scored.board}",
       side.initials,
       pair_text(night, scored.entry.pair(side.other())),
-      outcome_text(scored.entry.outcome, side),
+      outcome_text(scored.entry, side),
       scored.points_of(card.pair).rounded(),
     ]
     if queried.any(query => query.entry == scored.entry) { row.push("queried") }
@@ -43,13 +43,12 @@ fn boards_table(night: Evening, card: Card, queried: [Query]) -> Text {
   unicode.format_table(rows, [:right, :left, :left, :right, :right])
 }
 
-fn outcome_text(outcome: Outcome, side: Side) -> Text {
-  match outcome {
+fn outcome_text(entry: Entry, side: Side) -> Text {
+  match entry.outcome {
     :played(score) => score_text(side.view_of(score))
     :weighted(parts) =>
       parts.map(each => "{each.weight}% {score_text(side.view_of(each.score))}").join(", ")
-    :awarded(north_south, east_west) =>
-      award_text(if side is :north_south { north_south } else { east_west })
+    :awarded(_, _) => award_text(entry.award(side) else panic("each side has an award"))
   }
 }
 

@@ -1,9 +1,9 @@
 // The pages that the command prints.
-part cards_page, proofs/report, queries_page
+part cards_page, query_pages, verdicts, proofs/report
 
 import printf
 import unicode
-import ./evening { Award, Evening, Outcome, PairIndex, Percent, Score, Side }
+import ./evening { Award, Entry, Evening, PairIndex, Percent, Score, Side }
 import ./queries { Doubt, Query }
 import ./standings { Card, Field, Standing }
 import ./what_if { Effect, Influence }

@@ -1,5 +1,5 @@
 // Works out what corrections would change, by scoring a corrected copy of the evening.
-part shortlist, verdicts, proofs/what_if
+part shortlist, proofs/what_if, specs/what_if
 
 import ./combinations { Combination, is_combination, is_smallest_first }
 import ./evening { Board, Entry, Evening, PairIndex, Score }

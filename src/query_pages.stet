@@ -1,20 +1,15 @@
-// The queried scores, and what correcting each would change.
+// The two pages of queried scores. `queries` has them all, and the short list just those that
+// matter to the winners, without their tables.
 part of report
 
 // Whether each correction gets its table of percentages and places.
 type Detail = with_tables | without_tables
 
-const nothing_queried = "No scores are queried."
-
 pub fn queries_page(night: Evening, fields: [Field], queried: [Query], effects: [Effect]) -> Text {
-  if queried.is_empty() { return line(nothing_queried) }
-
-  var paragraphs: List<Text> = [provisional(queried)]
-  for query in queried {
-    paragraphs.push(query_paragraph(night, fields, query, effects, :with_tables))
-  }
-
-  paragraphs.join("\n")
+  framed(
+    queried,
+    queried.map(query => query_paragraph(night, fields, query, effects, :with_tables)),
+  )
 }
 
 pub fn shortlist_page(
@@ -31,12 +26,22 @@ pub fn shortlist_page(
 
   claim if chosen.left_out > 0 { result.ends_with(left_out_line(chosen.left_out)) }
 
-  if queried.is_empty() { return line(nothing_queried) }
-
   shortlist = what_if.shortlist(queried, effects)
-  var paragraphs: List<Text> = [provisional(queried)]
-    + shortlist.listed.map(query => query_paragraph(night, fields, query, effects, :without_tables))
+  var paragraphs =
+    shortlist.listed.map(query => query_paragraph(night, fields, query, effects, :without_tables))
   if shortlist.left_out > 0 { paragraphs.push(left_out_line(shortlist.left_out)) }
+  framed(queried, paragraphs)
+}
+
+// Puts the paragraphs about the queried scores under the line that counts them.
+fn framed(queried: [Query], take paragraphs: List<Text>) -> Text {
+  claim if not queried.is_empty() {
+    every paragraph in old paragraphs { result.contains(paragraph) }
+  }
+
+  if queried.is_empty() { return line("No scores are queried.") }
+
+  paragraphs.insert(0, provisional(queried))
   proof joining_loses_nothing(paragraphs)
   paragraphs.join("\n")
 }
@@ -94,11 +99,35 @@ fn tally(sorted_scores: [Score]) -> Text {
 }
 
 fn changes(night: Evening, fields: [Field], effect: Effect, detail: Detail) -> Text {
+  opening = "If it were {score_text(effect.correction.score)}"
+  if not changes_any_points(fields, effect.fields) {
+    return line("{opening}, nobody's points would change.")
+  }
+
+  match detail {
+    :with_tables => line("{opening}:") + changes_table(night, fields, effect.fields)
+    :without_tables => line("{opening}:")
+  }
+}
+
+// Places come from the totals, so if none of those changes, no place does.
+fn changes_any_points(fields: [Field], corrected_fields: [Field]) -> Bool {
+  for index, field in fields {
+    corrected = corrected_fields[index]
+    if field.standings.any(now => same_pair_in(corrected, now).card.total != now.card.total) {
+      return true
+    }
+  }
+
+  false
+}
+
+fn changes_table(night: Evening, fields: [Field], corrected_fields: [Field]) -> Text {
   var rows: List<List<Text>> = [["Pair", "Names", "Percent", "Would be", "Place", "Would be"]]
   for index, field in fields {
-    corrected = effect.fields[index]
+    corrected = corrected_fields[index]
     for now in field.standings {
-      after = corrected.find(now.card.pair) else panic("a correction moves no pair from its field")
+      after = same_pair_in(corrected, now)
       place_now = place_text(now, field.standings)
       place_after = place_text(after, corrected.standings)
       if place_after == place_now and after.card.total == now.card.total { continue }
@@ -115,51 +144,9 @@ fn changes(night: Evening, fields: [Field], effect: Effect, detail: Detail) -> T
     }
   }
 
-  opening = "If it were {score_text(effect.correction.score)}"
-  if rows.size == 1 { return line("{opening}, nobody's points would change.") }
-  match detail {
-    :with_tables => line("{opening}:") + unicode.format_table(rows, [:left, :left, :right, :right])
-    :without_tables => line("{opening}:")
-  }
+  unicode.format_table(rows, [:left, :left, :right, :right])
 }
 
-// A correction moves no pair from its field, so `fields` may be from before it.
-fn winners_text(night: Evening, fields: [Field], winners: [PairIndex]) -> Text {
-  by_field = fields.map(field => {
-    leaders = winners.filter(pair => field.find(pair) is not none)
-    named = leaders.map(pair => pair_text(night, pair)).join(" and ")
-    if field.side is some(side) { "{named} for {side.title}" } else { named }
-  })
-
-  by_field.join(", and ")
-}
-
-fn verdict(night: Evening, fields: [Field], influence: Influence) -> Text {
-  // A change of winners is announced outright only if it needs no other correction. Otherwise each
-  // one that it needs is named.
-  claim result.starts_with("The winners would change") == (influence is :decides([], _))
-  claim if influence is :decides(after, _) {
-    every other in after {
-      result.contains("line {other.line} corrected to {score_text(other.score)}")
-    }
-  }
-
-  not_alone = "By itself, it doesn't change the winners."
-  match influence {
-    :decides([], winners) => "The winners would change to {winners_text(night, fields, winners)}."
-    :decides(after, winners) => {
-      made =
-        after.map(each => "line {each.line} corrected to {score_text(each.score)}").join(" and ")
-      "{not_alone} With {made} first, it changes them to {winners_text(night, fields, winners)}."
-    }
-    :cannot_decide => "It can't change the winners, whichever other corrections here are made."
-    :waits_for(lines) => {
-      named = lines.map(number => "line {number}").join(" and ")
-      are_mended = if lines.size == 1 { "is mended" } else { "are mended" }
-      "It may yet change the winners, once {named} {are_mended}. With just the corrections here, it doesn't."
-    }
-    :unknown(0) => "{not_alone} There are too many queries to try them together."
-    :unknown(others) =>
-      "{not_alone} Nor does it with up to {others} of the others. More at once weren't tried."
-  }
+fn same_pair_in(corrected: Field, now: Standing) -> read Standing {
+  corrected.find(now.card.pair) else panic("a correction moves no pair from its field")
 }
