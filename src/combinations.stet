@@ -36,9 +36,6 @@ pub fn smallest_first(count: Size, largest: Size) -> List<Combination> {
 
   var all: List<Combination> = [[]], latest: List<Combination> = [[]]
   for size in 1..largest + 1 {
-    invariant has_every_combination(all, count, 0, size - 1)
-    invariant is_smallest_first(all) and every each in all { each.size < size }
-
     // Each combination of this size is one of the latest, with one more item.
     invariant has_every_combination(latest, count, size - 1, size - 1)
 

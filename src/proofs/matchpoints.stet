@@ -48,8 +48,7 @@ pub proof fn better_earns_more(low: Parts, high: Parts, scores: [Parts]) {
   prove due_from(:north_south, low, high) == 0 and due_from(:east_west, high, low) == 0
 }
 
-// Against any one table, the better score earns at least as much. Each ties with itself, so leaving
-// out their own tables takes the same from both.
+// Against any one table, the better score earns at least as much. And each ties with itself.
 proof fn better_is_no_worse_at_any_table(low: Parts, high: Parts, scores: [Parts]) {
   require is_no_worse(high, low)
   claim every theirs in scores {
@@ -63,8 +62,8 @@ proof fn better_is_no_worse_at_any_table(low: Parts, high: Parts, scores: [Parts
   claim every side in Side.all {
     due_from(side, low, low) == one_point and due_from(side, high, high) == one_point
   } by {
-    ties_with_itself(side, low)
-    ties_with_itself(side, high)
+    ties_with_itself(side, low)   // This is what `due` takes off for `low`'s own table.
+    ties_with_itself(side, high)  // It takes off the same one point for `high`'s.
   }
 }
 

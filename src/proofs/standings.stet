@@ -55,9 +55,10 @@ pub proof fn sitting_out_costs_nothing(a: Card, b: Card, top: Int) {
   require a.available == top * a.boards.size, b.available == top * b.boards.size
   claim a.is_behind(b) == has_lower_average(a.terms(), a.boards.size, b.terms(), b.boards.size)
 
-  // Each percentage is an average per board times 100 over the top. The top is the same for both,
-  // so it can't change their order.
+  // A card is out of one top for each board, so its percentage is its average as a share of a top.
   fraction.percentage_is_average(a.total.percent, a.total.points, a.terms(), a.boards.size, top)
+
+  // The other card has the same top, so dividing by it can't change the averages' order.
   fraction.percentage_is_average(b.total.percent, b.total.points, b.terms(), b.boards.size, top)
   fraction.percentages_follow_averages(
     a.total.percent,

@@ -81,13 +81,12 @@ pub proof fn along_keeps_sums(
   require is_along(a, a_low, a_high, step, steps), is_along(b, b_low, b_high, steps - step, steps)
   claim sum_is(a, b, total)
 
-  // Each end of `b`'s line is `total` less an end of `a`'s, so all four can be written over this
-  // denominator. That leaves only whole numbers to add up.
+  // All four ends can be written over this denominator, which leaves only whole numbers to add up.
   denominator = a_low.denominator.value() * a_high.denominator.value()
   start = a_low.numerator.value() * a_high.denominator.value()
   end = a_high.numerator.value() * a_low.denominator.value()
-  sum_has_the_rest(a_low, b_high, start, denominator, total)
-  sum_has_the_rest(a_high, b_low, end, denominator, total)
+  sum_has_the_rest(a_low, b_high, start, denominator, total)  // `b_high` is `total` less `a_low`.
+  sum_has_the_rest(a_high, b_low, end, denominator, total)    // `b_low` is `total` less `a_high`.
   along_keeps_a_common_denominator(a, a_low, start, a_high, end, denominator, step, steps)
   along_keeps_a_common_denominator(
     b,

@@ -24,6 +24,4 @@ proof fn left_out_scores_can_wait(trial: Trial, queried: [Query], found: [Effect
   if query.proposed().first() is some(score) {
     prove trial.corrections.has(Correction { line: query.entry.line, score })
   }
-
-  prove every index, correction in trial.corrections { found[index].correction == correction }
 }
