@@ -120,7 +120,14 @@ pub fn find(night: Evening) -> List<Query> {
         board.entries.filter(other => other != entry).filter_map(other => other.plain_score())
       doubt = doubt_about(entered, board.number, others)
       if doubt is not none or entry.mark is :disputed(_) {
-        found.push(Query { board: board.number, entry, entered, doubt })
+        query = Query { board: board.number, entry, entered, doubt }
+
+        // A score that only the other side can make is tried on that side.
+        prove if query.doubt is some(:impossible(:only_for(_))) { query.proposed().has(-entered) }
+
+        // The director's alternative is the first correction, and none is ever taken out.
+        prove if entry.mark is :disputed(claimed) { query.proposed().has(claimed) }
+        found.push(query)
       }
     }
   }
