@@ -29,6 +29,7 @@
 - Printed points and percentages round halves to even. Where that hides a lead, the standings give the exact percentages too.
 - A scorecard's penalties come below the boards that were sat out. One that rounds to nothing is printed as 0.00, and still counts.
 - Vulnerability follows the standard 16-board cycle.
-- Two scores are alike if they're for the same side and at most 30 apart, but 50 and 100 are each alike only to the very same score. A score fits better reversed if there are at least two others, all for the other side, and one is like its reverse. Otherwise those like its reverse must be at least two, a third of the others, and three times as many as are like the score itself.
+- Only plain scores count when another is judged. Two are alike if they're for the same side and at most 30 apart, but 50 and 100 are each alike only to the very same score. A score fits better reversed if there are at least two others, all for the other side, and one is like its reverse. Otherwise those like its reverse must be at least two, a third of the others, and three times as many as are like the score itself.
 - A wrong side reverses the score, never the pairs. A reversed score is never proposed if it's impossible.
+- A disputed score can be in doubt too. Two corrections for one line are never made together.
 - If a correction would change the winners after any of several sets of others, its verdict names one of the smallest.

@@ -1,14 +1,54 @@
 # Club Night Matchpoints
 
-Scores an evening of duplicate bridge in exact fractions, prints each pair's scorecard, and shows which doubtful scores could change the winners.
+This program scores an evening of duplicate bridge for the club's director. It ranks the pairs in exact fractions, prints their scorecards, and shows which doubtful scores could change the winners.
+
+A *board* is one deal, which is played at several tables. Each pair earns 2 points for every score that it beats with the same cards, and 1 for every tie. A *top* is the most that a pair can earn on a board, and the fullest board sets it for the evening. A *query* is a score that's disputed or looks wrong. It counts as it was entered until the director edits the file.
+
+## Scoring an evening
+
+Write the results in a text file, such as examples/tuesday.txt. Then build the program and ask for the standings. Building needs Stet, Python 3.11 or later and a C compiler, and the folder matchpoints.foreign has to stay beside the program.
 
     stet build -o tmp/matchpoints
     tmp/matchpoints standings examples/tuesday.txt
-    tmp/matchpoints cards examples/tuesday.txt 5 7    # or everyone's, with no numbers
-    tmp/matchpoints queries examples/tuesday.txt
-    tmp/matchpoints shortlist examples/tuesday.txt    # just the queries that matter to the winners
 
-Building needs Python 3.11 or later and a C compiler. Keep the folder matchpoints.foreign beside the program. It exits with 1 for a mistake in the evening, 2 for a wrong argument or a file that it can't read as UTF-8, and 3 if output was lost.
+It prints this page:
+
+    Tuesday Pairs
+    6 boards, with a top of 6
+
+    Place  Pair  Names        Boards  Points  Out of  Percent
+    1      3     Esme & Finn       6   24.00      36    66.67
+    2=     4     Gus & Hana        5   18.00      30    60.00
+    2=     6     Kit & Lena        5   18.00      30    60.00
+    2=     8     Otto & Pia        5   18.00      30    60.00
+    5      1     Ada & Ben         6   21.00      36    58.33
+    6      7     Mo & Noor         4   11.07      24    46.11
+    7      5     Ivo & Jun         5   12.33      30    41.11
+    8      2     Cleo & Dev        5    9.60      30    32.00
+    9      9     Quin & Zoë        5    6.00      30    20.00
+
+    Provisional: 1 score is queried, and counted as entered.
+
+The last line says that it's too soon to announce the winners. The short list shows which tables to speak to first:
+
+    tmp/matchpoints shortlist examples/tuesday.txt
+
+It finds one:
+
+    Provisional: 1 score is queried, and counted as entered.
+
+    Line 30, board 3: +620
+    Esme & Finn (pair 3) against Ivo & Jun (pair 5)
+    Wrong side? At this vulnerability, only East-West can score 620.
+    If it were -620:
+    The winners would change to Gus & Hana (pair 4) and Otto & Pia (pair 8).
+    No other score was tried, and another might change the winners.
+
+If the table agrees that East-West scored, change line 30 to `3 5 -620`. The short list then says "No scores are queried.", and pairs 4 and 8 share first place.
+
+There are two more commands. `cards FILE 5 7` prints those pairs' scorecards, or everyone's if you give no numbers. `queries FILE` prints every query, with the percentages and places that each correction would change.
+
+The program exits with 1 for a mistake in the evening, 2 for a wrong argument or a file that it can't read as UTF-8, and 3 if output was lost.
 
 ## The director's file
 
@@ -30,129 +70,88 @@ Building needs Python 3.11 or later and a C compiler. Keep the folder matchpoint
     2 4 60% 40%               # awards for North-South and East-West
 
     board 3
-    1 4 140 disputed 170      # 140 counts, and `queries` shows what 170 would change
+    1 4 140 disputed 170      # 140 counts, and 170 is tried as a correction
     2 3 110
+
+    board 4
+    1 2 weighted 70% 620 30% -100
+    3 4 A+ 40%                # either half of an award may be A+, A or A-
+    penalty 3 25%             # pair 3 loses a quarter of a top
 
 Write nothing for a pair that sits out or a board that a table didn't play. If both directions use the same numbers, call the pairs N1, E1 and so on.
 
-To catch a mistyped pair, put a line such as `rounds of 3` above the first board. It means that boards 1 to 3 are played against the same opponents, as are 4 to 6, and so on, whatever their order in the file. A score or an award that gives a pair a second opponent within one such set is refused. A table may still miss boards of a set and, with one winner, change direction within it. A forgotten result, or a wrong number that clashes with no other line, still goes unnoticed.
+**Rounds.** To catch a mistyped pair, put a line such as `rounds of 3` above the first board. A pair is then refused a second opponent within boards 1 to 3, 4 to 6, and so on, whatever their order in the file. A table may still miss boards of a set and, with one winner, change direction within it. A forgotten result, or a wrong number that clashes with no other line, goes unnoticed.
 
-A pair earns 2 points for each score that it beats and 1 for each tie. The fullest board sets the top, and `scale` brings a board with fewer scores up to it. It's one of these names, or the club's own formula, with numbers and `+ - * / ( )`.
+**Scales.** `scale` brings a board with fewer scores up to the top. Give one of these names, or the club's own formula, with numbers and `+ - * / ( )`.
 
 | Name | Formula |
 |-|-|
 | `neuberg` | `(points + 1) * expected / played - 1` |
 | `proportional` | `points * (expected - 1) / (played - 1)` |
 
-`points` is what the pair earned, `played` is the board's number of scores, and `expected` is the fullest board's number of scores and awards.
+`points` is what the pair earned, `played` is the board's number of scores, and `expected` is the fullest board's number of scores and awards. A formula is refused, by its line, if on a board that it scales it gives less than zero, gives the two sides anything but the top between them, or doesn't give more for each further point.
 
-A formula is refused as unfair if, on a board that it scales, it gives less than zero, gives the two sides anything but the top between them, or doesn't give more for each further point. So `expected - 1` won't do. Every refusal of a formula names the `scale` line.
+**Awards.** A written percentage is exactly that share of the top, and `A` is 50%. `A+` is 60%, or the pair's own percentage if that's higher, and `A-` is 40%, or their own if that's lower. Their own leaves out awards and penalties, and a pair with no score gets 60% or 40%. Either letter case will do.
 
-## Rulings
+**Weighted scores.** Give two to five different scores, each possible as it's written on that board, or `pass`. Their weights are whole percentages, at least 1%, that add up to 100%. It counts as one score, and can't be disputed or confirmed. Each part is compared with each part of the other scores, for 2, 1 or 0 points times both weights. On a short board, points between two whole numbers are scaled along a straight line between those two's values.
 
-    board 4
-    1 2 weighted 70% 620 30% -100
-    3 4 A+ 40%                # either half of an award may be A+, A or A-
+**Penalties.** The amount is above 0% and at most 100% of one top, with at most two decimal places. The line may come anywhere below the pair's listing, and doesn't end a board. Penalties add up, and can take a total below zero, but don't change "Out of". One for a pair with no score or award is refused.
 
-    board 5
-    1 3 A A-
-    penalty 3 25%             # pair 3 loses a quarter of a top
+**Disputes.** The alternative must be possible as it's written on that board, unless the whole line is from the wrong side, so that only the other side can make either score.
 
-**Averages.** `A` is 50% of the top. `A+` is 60%, or the pair's own percentage if that's higher, and `A-` is 40%, or their own if that's lower. Their own is the exact one over the boards where they have a score, with no award or penalty in it. With no such board, they get 60% or 40%. Either letter case will do.
+## Queries and their limits
 
-**Weighted scores.** Give two to five different scores for North-South, each after its weight. `pass` is allowed, and each must be possible as it's written on that board. Weights are whole percentages, at least 1%, that add up to 100%. It counts as one score, and can't be disputed or confirmed.
+A score is queried if it's disputed, if it can't be made at the board's vulnerability, or if it would fit the other tables much better on the other side. It has up to three corrections: the director's alternative, and either score reversed. Each gets a *verdict* on whether it could change the winners, alone or with others. Making or breaking a tie for first place is a change, and with two winners, so is a change in either direction, and the verdict names both.
 
-Each part is compared with each part of every other table's score, for 2, 1 or 0 points times both weights. A plain score is one part of 100%, so the weighted score above earns 0.7 against a plain 620, which earns 1.3. On a short board, points between two whole numbers are scaled along a straight line between the formula's values for those two.
+The short list leaves a score out only if none of its corrections could change the winners, and counts those scores in its last line. Keep these limits in mind:
 
-**Penalties.** The amount is above 0% and at most 100% of one top, with at most two decimal places. The line may come anywhere below the pair's listing, and doesn't end a board. Several add up, and a total may go below zero. Boards and "Out of" don't change, but points, percentages, places and winners all come after penalties. A penalty for a pair with no score or award is refused.
-
-## Queries
-
-A score is queried if it's disputed, if it can't be made at the board's vulnerability, or if it would fit the other tables much better on the other side. It counts as entered until the director edits the file, and meanwhile the standings and every scorecard with a place say that they're provisional. A disputed score that also seems to be for the wrong side has up to three corrections: the director's alternative, and each of the two scores reversed.
-
-The rule for a score that would fit better on the other side is a guess. It misses some mistakes, and queries some honest scores. It needs two other scores on the board, so with two tables only the vulnerability can show up a wrong side. And a score isn't queried merely for being far from the rest, such as 1100 typed for 110. A weighted score is never queried, and is left out when another is judged.
-
-An evening is refused if a dispute's alternative can't be scored as it's written on that board. The exception is a line that's wholly from the wrong side, where only the other side can make either score. That's accepted and queried.
-
-Each query shows the percentages and places that a correction would change, and whether it could change the winners, alone or with other corrections. That includes what it does to a weighted score on its board, and to an `A+` or `A-` on another. With two winners, it names those of both directions.
-
-Every combination of corrections is tried if there are at most 1,024. To count them, add one to each queried score's number of corrections, and multiply. So ten scores with one correction each make 1,024, as do five with three each. That many take 3 to 20 seconds with 15 tables, and about a minute with 100. If nearly every result is a ruling, it can take a few times as long. With more, it tries only the smaller combinations, and says so.
-
-A score that neither side can make has no correction to try. Until it's mended, confirmed or disputed with a possible score, no other query is said to be unable to change the winners.
-
-A score that only the other side can make is tried on that side, but it may instead be the right contract at the wrong vulnerability, such as 620 for 420. To have that value tried, write `620 disputed 420`. Until it's disputed, its paragraph ends with this line, which has no effect on any verdict:
-
-    No other score was tried, and another might change the winners.
-
-## The short list
-
-`shortlist` shows which tables to speak to before announcing the winners. It prints the paragraphs of `queries` for the scores that could change them, with every correction and verdict, but without the tables of percentages and places. Making or breaking a tie for first place is a change, and with two winners, so is a change in either direction. A last line counts any other queried scores:
-
-    Left out: 2 queried scores, which can't change the winners.
-
-A score is left out only if none of its corrections changes the winners, alone or with others. So one that changes them only after other corrections is listed. A score that can't be made is always listed, unless it's confirmed or disputed. And every queried score is listed if there are more than 1,024 combinations, or while one of them is a score that neither side can make, with no correction to try. Settle some of them in the file and run it again for a shorter list.
-
-"Can't change the winners" covers just the corrections that `queries` lists. A score that's left out may still change them if its true value is something else. Settling one score can also get another queried for the first time.
+- **A wrong side is a guess.** It misses some mistakes, and queries some honest scores. It needs two other plain scores on the board, so with two tables only the vulnerability can show up a wrong side. A score isn't queried merely for being far from the rest, such as 1100 typed for 110.
+- **Verdicts cover only the corrections that `queries` lists.** A score that's left out may still change the winners if its true value is something else. Settling one score can also get another queried.
+- **A score that can't be made is always listed,** unless it's confirmed or disputed. If the other side can make it, only that is tried, and the page says so. To try 420 in place of 620, write `620 disputed 420`. If neither side can make it, every queried score is listed until it's mended, confirmed or disputed.
+- **At most 1,024 combinations are tried in full.** To count them, add one to each queried score's number of corrections, and multiply. With more, only the smaller ones are tried, the verdicts say so, and every queried score is listed. Settle some and run it again. Trying 1,024 takes 3 to 20 seconds with 15 tables and about a minute with 100, or a few times as long if nearly every result is a ruling.
 
 ## What's proved
 
-These hold for every run that finishes. Nothing proves that a run does finish.
+These hold for every run that finishes, though nothing proves that a run does finish.
 
-**Pairings**
-- No board has a pair twice, or against itself.
-- In an evening that's been accepted, every result is for listed pairs and has a line to itself. With two winners, no pair changes direction. With `rounds of`, no pair meets two different opponents within one set of boards.
-- In such an evening, a weighted score has two to five different scores, all in the program's table of possible scores for its board, and is neither disputed nor confirmed. Every penalty is for a pair that played.
+- **Pairings.** An accepted evening has no pair twice on a board or against itself, and no result for an unlisted pair. It keeps to its rounds and, with two winners, to its directions.
+- **Points.** Each result is scored once, as it was entered, by the rules above for points and awards, apart from the formula's own values. A score's two sides add up to exactly the top. A better score never earns less, and of two plain scores the better earns more. A weighted score counts as better if none of its parts is worse than any of the other's.
+- **Places.** A pair is measured only on its own boards, less exactly its own penalties. Each pair that played is ranked once, only an exact tie shares a place, and the winners are just those with the best average.
+- **Queries.** Every disputed score is queried, as is every unconfirmed plain score that isn't in the program's table of possible scores. Trying a correction changes only that score, in a copy of the evening. While any score is queried, each scorecard with a place ends with the "Provisional" line.
+- **Verdicts.** If the program finds that a correction changes the winners, it does, to the pairs found, and not after fewer other corrections. If it finds that one can't, no combination of the listed corrections lets it.
+- **The short list.** Each queried score is either listed or counted as left out. It's left out only if none of its corrections can change the winners, and never if it's missing from that table and undisputed.
 
-**Points**
-- The fullest board sets the top. Each entry is scored once, as it was entered, even if it's queried, and each pair is credited with its own side's points.
-- On a board that has all its scores, a pair gets 2 for each score that it beats and 1 for each tie, part by part and times both weights. On a short board, points between two whole numbers are on the straight line between those two's values.
-- A written percentage is exactly that share of the top, and `A` is half. `A+` is exactly the higher of 60% and the pair's own percentage on its plain and weighted scores, and `A-` the lower of 40% and that. With no score, they're 60% and 40%.
-- The two sides' points for a score, plain or weighted, add up to exactly the top, and no score earns less than zero. A better score never earns fewer points, where a weighted one is better if none of its parts is worse than any of the other's. Of two plain scores, the better earns strictly more. On a short board this rests on a check of the formula (below).
+The program can't write any file.
 
-**Places**
-- A scorecard has just the boards where that pair has an entry, and is out of one top for each. So sitting out isn't a zero.
-- Its total is the exact sum of its points, less exactly the amount of each of that pair's penalties and of no other's, and its percentage is exactly that over what was available. This rests on a check of Python's answers (below).
-- Each pair that played is ranked once, in its own direction if there are two winners, and no other pair is ranked. The list is best first. The smallest lead earns a better place, and only an exact tie shares one.
-- The winners are just the pairs that have or share the best average per board played, after penalties, overall or in their direction.
-
-**Queries**
-- Every disputed score is queried, with the director's alternative as a correction. An award, a weighted score or a confirmed score never is. Any other correction is the reverse of a score on that line, and is in the program's table of possible scores for that board.
-- In an evening that's been accepted, every dispute's alternative is in that table, or else the line is wholly from the wrong side, and the alternative is tried reversed too.
-- Unless it's confirmed, a plain score that isn't in that table is queried. If the other side can make it, it's tried on that side, even if it's disputed.
-- Trying a correction changes the score on its line, in a copy of the evening, and nothing else. The standings worked out for it are that copy's, by all the rules above.
-- While any score is queried, every scorecard ends with the "Provisional" line, unless it's just the one line that says that the pair has no place.
-
-**Verdicts and the short list**
-
-These cover just the corrections that `queries` lists, with at most one made on each line. Most are about what the program decides. That each decision is printed under the right score, in the right words and with the right names, is only tested.
-
-- A correction that's *cleared* ("It can't change the winners") doesn't change them, alone or with any of the others. One that's tried with only "up to N of the others" doesn't with that many or fewer.
-- Nothing is cleared, or left off the short list, while a queried line has no possible score, as entered or as a correction.
-- If a correction is found to change the winners, by itself or after certain others, it does, and to the pairs found. It doesn't after any fewer others.
-- A verdict begins "The winners would change" just if the correction changes them by itself. If it needs others first, the verdict gives the line and score of each.
-- Every queried score is either on the short list, in the order of `queries`, or counted as left out, and never both. It's left out just if it's possible or disputed, has at least one correction, and all of them are cleared.
-- A plain score that isn't in the program's table of possible scores is on the short list, unless it's confirmed or disputed.
-- The short list's page has a paragraph for each listed score, and ends with a line for those left out, if there are any.
-
-The program can't write any file, and only the module that tries out corrections may call the function that changes a score.
-
-## What's checked on every run
-
-Nothing is proved about the Python code, so Stet checks its answers, and what's proved is that no answer skips its check.
-
-- Each value of the club's formula is checked for the sum to the top, for being above the values for fewer points, and for being zero or more. An unfair formula is refused.
-- Each total and percentage is checked to be exact. A wrong one would be a bug, and stops the program with exit code 101 before it prints any standings.
+Nothing is proved about the Python code, so its answers are **checked on every run**, and the claims on points and places rest on those checks. An unfair formula is refused. An inexact total or percentage would be a bug, and stops the program with exit code 101 before it prints anything.
 
 ## What's only tested
 
-- That the evening is what the file says, and which files are refused.
-- Which earlier result a second opponent's refusal names, and that `rounds of` changes no points or places.
-- That a short board's values are the ones that the club's formula gives, and not those of some other fair formula.
-- The table of possible scores, and which scores would fit the other tables better on the other side, including that weighted scores have no say in it.
-- That the corrected copy is the evening that you'd get by editing the file, and that up to 1,024 combinations are always tried in full, so that a harmless one does get cleared.
-- That the short list prints the paragraphs of `queries` without their tables, in order, and none for a score that's left out.
-- That `cards` prints each scorecard whole, with the standings' own "Provisional" line directly under the place.
-- Rounding and printing, including that a verdict names no correction that it doesn't need, and which paragraphs end with "No other score was tried".
-- That the command passes the right evening from each step to the next.
+- The evening is what the file says, and only a file with a mistake is refused.
+- A short board's values are those of the club's formula, and `rounds of` changes no points.
+- The table of possible scores is right, and the guess at a wrong side follows its rule in NOTES.md.
+- A corrected copy is what editing the file gives, and up to 1,024 combinations are tried in full.
+- The command passes the right evening from step to step, and the pages print what was found, with the right words, names and rounding.
 
-Generated evenings, with one winner or two, each kind of scale and each kind of ruling, are compared with a plain model: their standings, the printed tables and scorecards, each verdict against every combination of corrections that it speaks of, and which scores make the short list. The winners that the short list prints are compared with those of the edited file, direction by direction.
+Many of the tests compare generated evenings with a separate, plain model.
+
+## Working on the program
+
+    stet prove --thorough
+    stet test --thorough --scripts
+
+Those two commands check a change. They leave out the script in slow/, which tries 1,024 combinations on 100 tables. It takes about a minute, and prints nothing if it passes:
+
+    stet build -o tmp/matchpoints
+    PROGRAM=tmp/matchpoints sh slow/every_combination.sh
+
+Start reading at `page` in src/main.stet, which calls each step in turn. NOTES.md has the rules that must always hold.
+
+| Path | What's there |
+|-|-|
+| src/ | The code that runs, with its claims. Each module's own tests are beside it. |
+| src/specs/ | The definitions that claims use, where they would crowd the code. |
+| src/proofs/ | Every lemma. |
+| src/command_tests/ | Tests that run the whole command, by subject. |
+| src/model/, src/model_tests/ | The plain model with its generators, and the tests that use it. |
+| test/ | Scripts that run the built program. |
